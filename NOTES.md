@@ -1,0 +1,26 @@
+# Notes
+
+## Open questions
+SPEC.md leaves these open. Each is followed by what the program does today.
+
+1. **Which points does a ban use, if more than the limit arrive at once?** Those of the first count
+   to reach the limit, in the order that the offenses happened. Later offenses stay live, and may
+   bring a second ban on the same day.
+2. **What if a worse offense is convicted after its occasion was used for a ban?** It adds nothing.
+   The occasion has been counted, and is used up as a whole.
+3. **Do bans that overlap run one after the other?** No. Each starts on the day it was decided.
+4. **Does a license come back by itself when a ban ends?** No. It takes a reinstatement.
+5. **What does a course do?** It takes points off the offenses that happened before its day, even
+   those convicted later. It can't bank credit, or undo a limit that was reached before its day.
+6. **What makes a ban a repeat?** Another ban that started within `repeat_months` before it, even
+   if the later ban is for older offenses.
+
+## Rules that must always hold
+1. A driver is banned exactly when convicted offenses within one counting window reach the limit
+   that applied to that driver. Both the window and the limit go by when the offenses happened.
+2. A ban starts on the day it was decided. A late conviction never changes an earlier day's answer.
+3. Points used to impose one ban never count toward another.
+4. Several offenses on one occasion count only as the most serious.
+5. Nobody is shown as licensed during a ban, or after it until they're reinstated.
+6. A repeat ban is never shorter than a first, and a new driver's limit is never looser.
+7. The order in which records are entered makes no difference.
