@@ -1,0 +1,105 @@
+import ./helpers { date, occasion, sample_policy, ticket, veteran }
+import ./policy { Window }
+
+// Describes each ban that the driver ever gets.
+fn outcome(driver: Driver, rules: Policy = sample_policy()) -> List<Text> {
+  imposed(rules, driver, date("9999-12-31"))
+    .map(ban => "{ban.starts}: {ban.months} months for {ban.count.points}")
+}
+
+test "a ban starts with the conviction that reaches the limit, whichever offense came last" {
+  driver = veteran([ticket("2020-01-01", 6, "2021-03-01"), ticket("2020-06-01", 6, "2020-07-01")])
+  expect outcome(driver) == ["2021-03-01: 6 months for 12"]
+  expect imposed(sample_policy(), driver, date("2021-02-28")).is_empty()
+}
+
+test "one point short, or a pending case, brings no ban" {
+  first = ticket("2020-01-01", 6, "2020-02-01")
+  expect outcome(veteran([first, ticket("2020-06-01", 5, "2020-07-01")])).is_empty()
+  expect outcome(veteran([first, ticket("2020-06-01", 6, "")])).is_empty()
+}
+
+test "the window goes by the offenses, even if the points expired before the conviction" {
+  first = ticket("2020-01-01", 6, "2022-12-01")
+  expect outcome(veteran([first, ticket("2022-12-31", 6, "2027-01-01")]))
+    == ["2027-01-01: 6 months for 12"]
+  expect outcome(veteran([first, ticket("2023-01-01", 6, "2023-01-02")])).is_empty()
+}
+
+test "the new driver's limit goes by the last offense, and not by its conviction" {
+  first = ticket("2000-06-01", 3, "2000-07-01")
+  expect outcome(veteran([first, ticket("2001-12-31", 3, "2002-08-01")]))
+    == ["2002-08-01: 6 months for 6"]
+  expect outcome(veteran([first, ticket("2002-01-01", 3, "2002-08-01")])).is_empty()
+}
+
+test "a late conviction can't reuse the points of an earlier ban" {
+  driver = veteran([
+    ticket("2020-01-01", 6, "2020-02-01"),
+    ticket("2020-02-01", 6, "2021-01-01"),
+    ticket("2020-03-01", 6, "2020-04-01"),
+  ])
+  expect outcome(driver) == ["2020-04-01: 6 months for 12"]
+  expect outcome(veteran(driver.occasions + [ticket("2022-01-01", 6, "2022-02-01")]))
+    == ["2020-04-01: 6 months for 12", "2022-02-01: 12 months for 12"]
+}
+
+test "an occasion that a ban used never counts again" {
+  driver = veteran([
+    occasion("2020-01-01", [(6, "2020-02-01"), (24, "2021-01-01")]),
+    ticket("2020-03-01", 6, "2020-04-01"),
+  ])
+  expect outcome(driver) == ["2020-04-01: 6 months for 12"]
+}
+
+test "convictions on one day can bring two bans" {
+  tickets = [1, 2, 3, 4, 5].map(month => ticket("2020-0{month}-01", 6, "2020-09-01"))
+  expect outcome(veteran(tickets))
+    == ["2020-09-01: 6 months for 12", "2020-09-01: 12 months for 12"]
+}
+
+test "bans grow longer while the earlier ones are recent" {
+  days = ["2010-01-01", "2011-01-01", "2012-12-31", "2014-01-01", "2017-01-01"]
+  driver = veteran(days.map(day => ticket(day, 12, day)))
+  lengths = imposed(sample_policy(), driver, date("2020-01-01")).map(ban => ban.months)
+  expect lengths == [6, 12, 24, 12, 6]
+
+  unforgiving = Policy { ..sample_policy(), repeat_months: none }
+  expect imposed(unforgiving, driver, date("2020-01-01")).map(ban => ban.months)
+    == [6, 12, 24, 24, 24]
+}
+
+test "a course helps only if it is taken by the day of the offense that reaches the limit" {
+  tickets = [ticket("2020-01-01", 6, "2020-09-01"), ticket("2020-03-01", 6, "2020-09-01")]
+  expect outcome(veteran(copy tickets[..], ["2020-03-01"])).is_empty()
+  expect outcome(veteran(copy tickets[..], ["2020-03-02"])) == ["2020-09-01: 6 months for 12"]
+}
+
+test "a course that was counted in one ban gives no credit against another" {
+  driver = veteran(
+    [
+      ticket("2020-01-01", 6, "2020-01-01"),
+      ticket("2020-01-15", 6, "2021-01-01"),
+      ticket("2020-03-01", 9, "2020-03-01"),
+      ticket("2021-06-01", 6, "2021-06-01"),
+    ],
+    ["2020-02-01"],
+  )
+  expect outcome(driver) == ["2020-03-01: 6 months for 12", "2021-06-01: 12 months for 12"]
+}
+
+test "any window can bring a ban, and the longest that reached its limit is used up" {
+  rules = Policy {
+    ..sample_policy(),
+    windows: [
+      Window { months: 12, limit: 4, new_driver_limit: 4 },
+      Window { months: 36, limit: 8, new_driver_limit: 8 },
+    ],
+  }
+
+  last = ticket("2022-01-01", 5, "2022-01-01")
+  expect outcome(veteran([ticket("2020-01-01", 2, "2020-01-01"), last]), rules)
+    == ["2022-01-01: 6 months for 5"]
+  expect outcome(veteran([ticket("2020-01-01", 3, "2020-01-01"), last]), rules)
+    == ["2022-01-01: 6 months for 8"]
+}
