@@ -1,0 +1,49 @@
+// Whether a driver may drive on a given day.
+import time { Date }
+import ./bans { Ban }
+import ./calendar
+import ./history { Driver }
+
+pub type License =
+  | valid
+  | not_yet_issued
+  | banned(ends: Date?)  // There's no end if it would be after the year 9999.
+  | awaiting_reinstatement(since: Date)
+
+// Returns the state of the license on `today`, given the bans that have started by then.
+pub fn status(driver: Driver, started: [Ban], today: Date) -> License {
+  claim (result is :valid)
+    == (driver.licensed <= today and every ban in started {
+      any day in driver.reinstatements + [driver.licensed] {
+        calendar.whole_months(ban.starts, day) >= ban.months and day <= today
+      }
+    })
+
+  // Nobody is licensed during a ban.
+  claim every ban in started {
+    if calendar.whole_months(ban.starts, today) < ban.months { result is :banned(_) }
+  }
+
+  in_force = started.filter(ban => not is_lifted(ban, driver, today))
+  if in_force.any(ban => ban.ends() is none) { return :banned(none) }
+  last_end = in_force.filter_map(ban => ban.ends()).max()
+  if last_end is some(end) and today < end { return :banned(end) }
+  if today < driver.licensed { return :not_yet_issued }
+  if last_end is some(end) { :awaiting_reinstatement(end) } else { :valid }
+}
+
+// A first license also lifts a ban, for someone who was banned before they ever had one.
+fn is_lifted(ban: Ban, driver: Driver, today: Date) -> Bool {
+  (driver.reinstatements + [driver.licensed]).any(
+    day => calendar.has_ended(ban.starts, ban.months, day) and day <= today
+  )
+}
+
+// Returns the reinstatements up to `today` that fell during a ban, and so restored nothing.
+pub fn premature_reinstatements(driver: Driver, started: [Ban], today: Date) -> List<Date> {
+  driver.reinstatements
+    .filter(
+      day => day <= today and started.any(ban => calendar.covers(ban.starts, ban.months, day))
+    )
+    .sorted()
+}
