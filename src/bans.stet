@@ -26,6 +26,11 @@ pub fn imposed(rules: Policy, driver: Driver, today: Date) -> List<Ban> {
   bans
 }
 
+// Returns the count that calls for a further ban on `day`, if there is one.
+pub fn due(rules: Policy, driver: Driver, bans: [Ban], day: Date) -> Count? {
+  first_breach(rules, driver.licensed, unused_entries(rules, driver, bans, day))
+}
+
 // Returns the entries as they're known on `day`, without those that `bans` have used up.
 pub fn unused_entries(rules: Policy, driver: Driver, bans: [Ban], day: Date) -> List<Entry> {
   var used = Set<counting.Source>()

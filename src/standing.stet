@@ -1,0 +1,100 @@
+// The library's main call: where a driver stands on a given day.
+import time { Date }
+import ./bans { Ban }
+import ./calendar
+import ./counting { Count }
+import ./history { Driver, Occasion, Offense }
+import ./license { License }
+import ./policy { Points, Policy }
+
+// The points fall by `points` at the start of `day`.
+pub data Expiration { day: Date, points: Int }
+
+// The live points in one counting window, and how they'll fall if nothing else happens.
+pub data Balance { count: Count, expirations: List<Expiration> }
+
+// An offense that has happened, and hasn't been convicted yet.
+pub data Pending { day: Date, offense: Offense }
+
+pub data Standing {
+  license: License,
+  bans: List<Ban>,               // Oldest first.
+  balances: List<Balance>,       // One for each of the policy's windows, with the longest first.
+  points_to_ban: Int,            // The fewest points with which an offense today would bring a ban.
+  lightest_ban_ticket: Points?,  // The least in the schedule that would. None if nothing would.
+  pending: List<Pending>,        // Oldest first.
+  pending_would_ban: Bool,       // Whether a ban follows if all of those are convicted.
+  premature_reinstatements: List<Date>,
+}
+
+// Returns the balance of the longest window, which has all of the driver's live points.
+pub fn Standing.live(self) -> read Balance { @balances[0] }
+
+// Works out where a driver stands at the end of `today`. Anything later is ignored.
+pub fn assess(rules: Policy, driver: Driver, today: Date) -> Standing {
+  started = bans.imposed(rules, driver, today)
+  record = bans.unused_entries(rules, driver, started, today)
+  balances = rules.windows.sorted_by(window => -window.months).map(window => {
+    count = counting.count(rules, driver.licensed, record, window, today)
+    Balance { expirations: expirations(rules, driver.licensed, count), count }
+  })
+
+  points_to_ban = balances.map(balance => balance.count.limit - balance.count.points).min()
+    else panic("a policy has a window")
+  if_convicted = with_pending_convicted(driver, today)
+
+  Standing {
+    license: license.status(driver, started, today),
+    balances,
+    points_to_ban,
+    lightest_ban_ticket: rules.schedule.values().filter(points => points >= points_to_ban).min(),
+    pending: pending(driver, today),
+    pending_would_ban: bans.due(rules, if_convicted, started, today) is not none,
+    premature_reinstatements: license.premature_reinstatements(driver, started, today),
+    bans: started,
+  }
+}
+
+// Counts again on each day that an entry leaves the window. An offense's own points wouldn't do,
+// since a course may have taken some of them off already.
+fn expirations(rules: Policy, licensed: Date, live: Count) -> List<Expiration> {
+  var upcoming = List<Expiration>(), points = live.points
+  for entry in live.entries {
+    day = calendar.period_end(entry.day, live.window.months) else break
+    left = counting.count(rules, licensed, live.entries, live.window, day).points
+    if left < points { upcoming.push(Expiration { day, points: points - left }) }
+    points = left
+  }
+
+  upcoming
+}
+
+fn is_pending(offense: Offense, happened: Date, today: Date) -> Bool {
+  happened <= today and not offense.is_convicted_by(today)
+}
+
+fn pending(driver: Driver, today: Date) -> List<Pending> {
+  var cases = List<Pending>()
+  for occasion in driver.occasions {
+    for offense in occasion.offenses {
+      if is_pending(offense, occasion.day, today) {
+        cases.push(Pending { day: occasion.day, offense })
+      }
+    }
+  }
+
+  cases.sorted_by(each_case => (each_case.day, each_case.offense.ticket[..]))
+}
+
+// Every occasion keeps its position, since that's how a ban names those that it used.
+fn with_pending_convicted(driver: Driver, today: Date) -> Driver {
+  occasions = driver.occasions.map(occasion => Occasion {
+    day: occasion.day,
+    offenses: occasion.offenses.map(offense => Offense {
+      ..offense,
+      convicted: if is_pending(offense, occasion.day, today) { today } else { offense.convicted },
+    }),
+  })
+
+  Driver { ..driver, occasions }
+}

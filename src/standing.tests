@@ -1,0 +1,72 @@
+import ./helpers { date, occasion, sample_policy, ticket, veteran }
+import ./policy { Window }
+
+fn standing_on(driver: Driver, day: Str) -> Standing { assess(sample_policy(), driver, date(day)) }
+
+fn upcoming(balance: Balance) -> List<Text> {
+  balance.expirations.map(expiration => "{expiration.day}: {expiration.points}")
+}
+
+test "a driver is one ticket from a ban if the schedule has one that's heavy enough" {
+  driver = veteran([ticket("2020-01-01", 6, "2020-02-01"), ticket("2020-03-01", 4, "2020-04-01")])
+  expect standing_on(driver, "2020-01-31").lightest_ban_ticket is none
+  expect standing_on(driver, "2020-02-01").lightest_ban_ticket == 6
+  expect standing_on(driver, "2020-04-01").lightest_ban_ticket == 3
+  expect standing_on(driver, "2020-04-01").points_to_ban == 2
+}
+
+test "a new driver's margin grows when the period ends" {
+  driver = veteran([ticket("2001-01-01", 3, "2001-02-01")])
+  expect standing_on(driver, "2001-12-31").points_to_ban == 3
+  expect standing_on(driver, "2002-01-01").points_to_ban == 9
+}
+
+test "points that a ban used are no longer live, and the later ones are" {
+  driver = veteran([1, 2, 3].map(month => ticket("2020-0{month}-01", 6, "2020-09-01")))
+  standing = standing_on(driver, "2020-09-01")
+  expect standing.live().count.points == 6
+  expect upcoming(standing.live()) == ["2023-03-01: 6"]
+}
+
+test "expirations join those of one day, and leave out what a course took off" {
+  driver = veteran(
+    [
+      ticket("2020-01-01", 3, "2020-06-01"),
+      ticket("2020-01-01", 2, "2020-06-01"),
+      ticket("2020-02-01", 2, "2020-06-01"),
+      ticket("2020-05-01", 6, "2020-06-01"),
+    ],
+    ["2020-03-01", "2021-01-01"],
+  )
+  expect upcoming(standing_on(driver, "2020-06-01").live()) == ["2023-01-01: 4", "2023-05-01: 6"]
+}
+
+test "the tightest window sets the margin, and the longest has the live points" {
+  rules = Policy {
+    ..sample_policy(),
+    windows: [
+      Window { months: 12, limit: 4, new_driver_limit: 4 },
+      Window { months: 36, limit: 8, new_driver_limit: 8 },
+    ],
+  }
+
+  driver = veteran([ticket("2020-01-01", 2, "2020-01-01"), ticket("2022-01-01", 3, "2022-01-01")])
+  standing = assess(rules, driver, date("2022-02-01"))
+  expect standing.live().count.points == 5 and standing.points_to_ban == 1
+  expect upcoming(standing.balances[1]) == ["2023-01-01: 3"]
+}
+
+test "a pending case can threaten a ban even when no points are live" {
+  driver = veteran([ticket("2020-01-01", 6, "2020-02-01"), ticket("2020-03-01", 6, "")])
+  expect standing_on(driver, "2020-02-29").pending.is_empty()
+  expect not standing_on(driver, "2020-02-29").pending_would_ban
+
+  late = standing_on(driver, "2024-01-01")
+  expect late.live().count.points == 0 and late.pending.size == 1 and late.pending_would_ban
+}
+
+test "a pending case is no threat if its occasion already counts for as much" {
+  standing =
+    standing_on(veteran([occasion("2020-01-01", [(6, "2020-02-01"), (6, "")])]), "2020-03-01")
+  expect standing.pending.size == 1 and not standing.pending_would_ban
+}
