@@ -1,0 +1,85 @@
+import ./helpers { date, sample_policy }
+
+const header = "driver,event,date,ticket,code,occasion\n"
+const ann = "Ann,licensed,2000-01-01,,,\nAnn,offense,2020-01-01,T1,speeding,stop\n"
+
+// Returns why these rows are refused when they follow Ann's, and so begin on line 4.
+fn refusal(rows: Str) -> Text {
+  _ = parse(sample_policy(), "{header}{ann}{rows}") catch e { return "{e}" }
+  "accepted"
+}
+
+test "rows are gathered by driver and occasion, in whatever order they come" {
+  rows = """
+    Bo,conviction,2020-05-01,T1,,
+    Bo,offense,2020-01-01,T1,phone,stop
+    Bo,offense,2020-01-01,T2,parking,
+    ,,,,,
+    Bo,reinstatement,2021-01-01,,,
+    Bo , offense , 2020-01-01 , T3 , speeding , stop
+    Bo,course,2020-06-01, , ,
+    Bo,licensed,2019-01-01,,,
+    """
+  drivers = parse(sample_policy(), "{header}{rows}\n{ann}")
+  expect drivers.map(driver => driver.name) == ["Ann", "Bo"]
+  expect drivers[0].occasions[0].offenses == [Offense { ticket: "T1", code: "speeding", points: 3 }]
+  expect drivers[1] == Driver {
+    name: "Bo",
+    licensed: date("2019-01-01"),
+    occasions: [
+      Occasion {
+        day: date("2020-01-01"),
+        offenses: [
+          Offense { ticket: "T1", code: "phone", points: 6, convicted: date("2020-05-01") },
+          Offense { ticket: "T3", code: "speeding", points: 3 },
+        ],
+      },
+      Occasion {
+        day: date("2020-01-01"),
+        offenses: [Offense { ticket: "T2", code: "parking", points: 0 }],
+      },
+    ],
+    courses: [date("2020-06-01")],
+    reinstatements: [date("2021-01-01")],
+  }
+}
+
+test "a row that can't be right is refused, with its line" {
+  cases: List<(Str, Int, Problem)> = [
+    (",licensed,2000-01-01,,,", 4, :no_driver),
+    ("ann,course,2020-01-01,,,", 4, :not_licensed),
+    ("Ann,licensed,2021-01-01,,,", 4, :licensed_twice),
+    ("Ann,offense,2020-01-01,,phone,", 4, :no_ticket),
+    ("Ann,conviction,2020-01-01,,,", 4, :no_ticket),
+    ("Ann,offense,2020-01-01,T2,,", 4, :no_code),
+    ("Ann,conviction,2020-02-01,T1,phone,", 4, :stray_offense_cell),
+    ("Ann,conviction,2020-02-01,T1,,stop", 4, :stray_offense_cell),
+    ("Ann,course,2020-02-01,T1,,", 4, :stray_ticket),
+    ("Ann,offense,2020-01-01,T2,racing,", 4, :unknown_code),
+    ("Ann,offense,2020-02-01,T1,phone,", 4, :ticket_reused),
+    ("Ann,offense,2020-01-02,T2,phone,stop", 4, :occasion_on_two_days),
+    ("Ann,conviction,2020-02-01,T2,,", 4, :unknown_ticket),
+    ("Ann,conviction,2020-01-01,T1,,\nAnn,conviction,2020-03-01,T1,,", 5, :convicted_twice),
+    ("Ann,conviction,2019-12-31,T1,,", 4, :convicted_too_early),
+    ("Ann,course,2020-02-01,,,\n\nAnn,course,2020-02-01,,,", 6, :course_repeated),
+  ]
+  for (rows, line, problem) in cases { expect refusal(rows) == "line {line}: {problem.message}" }
+}
+
+test "a cell that can't be read is refused, with its line" {
+  expect refusal("Ann,course,2021-02-29,,,")
+    == "date: must be a date, such as 2026-01-02, on line 4"
+  expect refusal("Ann,pardon,2021-02-01,,,")
+    == "event: must be one of the allowed values "
+      + "(licensed, offense, conviction, course, reinstatement), on line 4"
+  expect parse(sample_policy(), "{header}Ann,course") fails csv.ParseError {
+    line: 2,
+    kind: :wrong_cell_count,
+  }
+}
+
+test "a file needs every column, even if it has no rows" {
+  expect parse(sample_policy(), header).is_empty()
+  expect parse(sample_policy(), "") fails InvalidRecord { problem: :missing_column, .. }
+  expect parse(sample_policy(), "name,age\n") fails InvalidRecord { problem: :missing_column, .. }
+}
