@@ -1,0 +1,65 @@
+// These tests run the real main on a simulated machine, with the files in example/.
+import random
+import server/scenarios { CommandResult, run_command, write_file }
+
+const example_policy: Str = embed "../example/policy.json"
+const example_records: Str = embed "../example/records.csv"
+
+fn with_tool(scene: fn()) {
+  files = [("policy", example_policy), ("records", example_records)]
+  scenarios.run(main, autostart: false, files: files.map(x => (x.0, x.1.bytes)), scene)
+}
+
+const fleet_report = """
+  Licensed on 2027-01-06: 3 of 5
+
+  Driver  License                          Points  To ban  One ticket away  Pending       Next expiration
+  Carla   banned until 2027-10-15               3       9  no               -             3 on 2029-08-21
+  Dev     not reinstated since 2026-12-01       0      12  no               -             -
+  Amara   licensed                             10       2  yes, 3+ points   -             6 on 2027-03-10
+  Ben     licensed                              3       3  yes, 3+ points   1, would ban  3 on 2029-05-04
+  Elif    licensed                              2      10  no               -             2 on 2028-02-14
+
+  """
+
+test "the fleet's report" with scenarios {
+  with_tool(() => {
+    expect run_command("policy records --on 2027-01-06") == CommandResult { stdout: fleet_report }
+  })
+}
+
+test "the order of the rows makes no difference" (seed: u64) {
+  var lines = example_records.lines(), rng = random.new(seed)
+  rng.shuffle(edit lines[1..])
+  rules = policy.parse(example_policy)
+  today = Date { year: 2027, month: 1, day: 6 }
+  expect report.fleet(rules, records.parse(rules, lines.join("\n")), today) == fleet_report
+}
+
+test "a damaged file is read or refused, and never panics" (position: u16, new_byte: u8?) {
+  var bytes = copy example_records.bytes
+  index = Int(position) % bytes.size
+  if new_byte is some(byte) { bytes[index] = byte } else { bytes.truncate(index) }
+  rules = policy.parse(example_policy)
+  drivers = records.parse(rules, bytes.utf8_lossy()) catch _ { return }
+  expect report.fleet(rules, drivers, Date { year: 2027, month: 1, day: 6 }).starts_with("Licensed")
+}
+
+test "bad input prints no report, and says what's wrong" with scenarios {
+  with_tool(() => {
+    write_file("bad", "{example_records}Elif,conviction,2026-01-01,E2,,\n")
+    expect run_command("policy bad") == CommandResult {
+      exit_code: 1,
+      stderr: "points: in the records: line 33: this driver has no offense with this ticket\n",
+    }
+
+    expect run_command("records records") == CommandResult {
+      exit_code: 1,
+      stderr: "points: in the policy: must be JSON, but has a syntax error at byte 0\n",
+    }
+
+    expect run_command("policy x")
+      == CommandResult { exit_code: 2, stderr: "points: \"x\": no such file or folder\n" }
+    expect run_command("policy records --on 2027-02-29").exit_code == 2
+  })
+}

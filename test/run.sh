@@ -1,0 +1,45 @@
+#!/bin/sh
+# Runs the built program, $PROGRAM, on the real clock and on a large fleet.
+set -eu
+
+cat > policy.json <<'END'
+{
+  "schedule": {"speeding": 3},
+  "windows": [{"months": 36, "limit": 12, "new_driver_limit": 6}],
+  "new_driver_months": 24,
+  "ban_months": [6, 12, 24]
+}
+END
+header=driver,event,date,ticket,code,occasion
+
+# Today is the local date. These zones are 25 hours apart, so one of them differs from UTC.
+echo "$header" > empty.csv
+for zone in EAST-14 WEST+11; do
+  before=$(TZ=$zone date +%F)
+  TZ=$zone "$PROGRAM" policy.json empty.csv > out
+  after=$(TZ=$zone date +%F)
+  grep -qx -e "Licensed on $before: 0 of 0" -e "Licensed on $after: 0 of 0" out
+done
+
+# 50,000 drivers have a ticket a month for up to 4 months, and the fourth brings a ban.
+# One more driver has 2,000 tickets, and so 500 bans.
+awk -v header="$header" 'BEGIN {
+  print header
+  for (driver = 0; driver < 50000; driver++) {
+    printf "D%d,licensed,2000-01-01,,,\n", driver
+    for (month = 1; month <= driver % 5; month++) {
+      printf "D%d,conviction,2026-%02d-01,T%d,,\n", driver, 12 - month, month
+      printf "D%d,offense,2026-%02d-01,T%d,speeding,\n", driver, month, month
+    }
+  }
+  print "Worst,licensed,1970-01-01,,,"
+  for (ticket = 0; ticket < 2000; ticket++) {
+    day = sprintf("%d-%02d-%02d", 1980 + int(ticket / 48), 1 + int(ticket / 4) % 12, 1 + ticket % 4)
+    printf "Worst,offense,%s,T%d,speeding,\nWorst,conviction,%s,T%d,,\n", day, ticket, day, ticket
+  }
+}' > fleet.csv
+"$PROGRAM" policy.json fleet.csv --on 2027-01-06 > out
+grep -qx 'Licensed on 2027-01-06: 40000 of 50001' out
+test "$(grep -c 'banned until 2027-05-01' out)" = 10000
+test "$(grep -c 'yes, 3+ points' out)" = 10000
+grep -q '^Worst  *not reinstated since 2023-08-04 ' out
