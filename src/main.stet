@@ -1,4 +1,4 @@
-// points POLICY RECORDS [--on DATE]
+// points POLICY RECORDS [--on DATE] [--driver NAME]
 //
 // Reads the files and the clock, and prints what the library works out from them.
 import cli
@@ -15,9 +15,12 @@ data Options {
   policy: cli.File,   // the point schedule, counting windows and ban lengths, as JSON
   records: cli.File,  // the licenses, offenses, convictions, courses and reinstatements, as CSV
   on: Date?,          // report as of this day, such as 2027-01-06, and not today
+  driver: Text?,      // show this driver in full, with each ban and expiration
 }
 
-Options is cli.Cli { policy as "POLICY", records as "RECORDS", on as "--on DATE" }
+Options is cli.Cli {
+  policy as "POLICY", records as "RECORDS", on as "--on DATE", driver as "--driver NAME"
+}
 
 // Each case holds the message for the user.
 type Failure = invalid_input(Text) | unavailable(Text)
@@ -39,7 +42,11 @@ fn make_report(options: Options) -> Text {
     fail Failure.invalid_input("in the records: {e}")
   }
 
-  report.fleet(rules, drivers, options.on else local_today())
+  today = options.on else local_today()
+  name = options.driver else return report.fleet(rules, drivers, today)
+  driver = drivers.first_where(driver => driver.name == name)
+    else fail Failure.invalid_input("the records have no driver named {name}")
+  report.statement(rules, driver, today)
 }
 
 fn report_error(exit_code: u8, message: Str) -> u8 {

@@ -63,3 +63,51 @@ test "bad input prints no report, and says what's wrong" with scenarios {
     expect run_command("policy records --on 2027-02-29").exit_code == 2
   })
 }
+
+fn statement_of(name: Str, day: Str = "2027-01-06") -> Text {
+  run_command("policy records --on {day} --driver {name}").stdout
+}
+
+test "a statement shows the points that each ban used, and what's left" with scenarios {
+  expected = """
+    Carla on 2027-01-06: banned until 2027-10-15
+    Points to a ban: 9. One ticket away: no.
+
+    Live points in 36 months: 3, limit 12
+      2026-08-21  +3  C5 speeding
+    Upcoming expirations
+      2029-08-21  -3
+
+    Banned from 2024-08-30 until 2025-02-28 (6 months)
+    Points used in 36 months: 12, limit 12
+      2023-10-05  +6  C1 phone
+      2024-01-22  +6  C2 phone
+
+    Banned from 2026-10-15 until 2027-10-15 (12 months)
+    Points used in 36 months: 12, limit 12
+      2025-06-12  +6  C3 phone
+      2026-04-07  +6  C4 phone
+
+    """
+  with_tool(() => { expect statement_of("Carla") == expected })
+}
+
+test "a statement explains occasions, courses, pending cases and reinstatements" with scenarios {
+  with_tool(() => {
+    expect statement_of("Amara").contains("\n  2024-03-10  +6  A1 phone, A2 speeding\n")
+    expect statement_of("Elif").contains("\n  2025-07-12  course, up to 2 off\n")
+    expect statement_of("Ben")
+      .ends_with("would bring a ban if convicted\n  2026-11-30  B2 speeding, 3 points\n")
+    expect statement_of("Ben", "2026-02-15").starts_with("Ben on 2026-02-15: not yet licensed\n")
+    expect statement_of("Dev").contains("The reinstatement on 2026-11-02 fell during a ban")
+    expect run_command("policy records --driver Zed")
+      == CommandResult { exit_code: 1, stderr: "points: the records have no driver named Zed\n" }
+  })
+}
+
+test "a ticket's name can't send control characters to the terminal" with scenarios {
+  with_tool(() => {
+    write_file("records", example_records.replace("B1", "B\u{1b}[2J"))
+    expect statement_of("Ben").contains("B\u{fffd}[2J speeding")
+  })
+}

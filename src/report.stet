@@ -1,10 +1,13 @@
 // Puts drivers' standings into words.
+import printf
 import time { Date }
 import unicode
+import ./bans { Ban }
+import ./counting { Entry }
 import ./history { Driver }
 import ./license { License }
 import ./policy { Policy }
-import ./standing { Standing }
+import ./standing { Balance, Standing }
 
 // A table of all the drivers. Those who can't drive come first, and then those nearest to a ban.
 pub fn fleet(rules: Policy, drivers: [Driver], today: Date) -> Text {
@@ -33,6 +36,73 @@ fn fleet_row(name: Str, found: Standing) -> List<Text> {
     found.live().expirations.first().map(next => "{next.points} on {next.day}") else "-",
   ]
 }
+
+// One driver in full: what's live, when it expires, and what each ban was for.
+pub fn statement(rules: Policy, driver: Driver, today: Date) -> Text {
+  found = standing.assess(rules, driver, today)
+  var lines: List<Text> = [
+    "{driver.name} on {today}: {describe_license(found.license)}",
+    "Points to a ban: {found.points_to_ban}. One ticket away: {describe_risk(found)}.",
+  ]
+  for day in found.premature_reinstatements {
+    lines.push("The reinstatement on {day} fell during a ban, and has no effect.")
+  }
+
+  for balance in found.balances { lines += balance_section(driver, balance, today) }
+  lines += pending_section(found)
+  for ban in found.bans { lines += ban_section(driver, ban) }
+
+  // Names, tickets and codes come from the files.
+  lines.map(line => "{printf.replace_control_chars(line)}\n").join("")
+}
+
+fn balance_section(driver: Driver, balance: Balance, today: Date) -> List<Text> {
+  count = balance.count
+  var lines: List<Text> = [
+    "",
+    "Live points in {describe_months(count.window.months)}: {count.points}, limit {count.limit}",
+  ]
+  lines += count.entries.map(entry => entry_line(driver, entry, today))
+  if not balance.expirations.is_empty() { lines.push("Upcoming expirations") }
+  lines + balance.expirations.map(next => "  {next.day}  -{next.points}")
+}
+
+fn pending_section(found: Standing) -> List<Text> {
+  if found.pending.is_empty() { return [] }
+  warning = if found.pending_would_ban { ", which would bring a ban if convicted" } else { "" }
+  var lines: List<Text> = ["", "Pending cases{warning}"]
+  for pending in found.pending {
+    offense = pending.offense
+    worth = Int(offense.points).with_noun("point", "points")
+    lines.push("  {pending.day}  {offense.ticket} {offense.code}, {worth}")
+  }
+
+  lines
+}
+
+fn ban_section(driver: Driver, ban: Ban) -> List<Text> {
+  count = ban.count
+  heading: List<Text> = [
+    "",
+    "Banned from {ban.starts} until {describe_end(ban.ends())} ({describe_months(ban.months)})",
+    "Points used in {describe_months(count.window.months)}: {count.points}, limit {count.limit}",
+  ]
+  heading + count.entries.map(entry => entry_line(driver, entry, ban.starts))
+}
+
+// An occasion's line names all of its offenses that had been convicted by `known_by`.
+fn entry_line(driver: Driver, entry: Entry, known_by: Date) -> Text {
+  match entry.source {
+    :course(_) => "  {entry.day}  course, up to {entry.points} off"
+    :occasion(at) => {
+      convicted = driver.occasions[at].offenses.filter(offense => offense.is_convicted_by(known_by))
+      names = convicted.map(offense => "{offense.ticket} {offense.code}").sorted()
+      "  {entry.day}  +{entry.points}  {names.join(", ")}"
+    }
+  }
+}
+
+fn describe_months(months: Int) -> Text { months.with_noun("month", "months") }
 
 fn describe_license(state: License) -> Text {
   match state {
