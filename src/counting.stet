@@ -17,6 +17,27 @@ pub fn Count.reaches_limit(self) -> Bool { @points >= @limit }
 
 // Returns the driver's courses, and the occasions that carry points by `known_by`, oldest first.
 pub fn entries(rules: Policy, driver: Driver, known_by: Date) -> List<Entry> {
+  claim every entry in result { is_entry(rules, driver, known_by, entry) }
+
+  // Nothing is left out or listed twice.
+  claim every at, occasion in driver.occasions {
+    if occasion.points_on(known_by) > 0 {
+      any entry in result { entry.source == :occasion(at) }
+    }
+  }
+
+  claim every at in 0..driver.courses.size {
+    if rules.course_points > 0 {
+      any entry in result { entry.source == :course(at) }
+    }
+  }
+
+  claim every i in 0..result.size {
+    every j in 0..i {
+      result[j].source != result[i].source and result[j].day <= result[i].day
+    }
+  }
+
   courses = List.filled_by(driver.courses.size, at => Entry {
     day: driver.courses[at],
     source: :course(at),
@@ -33,6 +54,44 @@ pub fn entries(rules: Policy, driver: Driver, known_by: Date) -> List<Entry> {
   (courses + occasions).filter(entry => entry.points > 0).sorted_by(entry => entry.day)
 }
 
+// Whether an entry is true to the driver's history, as it's known on `known_by`.
+pub spec fn is_entry(rules: Policy, driver: Driver, known_by: Date, entry: Entry) -> Bool {
+  entry.points > 0 and match entry.source {
+    :course(at) => 0 <= at < driver.courses.size
+      and entry.day == driver.courses[at]
+      and entry.points == rules.course_points
+    :occasion(at) => 0 <= at < driver.occasions.size
+      and entry.day == driver.occasions[at].day
+      and entry.points == driver.occasions[at].points_on(known_by)
+  }
+}
+
+pub spec fn is_within(day: Date, months: Int, last_day: Date) -> Bool {
+  day <= last_day and calendar.whole_months(day, last_day) < months
+}
+
+// The points of the occasions within a window, before any course.
+pub spec fn earned(record: [Entry], months: Int, last_day: Date) -> Int {
+  record.sum(entry => if entry.source is :occasion(_) and is_within(entry.day, months, last_day) {
+    Int(entry.points)
+  } else {
+    0
+  })
+}
+
+// The points within a window, after each course has taken off what it can.
+pub spec fn total(record: [Entry], months: Int, last_day: Date) -> Int {
+  claim 0 <= result <= earned(record, months, last_day)
+  claim if record.all(entry => entry.source is :occasion(_)) {
+    result == earned(record, months, last_day)
+  }
+
+  last = record.last() else return 0
+  before = total(record[..record.size - 1], months, last_day)
+  if not is_within(last.day, months, last_day) { return before }
+  if last.source is :occasion(_) { before + last.points } else { max(before - last.points, 0) }
+}
+
 // Counts the window that ends on `last_day`. The entries have to be oldest first.
 pub fn count(
   rules: Policy,
@@ -41,8 +100,37 @@ pub fn count(
   window: Window,
   last_day: Date,
 ) -> Count {
+  claim result.window == window and result.last_day == last_day
+  claim result.limit == rules.limit(window, licensed, last_day)
+  claim result.points == total(record, window.months, last_day)
+  claim every entry in result.entries {
+    record.has(entry) and is_within(entry.day, window.months, last_day)
+  }
+
+  // The entries account for all of the points, so a ban that uses them up leaves none behind.
+  claim every entry in record {
+    if entry.source is :occasion(_)
+        and entry.points > 0
+        and is_within(entry.day, window.months, last_day) {
+      result.entries.has(entry)
+    }
+  }
+
   var points = 0, counted = List<Entry>()
-  for entry in record {
+  for at, entry in record {
+    invariant points == total(record[..at], window.months, last_day)
+    invariant every kept in counted {
+      record.has(kept) and is_within(kept.day, window.months, last_day)
+    }
+
+    invariant every seen in record[..at] {
+      if seen.source is :occasion(_)
+          and seen.points > 0
+          and is_within(seen.day, window.months, last_day) {
+        counted.has(seen)
+      }
+    }
+
     if not calendar.covers(entry.day, window.months, last_day) { continue }
     before = points
     points = match entry.source {
