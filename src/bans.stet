@@ -13,14 +13,66 @@ pub fn Ban.ends(self) -> Date? { calendar.period_end(@starts, @months) }
 
 // Returns the bans that have started by `today`, oldest first.
 pub fn imposed(rules: Policy, driver: Driver, today: Date) -> List<Ban> {
+  // Nothing that one ban used counts toward another.
+  claim every at, ban in result {
+    every entry in ban.count.entries { not is_used(result[..at], entry.source) }
+  }
+
+  // Each ban was due, given those before it, on the day of a conviction.
+  claim every at, ban in result { due(rules, driver, result[..at], ban.starts) == ban.count }
+  claim every ban in result { ban.starts <= today and was_convicted_on(driver, ban.starts) }
+  claim every at, ban in result {
+    ban.months == rules.ban_length(recent_bans(rules, result[..at], ban.starts))
+  }
+
+  // No ban is missed or late. Once a day's bans have started, no more are due.
+  claim every day: Date {
+    if day <= today and was_convicted_on(driver, day) {
+      due(rules, driver, result.filter(ban => ban.starts <= day), day) is none
+    }
+  }
+
   var bans = List<Ban>()
-  for day in decision_days(driver, today) {
+  days = decision_days(driver, today)
+  for done, day in days {
+    invariant every at, ban in bans { due(rules, driver, bans[..at], ban.starts) == ban.count }
+    invariant every at, ban in bans {
+      every entry in ban.count.entries { not is_used(bans[..at], entry.source) }
+    }
+
+    invariant every at, ban in bans {
+      ban.months == rules.ban_length(recent_bans(rules, bans[..at], ban.starts))
+    }
+
+    invariant every ban in bans { days[..done].has(ban.starts) }
+    invariant every past in days[..done] {
+      due(rules, driver, bans.filter(ban => ban.starts <= past), past) is none
+    }
+
     // Several convictions on one day can hold enough points for more than one ban.
     loop {
-      count =
-        first_breach(rules, driver.licensed, unused_entries(rules, driver, bans, day)) else break
+      invariant every at, ban in bans { due(rules, driver, bans[..at], ban.starts) == ban.count }
+      invariant every at, ban in bans {
+        every entry in ban.count.entries { not is_used(bans[..at], entry.source) }
+      }
+
+      invariant every at, ban in bans {
+        ban.months == rules.ban_length(recent_bans(rules, bans[..at], ban.starts))
+      }
+
+      invariant every ban in bans { days[..done + 1].has(ban.starts) }
+      invariant every past in days[..done] {
+        due(rules, driver, bans.filter(ban => ban.starts <= past), past) is none
+      }
+
+      count = due(rules, driver, bans, day) else break
       bans.push(Ban { starts: day, months: rules.ban_length(recent_bans(rules, bans, day)), count })
     }
+
+    prove bans.filter(ban => ban.starts <= day) == bans
+    prove identical(bans.filter(ban => ban.starts <= day), bans)
+    prove due(rules, driver, bans, day) is none
+    prove due(rules, driver, bans.filter(ban => ban.starts <= day), day) is none
   }
 
   bans
@@ -28,34 +80,54 @@ pub fn imposed(rules: Policy, driver: Driver, today: Date) -> List<Ban> {
 
 // Returns the count that calls for a further ban on `day`, if there is one.
 pub fn due(rules: Policy, driver: Driver, bans: [Ban], day: Date) -> Count? {
+  claim if result is some(count) {
+    every entry in count.entries {
+      not is_used(bans, entry.source) and counting.is_entry(rules, driver, day, entry)
+    }
+  }
+
+  claim (result is none)
+    == is_clear(rules, driver.licensed, unused_entries(rules, driver, bans, day))
+  claim if result is some(count) {
+    is_breach(rules, driver.licensed, unused_entries(rules, driver, bans, day), count)
+  }
+
   first_breach(rules, driver.licensed, unused_entries(rules, driver, bans, day))
 }
 
 // Returns the entries as they're known on `day`, without those that `bans` have used up.
 pub fn unused_entries(rules: Policy, driver: Driver, bans: [Ban], day: Date) -> List<Entry> {
-  var used = Set<counting.Source>()
-  for ban in bans {
-    for entry in ban.count.entries { used.add(entry.source) }
-  }
+  claim result
+    == counting.entries(rules, driver, day).filter(entry => not is_used(bans, entry.source))
 
+  used = Set.of(bans.flat_map(ban => ban.count.entries.map(entry => entry.source)))
+  prove every source: counting.Source { used.has(source) == is_used(bans, source) }
   counting.entries(rules, driver, day).filter(entry => not used.has(entry.source))
 }
 
 // Returns the days up to `today` on which the driver was convicted, in order.
 fn decision_days(driver: Driver, today: Date) -> List<Date> {
-  var days = Set<Date>()
-  for occasion in driver.occasions {
-    for offense in occasion.offenses {
-      if offense.convicted is some(day) and day <= today { days.add(day) }
-    }
+  claim every day: Date {
+    result.has(day) == (day <= today and was_convicted_on(driver, day))
   }
 
-  days.keys().sorted()
+  claim every i in 0..result.size {
+    every j in 0..i { result[j] < result[i] }
+  }
+
+  days = driver.occasions.flat_map(
+    occasion => occasion.offenses.filter_map(offense => offense.convicted)
+  )
+  prove every day: Date { days.has(day) == was_convicted_on(driver, day) }
+  Set.of(days).keys().filter(day => day <= today).sorted()
 }
 
 // Returns the count at the earliest offense that reached a limit. If it reached the limits of
 // several windows, the longest is chosen, so that all the points behind the ban are used up.
 fn first_breach(rules: Policy, licensed: Date, record: [Entry]) -> Count? {
+  claim (result is none) == is_clear(rules, licensed, record)
+  claim if result is some(count) { is_breach(rules, licensed, record, count) }
+
   for entry in record {
     if entry.source is :course(_) { continue }
     counts = rules.windows.map(window => counting.count(rules, licensed, record, window, entry.day))
@@ -68,6 +140,55 @@ fn first_breach(rules: Policy, licensed: Date, record: [Entry]) -> Count? {
 
 // Counts the bans that make one on `day` a repeat.
 fn recent_bans(rules: Policy, bans: [Ban], day: Date) -> Size {
+  claim result == bans.count(
+    ban => not (rules.repeat_months is some(limit)
+      and calendar.whole_months(ban.starts, day) >= limit)
+  )
+
   months = rules.repeat_months else return bans.size
   bans.count(ban => not calendar.has_ended(ban.starts, months, day))
+}
+
+pub spec fn is_used(bans: [Ban], source: counting.Source) -> Bool {
+  any ban in bans {
+    any entry in ban.count.entries { entry.source == source }
+  }
+}
+
+pub spec fn was_convicted_on(driver: Driver, day: Date) -> Bool {
+  any occasion in driver.occasions {
+    any offense in occasion.offenses { offense.convicted == day }
+  }
+}
+
+// At each offense, every window is below the limit that applied on that day.
+pub spec fn is_clear(rules: Policy, licensed: Date, record: [Entry]) -> Bool {
+  every entry in record {
+    every window in rules.windows {
+      if entry.source is :occasion(_) {
+        counting.total(record, window.months, entry.day) < rules.limit(window, licensed, entry.day)
+      }
+    }
+  }
+}
+
+// The count ends at an offense, reaches the limit that applied on that day, and has all of the
+// occasions in its window.
+pub spec fn is_breach(rules: Policy, licensed: Date, record: [Entry], count: Count) -> Bool {
+  rules.windows.has(count.window)
+    and record.any(entry => entry.source is :occasion(_) and entry.day == count.last_day)
+    and count.limit == rules.limit(count.window, licensed, count.last_day)
+    and count.points == counting.total(record, count.window.months, count.last_day)
+    and count.points >= count.limit
+    and count.entries.all(
+      entry => record.has(entry)
+        and counting.is_within(entry.day, count.window.months, count.last_day)
+    )
+    and every entry in record {
+      if entry.source is :occasion(_)
+          and entry.points > 0
+          and counting.is_within(entry.day, count.window.months, count.last_day) {
+        count.entries.has(entry)
+      }
+    }
 }
