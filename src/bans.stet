@@ -192,3 +192,61 @@ pub spec fn is_breach(rules: Policy, licensed: Date, record: [Entry], count: Cou
       }
     }
 }
+
+// `imposed` only looks at the days of convictions. These two lemmas show that it misses no ban on
+// any other day.
+pub proof fn nothing_is_due_before_a_conviction(
+  rules: Policy,
+  driver: Driver,
+  bans: [Ban],
+  today: Date,
+) {
+  require every day: Date {
+    if day <= today { not was_convicted_on(driver, day) }
+  }
+
+  claim due(rules, driver, bans, today) is none
+
+  prove every occasion in driver.occasions {
+    every offense in occasion.offenses {
+      if offense.convicted is some(day) { was_convicted_on(driver, day) }
+    }
+  }
+
+  prove every occasion in driver.occasions { occasion.points_on(today) == 0 }
+  prove every entry in unused_entries(rules, driver, bans, today) { entry.source is :course(_) }
+}
+
+pub proof fn nothing_falls_due_between_convictions(
+  rules: Policy,
+  driver: Driver,
+  bans: [Ban],
+  from: Date,
+  to: Date,
+) {
+  require from <= to
+  require every day: Date {
+    if from < day <= to { not was_convicted_on(driver, day) }
+  }
+
+  claim (due(rules, driver, bans, to) is none) == (due(rules, driver, bans, from) is none)
+
+  prove every occasion in driver.occasions {
+    every offense in occasion.offenses {
+      if offense.convicted is some(day) { was_convicted_on(driver, day) }
+    }
+  }
+
+  prove every occasion in driver.occasions {
+    every offense in occasion.offenses {
+      offense.is_convicted_by(to) == offense.is_convicted_by(from)
+    }
+  }
+
+  prove every occasion in driver.occasions { occasion.points_on(to) == occasion.points_on(from) }
+  prove identical(counting.entries(rules, driver, to), counting.entries(rules, driver, from))
+  prove identical(
+    unused_entries(rules, driver, bans, to),
+    unused_entries(rules, driver, bans, from),
+  )
+}

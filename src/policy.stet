@@ -48,6 +48,8 @@ pub fn Policy.limit(self, window: Window, licensed: Date, day: Date) -> Limit {
 
 // Returns the length of a ban that comes after `earlier_bans` recent ones.
 pub fn Policy.ban_length(self, earlier_bans: Size) -> Months {
+  claim result == (@ban_months.get(earlier_bans) else @ban_months[@ban_months.size - 1])
+
   @ban_months[min(earlier_bans, @ban_months.size - 1)]
 }
 

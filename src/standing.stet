@@ -32,6 +32,14 @@ pub fn Standing.live(self) -> read Balance { @balances[0] }
 
 // Works out where a driver stands at the end of `today`. Anything later is ignored.
 pub fn assess(rules: Policy, driver: Driver, today: Date) -> Standing {
+  claim result.bans == bans.imposed(rules, driver, today)
+  claim result.license == license.status(driver, result.bans, today)
+
+  // Points that a ban has used are never shown as live.
+  claim every balance in result.balances {
+    every entry in balance.count.entries { not bans.is_used(result.bans, entry.source) }
+  }
+
   started = bans.imposed(rules, driver, today)
   record = bans.unused_entries(rules, driver, started, today)
   balances = rules.windows.sorted_by(window => -window.months).map(window => {
