@@ -35,16 +35,10 @@ pub fn imposed(rules: Policy, driver: Driver, today: Date) -> List<Ban> {
   var bans = List<Ban>()
   days = decision_days(driver, today)
   for done, day in days {
-    invariant every at, ban in bans { due(rules, driver, bans[..at], ban.starts) == ban.count }
-    invariant every at, ban in bans {
-      every entry in ban.count.entries { not is_used(bans[..at], entry.source) }
-    }
-
     invariant every at, ban in bans {
       ban.months == rules.ban_length(recent_bans(rules, bans[..at], ban.starts))
     }
 
-    invariant every ban in bans { days[..done].has(ban.starts) }
     invariant every past in days[..done] {
       due(rules, driver, bans.filter(ban => ban.starts <= past), past) is none
     }
@@ -68,11 +62,6 @@ pub fn imposed(rules: Policy, driver: Driver, today: Date) -> List<Ban> {
       count = due(rules, driver, bans, day) else break
       bans.push(Ban { starts: day, months: rules.ban_length(recent_bans(rules, bans, day)), count })
     }
-
-    prove bans.filter(ban => ban.starts <= day) == bans
-    prove identical(bans.filter(ban => ban.starts <= day), bans)
-    prove due(rules, driver, bans, day) is none
-    prove due(rules, driver, bans.filter(ban => ban.starts <= day), day) is none
   }
 
   bans
@@ -207,12 +196,6 @@ pub proof fn nothing_is_due_before_a_conviction(
 
   claim due(rules, driver, bans, today) is none
 
-  prove every occasion in driver.occasions {
-    every offense in occasion.offenses {
-      if offense.convicted is some(day) { was_convicted_on(driver, day) }
-    }
-  }
-
   prove every occasion in driver.occasions { occasion.points_on(today) == 0 }
   prove every entry in unused_entries(rules, driver, bans, today) { entry.source is :course(_) }
 }
@@ -231,22 +214,6 @@ pub proof fn nothing_falls_due_between_convictions(
 
   claim (due(rules, driver, bans, to) is none) == (due(rules, driver, bans, from) is none)
 
-  prove every occasion in driver.occasions {
-    every offense in occasion.offenses {
-      if offense.convicted is some(day) { was_convicted_on(driver, day) }
-    }
-  }
-
-  prove every occasion in driver.occasions {
-    every offense in occasion.offenses {
-      offense.is_convicted_by(to) == offense.is_convicted_by(from)
-    }
-  }
-
   prove every occasion in driver.occasions { occasion.points_on(to) == occasion.points_on(from) }
   prove identical(counting.entries(rules, driver, to), counting.entries(rules, driver, from))
-  prove identical(
-    unused_entries(rules, driver, bans, to),
-    unused_entries(rules, driver, bans, from),
-  )
 }

@@ -119,17 +119,6 @@ pub fn count(
   var points = 0, counted = List<Entry>()
   for at, entry in record {
     invariant points == total(record[..at], window.months, last_day)
-    invariant every kept in counted {
-      record.has(kept) and is_within(kept.day, window.months, last_day)
-    }
-
-    invariant every seen in record[..at] {
-      if seen.source is :occasion(_)
-          and seen.points > 0
-          and is_within(seen.day, window.months, last_day) {
-        counted.has(seen)
-      }
-    }
 
     if not calendar.covers(entry.day, window.months, last_day) { continue }
     before = points
