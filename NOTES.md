@@ -24,3 +24,25 @@ SPEC.md leaves these open. Each is followed by what the program does today.
 5. Nobody is shown as licensed during a ban, or after it until they're reinstated.
 6. A repeat ban is never shorter than a first, and a new driver's limit is never looser.
 7. The order in which records are entered makes no difference.
+
+## Other rules
+- A period of months is over on its anniversary, or on the last day of a month too short to have one.
+  So points from 2024-03-10 last through 2027-03-09, and a driver who is "banned until" a day may be
+  reinstated on that day.
+- The new driver's limit applies if the last offense of a count happened before the new-driver period
+  ended, even before the first license. A ban doesn't restart that period.
+- Offenses on the last day of a count are all used by its ban, even beyond the limit. If several
+  windows reach their limits on that day, the longest is used.
+- Points that have expired by today still bring a ban if a late conviction completes their window.
+- "Points" and "Next expiration" are those of the longest window. "To ban" is that of the tightest.
+- A course comes before the offenses of its own day. Its credit expires with the points that it took
+  off, and is used up by a ban whose count it lowered. There's no limit on how often one is taken.
+- A reinstatement during a ban has no effect, and the driver's statement says so. It isn't refused,
+  since a late conviction can make it premature after it was recorded.
+- A first license also lifts a ban that had ended by then.
+- Offenses with no `occasion` count separately, even on one day. Those of one occasion need one date.
+- Names, tickets, codes and occasions are compared exactly, apart from spaces around them. Tickets
+  and occasions belong to one driver, so two drivers may use the same ones.
+- One row that can't be right stops the whole report, with its line number.
+- There's no event for an acquittal or an appeal. Remove the offense's rows.
+- One policy applies to the whole history, so changing it changes past bans too.

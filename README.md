@@ -1,4 +1,103 @@
 # Driving penalty points
 
-A library, with a small command, that tracks license points and bans. SPEC.md describes it, and
-NOTES.md lists its rules.
+A library, with a small command, that tells a fleet manager which drivers are licensed today and
+which are one ticket from a ban. Points are counted by when the offenses happened, and a ban starts
+on the day of the conviction that brought it, however late that arrives. NOTES.md has the rules, and
+the choices that were made where SPEC.md is silent.
+
+## The command
+
+Build it with `stet build`, which writes tmp/main.
+
+    $ tmp/main example/policy.json example/records.csv --on 2027-01-06
+    Licensed on 2027-01-06: 3 of 5
+
+    Driver  License                          Points  To ban  One ticket away  Pending       Next expiration
+    Carla   banned until 2027-10-15               3       9  no               -             3 on 2029-08-21
+    Dev     not reinstated since 2026-12-01       0      12  no               -             -
+    Amara   licensed                             10       2  yes, 3+ points   -             6 on 2027-03-10
+    Ben     licensed                              3       3  yes, 3+ points   1, would ban  3 on 2029-05-04
+    Elif    licensed                              2      10  no               -             2 on 2028-02-14
+
+Those who can't drive come first, and then those nearest to a ban. "One ticket away" gives the
+lightest ticket in the schedule that would bring a ban if it happened today. "Pending" counts the
+offenses that haven't been convicted, and says whether convicting them all would bring one.
+
+`--driver NAME` shows one driver's live points, upcoming expirations, and each ban with its dates and
+the points that it used:
+
+    $ tmp/main example/policy.json example/records.csv --on 2027-01-06 --driver Carla
+
+Without `--on`, the day is today in the local time zone. Anything dated after it is ignored. The exit
+code is 1 for a mistake in the policy or the records, or an unknown driver, 2 for a wrong option or a
+file that can't be read, and 3 if output was lost.
+
+### The policy
+
+It's JSON, like example/policy.json.
+
+| Name | Meaning |
+|-|-|
+| `schedule` | The points for each offense code. |
+| `windows` | One or more counting windows, each with its `months`, its `limit` and a `new_driver_limit` that's no higher. Reaching any of them brings a ban. |
+| `new_driver_months` | How long a driver is new for, from the first license. |
+| `ban_months` | The length of a first ban, a second and so on. The last serves for all further bans. |
+| `repeat_months` | How long after its start a ban makes the next one a repeat. Forever, if it's left out. |
+| `course_points` | The most that one course takes off. Nothing, if it's left out. |
+
+### The records
+
+They're CSV, like example/records.csv, with the columns `driver,event,date,ticket,code,occasion`.
+The rows may be in any order, so a late conviction just goes at the end.
+
+| Event | Its date | Other cells |
+|-|-|-|
+| `licensed` | The first license. Each driver has one such row. | |
+| `offense` | When it happened. | A `ticket` that names it, and a `code` from the schedule. Give offenses that were committed together the same `occasion`. |
+| `conviction` | When it was decided. | The offense's `ticket`. |
+| `course` | When it was completed. | |
+| `reinstatement` | When the license was given back. | |
+
+## The library
+
+The library is all of src/ but main.stet, and uses no files and no clock. Its main call is
+`standing.assess`, which returns the license's state, the bans, the live points and their
+expirations. Build the `Policy` and each `history.Driver` yourself, or read them from text:
+
+```stet
+import time { Date }
+import ./policy
+import ./records
+import ./standing
+
+fn may_drive(policy_json: Str, records_csv: Str, today: Date) -> List<Text> {
+  rules = policy.parse(policy_json)
+  records.parse(rules, records_csv)
+    .filter(driver => standing.assess(rules, driver, today).license is :valid)
+    .map(driver => driver.name)
+}
+```
+
+## What's proved, and what's tested
+
+Proved, for any policy and history on which the calculation finishes:
+- A ban follows exactly when convicted offenses within one window, less any courses and whatever
+  earlier bans used, reach the limit that applied on the day of the last of those offenses. It
+  starts on the day of the conviction that made it due.
+- A ban uses up every occasion that carried points in its window. Nothing that it used counts toward
+  another ban, or is counted among the live points.
+- An occasion counts once, as its most serious convicted offense.
+- A course never raises a count or takes it below zero.
+- A ban's length goes by the number of recent bans, and more of those never make it shorter. A new
+  driver's limit is never looser.
+- A license is valid exactly when it has been issued, and every ban has ended and been followed by a
+  reinstatement or the first license.
+
+Only tested, against a model that lives through each day: which count a ban uses when several
+reach a limit, which courses it uses up, a course on the day of an offense, the end dates that are
+shown, the live totals and their expirations, and that a later conviction changes no earlier answer.
+The margin to a ban and the warning about pending cases are tested by adding the convictions.
+Reading the files and printing the reports are tested by examples, and on shuffled and damaged records.
+
+The policy's limits and lengths, and that no conviction comes before its offense, are checked at run
+time.
