@@ -85,7 +85,7 @@ Proved, for any policy and history on which the calculation finishes:
   earlier bans used, reach the limit that applied on the day of the last of those offenses. It
   starts on the day of the conviction that made it due.
 - A ban uses up every occasion that carried points in its window. Nothing that it used counts toward
-  another ban, or is counted among the live points.
+  another ban, or is listed among the live entries.
 - An occasion counts once, as its most serious convicted offense.
 - A course never raises a count or takes it below zero.
 - A ban's length goes by the number of recent bans, and more of those never make it shorter. A new
