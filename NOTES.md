@@ -43,6 +43,8 @@ SPEC.md leaves these open. Each is followed by what the program does today.
 - Offenses with no `occasion` count separately, even on one day. Those of one occasion need one date.
 - Names, tickets, codes and occasions are compared exactly, apart from spaces around them. Tickets
   and occasions belong to one driver, so two drivers may use the same ones.
+- A statement lists one day's offenses by ticket, after any course. The fleet's table lists drivers
+  who tie by name.
 - One row that can't be right stops the whole report, with its line number.
 - There's no event for an acquittal or an appeal. Remove the offense's rows.
 - One policy applies to the whole history, so changing it changes past bans too.

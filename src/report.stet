@@ -13,7 +13,7 @@ import ./standing { Balance, Standing }
 pub fn fleet(rules: Policy, drivers: [Driver], today: Date) -> Text {
   assessed = drivers
     .map(driver => (driver.name, standing.assess(rules, driver, today)))
-    .sorted_by(((_, found)) => (found.license is :valid, found.points_to_ban))
+    .sorted_by(((name, found)) => (found.license is :valid, found.points_to_ban, name[..]))
   licensed = assessed.count(((_, found)) => found.license is :valid)
 
   var rows: List<List<Text>> = [
@@ -62,7 +62,7 @@ fn balance_section(driver: Driver, balance: Balance, today: Date) -> List<Text> 
     "",
     "Live points in {describe_months(count.window.months)}: {count.points}, limit {count.limit}",
   ]
-  lines += count.entries.map(entry => entry_line(driver, entry, today))
+  lines += entry_lines(driver, count.entries, today)
   if not balance.expirations.is_empty() { lines.push("Upcoming expirations") }
   lines + balance.expirations.map(next => "  {next.day}  -{next.points}")
 }
@@ -87,19 +87,26 @@ fn ban_section(driver: Driver, ban: Ban) -> List<Text> {
     "Banned from {ban.starts} until {describe_end(ban.ends())} ({describe_months(ban.months)})",
     "Points used in {describe_months(count.window.months)}: {count.points}, limit {count.limit}",
   ]
-  heading + count.entries.map(entry => entry_line(driver, entry, ban.starts))
+  heading + entry_lines(driver, count.entries, ban.starts)
 }
 
-// An occasion's line names all of its offenses that had been convicted by `known_by`.
-fn entry_line(driver: Driver, entry: Entry, known_by: Date) -> Text {
-  match entry.source {
-    :course(_) => "  {entry.day}  course, up to {entry.points} off"
-    :occasion(at) => {
-      convicted = driver.occasions[at].offenses.filter(offense => offense.is_convicted_by(known_by))
-      names = convicted.map(offense => "{offense.ticket} {offense.code}").sorted()
-      "  {entry.day}  +{entry.points}  {names.join(", ")}"
-    }
-  }
+// A count has one day's occasions in the order that they were entered, which mustn't show. So
+// they're listed by ticket, after any course.
+fn entry_lines(driver: Driver, entries: [Entry], known_by: Date) -> List<Text> {
+  entries
+    .map(entry => (entry, offense_names(driver, entry, known_by)))
+    .sorted_by(((entry, names)) => (entry.day, names[..], entry.points))
+    .map(((entry, names)) => match entry.source {
+      :course(_) => "  {entry.day}  course, up to {entry.points} off"
+      :occasion(_) => "  {entry.day}  +{entry.points}  {names}"
+    })
+}
+
+// Names all of an occasion's offenses that had been convicted by `known_by`. A course has none.
+fn offense_names(driver: Driver, entry: Entry, known_by: Date) -> Text {
+  :occasion(at) = entry.source else return ""
+  convicted = driver.occasions[at].offenses.filter(offense => offense.is_convicted_by(known_by))
+  convicted.map(offense => "{offense.ticket} {offense.code}").sorted().join(", ")
 }
 
 fn describe_months(months: Int) -> Text { months.with_noun("month", "months") }

@@ -91,7 +91,9 @@ fn pending(driver: Driver, today: Date) -> List<Pending> {
     }
   }
 
-  cases.sorted_by(each_case => (each_case.day, each_case.offense.ticket[..]))
+  cases.sorted_by(
+    open => (open.day, open.offense.ticket[..], open.offense.code[..], open.offense.points)
+  )
 }
 
 // Every occasion keeps its position, since that's how a ban names those that it used.
