@@ -1,0 +1,124 @@
+// Random policies and histories, for the tests that compare the library with a model. They count
+// time in ticks, which are some of the days of each month, and use none of the library's calendar.
+import random { Rng }
+import time { Date }
+import ./history { Driver, Occasion, Offense }
+import ./policy { Limit, Points, Policy, Window }
+
+// Things happen up to `last_tick`. The days go on for longer, until every period has ended.
+pub data Timeline { days: List<Date>, last_tick: Int }
+
+// Half of the timelines have the 1st and the 15th, and the rest have the 1st and every day from the
+// 28th. Each meets a February, of which those of 2000 and 2024 have a leap day.
+fn random_timeline(edit rng: Rng) -> Timeline {
+  has_month_ends = rng.below(2) == 0
+  days_of_month: List<Int> = if has_month_ends { [1, 28, 29, 30, 31] } else { [1, 15] }
+  february = [2000, 2023, 2024, 2100][rng.below(4)] * 12 + 1
+  first_month = february - rng.below(10)
+
+  var days = List<Date>()
+  for month in first_month..first_month + 26 {
+    days += days_of_month.filter_map(day => Date.of(month / 12, month % 12 + 1, day))
+  }
+
+  Timeline { days, last_tick: if has_month_ends { 60 } else { 30 } }
+}
+
+// Returns the tick on which a period is over: the latest in its last month that isn't past the
+// day of the month on which it began.
+pub fn Timeline.after(self, start: Int, months: Int) -> Int {
+  var tick = start, months_left = months
+  while months_left > 0 {
+    tick += 1
+    if @days[tick].day == 1 { months_left -= 1 }
+  }
+
+  while 1 < @days[tick + 1].day <= @days[start].day { tick += 1 }
+  tick
+}
+
+pub data Ticket { stop: Int, happened: Int, code: Text, points: Int, convicted: Int? }
+
+pub data World {
+  rules: Policy,
+  timeline: Timeline,
+  licensed: Int,
+  tickets: List<Ticket>,
+  courses: List<Int>,
+  reinstatements: List<Int>,
+}
+
+pub fn World.date(self, tick: Int) -> Date { @timeline.days[tick] }
+
+// Short windows and low limits crowd the events together, so that ties and overlaps are common.
+fn random_policy(edit rng: Rng) -> Policy {
+  windows = List.filled_by(1 + rng.below(2), at => {
+    strict = 1 + rng.below(7)
+    Window {
+      months: 1 + at + 2 * rng.below(4),
+      limit: Limit(strict + rng.below(6)),
+      new_driver_limit: Limit(strict),
+    }
+  })
+
+  codes = List.filled_by(1 + rng.below(8), at => ("code{at}", Points(rng.below(6))))
+  Policy {
+    schedule: Map.of_pairs(codes),
+    windows,
+    new_driver_months: 1 + rng.below(4),
+    ban_months: [1, 2, 4],
+    repeat_months: if rng.below(3) == 0 { none } else { 1 + rng.below(5) },
+    course_points: Points(rng.below(4)),
+  }
+}
+
+fn random_history(edit rng: Rng, rules: Policy, timeline: Timeline) -> World {
+  last_tick = timeline.last_tick
+  codes = rules.schedule.keys()
+  var tickets = List<Ticket>()
+  for stop in 0..rng.below(12) {
+    happened = rng.below(last_tick * 2 / 3)
+    for _ in 0..=rng.below(2) {
+      delay = rng.below(last_tick * 4 / 15)
+      convicted: Int? = if rng.below(8) == 0 { none } else { happened + delay }
+      code = codes[rng.below(codes.size)]
+      tickets.push(Ticket { stop, happened, code, points: rules.schedule[code], convicted })
+    }
+  }
+
+  World {
+    rules,
+    timeline,
+    licensed: rng.below(last_tick / 6),
+    tickets,
+    courses: Set.of(List.filled_by(rng.below(4), _ => rng.below(last_tick))).keys(),
+    reinstatements: List.filled_by(rng.below(5), _ => rng.below(last_tick)),
+  }
+}
+
+pub fn random_world(seed: u64) -> World {
+  var rng = random.new(seed)
+  rules = random_policy(edit rng)
+  timeline = random_timeline(edit rng)
+  random_history(edit rng, rules, timeline)
+}
+
+pub fn World.driver(self) -> Driver {
+  occasions = @tickets.group_by(ticket => ticket.stop).map((_, tickets) => Occasion {
+    day: @date(tickets[0].happened),
+    offenses: tickets.map(ticket => Offense {
+      ticket: "T",
+      code: ticket.code,
+      points: Points(ticket.points),
+      convicted: ticket.convicted.map(tick => @date(tick)),
+    }),
+  })
+
+  Driver {
+    name: "Ann",
+    licensed: @date(@licensed),
+    occasions,
+    courses: @courses.map(tick => @date(tick)),
+    reinstatements: @reinstatements.map(tick => @date(tick)),
+  }
+}
