@@ -129,7 +129,7 @@ test "each day's standing matches the model's" (seed: u64) {
 // Returns how many bans there are once a ticket from `now` is convicted, before any other is.
 fn bans_after_ticket(world: World, now: Int, points: Int) -> Int {
   settled = world.tickets.filter(ticket => ticket.convicted is some(tick) and tick <= now)
-  added = Ticket { stop: -1, happened: now, code: "new", points, convicted: now + 1 }
+  added = Ticket { name: "New", stop: -1, happened: now, code: "new", points, convicted: now + 1 }
   standing_on(World { ..world, tickets: settled + [added] }, now + 1).bans.size
 }
 

@@ -83,3 +83,17 @@ test "a file needs every column, even if it has no rows" {
   expect parse(sample_policy(), "") fails InvalidRecord { problem: :missing_column, .. }
   expect parse(sample_policy(), "name,age\n") fails InvalidRecord { problem: :missing_column, .. }
 }
+
+test "a spreadsheet's export is read, with its quotes, line ends and columns of its own" {
+  rows: List<Text> = [
+    "\u{feff}occasion,note,code,ticket,date,event,driver",
+    `"","","","","2000-01-01","licensed","Lee, Ann"`,
+    `"","A1","phone","T1","2020-01-01","offense","Lee, Ann"`,
+    `"","A1","speeding","T2","2020-01-01","offense","Lee, Ann"`,
+  ]
+  [driver] = parse(sample_policy(), rows.join("\r\n")) else panic("there's one driver")
+  expect driver.name == "Lee, Ann"
+
+  // An empty cell in quotes isn't the name of an occasion that joins them.
+  expect driver.occasions.map(occasion => occasion.offenses.size) == [1, 1]
+}

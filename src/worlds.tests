@@ -37,9 +37,11 @@ pub fn Timeline.after(self, start: Int, months: Int) -> Int {
   tick
 }
 
-pub data Ticket { stop: Int, happened: Int, code: Text, points: Int, convicted: Int? }
+pub data Ticket { name: Text, stop: Int, happened: Int, code: Text, points: Int, convicted: Int? }
 
+// One driver's history, with the policy that it's judged by.
 pub data World {
+  name: Text,
   rules: Policy,
   timeline: Timeline,
   licensed: Int,
@@ -72,7 +74,7 @@ fn random_policy(edit rng: Rng) -> Policy {
   }
 }
 
-fn random_history(edit rng: Rng, rules: Policy, timeline: Timeline) -> World {
+fn random_history(edit rng: Rng, name: Str, rules: Policy, timeline: Timeline) -> World {
   last_tick = timeline.last_tick
   codes = rules.schedule.keys()
   var tickets = List<Ticket>()
@@ -82,11 +84,19 @@ fn random_history(edit rng: Rng, rules: Policy, timeline: Timeline) -> World {
       delay = rng.below(last_tick * 4 / 15)
       convicted: Int? = if rng.below(8) == 0 { none } else { happened + delay }
       code = codes[rng.below(codes.size)]
-      tickets.push(Ticket { stop, happened, code, points: rules.schedule[code], convicted })
+      tickets.push(Ticket {
+        name: "T{tickets.size}",
+        stop,
+        happened,
+        code,
+        points: rules.schedule[code],
+        convicted,
+      })
     }
   }
 
   World {
+    name,
     rules,
     timeline,
     licensed: rng.below(last_tick / 6),
@@ -96,18 +106,21 @@ fn random_history(edit rng: Rng, rules: Policy, timeline: Timeline) -> World {
   }
 }
 
-pub fn random_world(seed: u64) -> World {
+// The drivers share a policy and a timeline, and are in order of their names.
+pub fn random_fleet(seed: u64) -> List<World> {
   var rng = random.new(seed)
   rules = random_policy(edit rng)
   timeline = random_timeline(edit rng)
-  random_history(edit rng, rules, timeline)
+  ["Ann", "Bo", "ann"].map(name => random_history(edit rng, name, rules, timeline))
 }
+
+pub fn random_world(seed: u64) -> World { random_fleet(seed)[0] }
 
 pub fn World.driver(self) -> Driver {
   occasions = @tickets.group_by(ticket => ticket.stop).map((_, tickets) => Occasion {
     day: @date(tickets[0].happened),
     offenses: tickets.map(ticket => Offense {
-      ticket: "T",
+      ticket: ticket.name,
       code: ticket.code,
       points: Points(ticket.points),
       convicted: ticket.convicted.map(tick => @date(tick)),
@@ -115,7 +128,7 @@ pub fn World.driver(self) -> Driver {
   })
 
   Driver {
-    name: "Ann",
+    name: @name,
     licensed: @date(@licensed),
     occasions,
     courses: @courses.map(tick => @date(tick)),

@@ -1,0 +1,119 @@
+// Writes random fleets out as records, and checks what's read back from them and what's printed.
+import random { Rng }
+import ./history { Driver, Occasion }
+import ./records
+import ./report
+import ./worlds { World, random_fleet }
+
+const header = "driver,event,date,ticket,code,occasion"
+
+// Every driver uses the same names for tickets and occasions. A lone offense may have no occasion.
+fn rows_of(world: World, edit rng: Rng) -> List<Text> {
+  name = world.name
+  var rows: List<Text> = ["{name},licensed,{world.date(world.licensed)},,,"]
+  for ticket in world.tickets {
+    is_alone = world.tickets.count(other => other.stop == ticket.stop) == 1
+    occasion = if is_alone and rng.below(4) > 0 { "" } else { "T{ticket.stop}" }
+    rows.push("{name},offense,{world.date(ticket.happened)},{ticket.name},{ticket.code},{occasion}")
+    if ticket.convicted is some(tick) {
+      rows.push("{name},conviction,{world.date(tick)},{ticket.name},,")
+    }
+  }
+
+  rows
+    + world.courses.map(tick => "{name},course,{world.date(tick)},,,")
+    + world.reinstatements.map(tick => "{name},reinstatement,{world.date(tick)},,,")
+}
+
+fn shuffled_rows(fleet: [World], edit rng: Rng) -> List<Text> {
+  var rows = List<Text>()
+  for world in fleet { rows += rows_of(world, edit rng) }
+  rng.shuffle(edit rows)
+  rows
+}
+
+fn read(fleet: [World], rows: [Text]) -> List<Driver> {
+  records.parse(fleet[0].rules, "{header}\n{rows.join("\n")}")
+}
+
+fn refusal(fleet: [World], rows: [Text]) -> Text {
+  _ = read(fleet, rows) catch e { return "{e}" }
+  "accepted"
+}
+
+// Sorts each of a driver's lists, so that two drivers can be compared.
+fn in_order(driver: Driver) -> Driver {
+  occasions = driver.occasions.map(occasion => Occasion {
+    day: occasion.day,
+    offenses: occasion.offenses.sorted_by(offense => offense.ticket[..]),
+  })
+
+  Driver {
+    ..driver,
+    occasions: occasions.sorted_by(occasion => occasion.offenses[0].ticket[..]),
+    courses: driver.courses.sorted(),
+    reinstatements: driver.reinstatements.sorted(),
+  }
+}
+
+// A reinstatement that's entered twice is read once.
+fn expected_driver(world: World) -> Driver {
+  in_order(World { ..world, reinstatements: Set.of(world.reinstatements).keys() }.driver())
+}
+
+test "a fleet's rows are read back as its occasions, points and dates" (seed: u64) {
+  fleet = random_fleet(seed)
+  var rng = random.new(seed)
+  drivers = read(fleet, shuffled_rows(fleet, edit rng))
+  expect drivers.map(driver => in_order(driver)) == fleet.map(world => expected_driver(world))
+}
+
+test "the order of the rows shows in neither the table nor any statement" (seed: u64) {
+  fleet = random_fleet(seed)
+  var rng = random.new(seed)
+  drivers = read(fleet, shuffled_rows(fleet, edit rng))
+  expected = fleet.map(world => expected_driver(world))
+  rules = fleet[0].rules
+  for now in 0..=fleet[0].timeline.last_tick by 5 {
+    today = fleet[0].date(now)
+    expect report.fleet(rules, drivers, today) == report.fleet(rules, expected.reversed(), today)
+    for at, driver in drivers {
+      expect report.statement(rules, driver, today) == report.statement(rules, expected[at], today)
+    }
+  }
+}
+
+test "a row that's entered twice is refused, unless it's a reinstatement" (seed: u64) {
+  fleet = random_fleet(seed)
+  var rng = random.new(seed)
+  var rows = shuffled_rows(fleet, edit rng)
+  repeated = rows[rng.below(rows.size)]
+  rows.insert(rng.below(rows.size + 1), repeated)
+  if repeated.contains("reinstatement") {
+    expect read(fleet, rows).map(driver => in_order(driver))
+      == fleet.map(world => expected_driver(world))
+  } else {
+    last = rows.find_last_where(row => row == repeated) else panic("it was inserted")
+    expect refusal(fleet, rows).starts_with("line {last + 2}: ")
+  }
+}
+
+test "rows that are dated later change nothing that's printed for a day" (seed: u64) {
+  fleet = random_fleet(seed)
+  var rng = random.new(seed)
+  rows = shuffled_rows(fleet, edit rng)
+  drivers = read(fleet, rows)
+  rules = fleet[0].rules
+  for now in 0..=fleet[0].timeline.last_tick by 5 {
+    today = fleet[0].date(now)
+    known = read(fleet, rows.filter(row => {
+      cells = row.split(',').list()
+      cells[1] == "licensed" or cells[2] <= "{today}"
+    }))
+
+    expect report.fleet(rules, drivers, today) == report.fleet(rules, known, today)
+    for at, driver in drivers {
+      expect report.statement(rules, driver, today) == report.statement(rules, known[at], today)
+    }
+  }
+}
