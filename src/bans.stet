@@ -9,7 +9,16 @@ import ./policy { Policy }
 pub data Ban { starts: Date, months: Months, count: Count }
 
 // Returns the first day on which the driver may be reinstated, or none if it's after the year 9999.
-pub fn Ban.ends(self) -> Date? { calendar.period_end(@starts, @months) }
+pub fn Ban.ends(self) -> Date? {
+  claim every day: Date { (result is some(end) and end <= day) == @is_served_by(day) }
+  claim if result is some(end) { @starts < end }
+
+  calendar.period_end(@starts, @months)
+}
+
+pub spec fn Ban.is_served_by(self, day: Date) -> Bool {
+  calendar.whole_months(@starts, day) >= @months
+}
 
 // Returns the bans that have started by `today`, oldest first.
 pub fn imposed(rules: Policy, driver: Driver, today: Date) -> List<Ban> {

@@ -4,7 +4,14 @@ import time { Date }
 pub type Months = Int where it >= 1
 
 // Returns the first day after a period, or none if it outlasts the year 9999.
-pub fn period_end(start: Date, months: Months) -> Date? { start.plus_months(months) }
+pub fn period_end(start: Date, months: Months) -> Date? {
+  // The period is over from that day on, and on no day before it.
+  claim every day: Date {
+    (result is some(end) and end <= day) == (whole_months(start, day) >= months)
+  }
+
+  start.plus_months(months)
+}
 
 // Returns whether a period is over on `day`. It's over on its anniversary, or on the last day of a
 // month that's too short to have one.

@@ -24,6 +24,22 @@ pub fn status(driver: Driver, started: [Ban], today: Date) -> License {
     if calendar.whole_months(ban.starts, today) < ban.months { result is :banned(_) }
   }
 
+  // The day that's shown is the first on which every ban has been served.
+  claim if result is :banned(ends) {
+    every day: Date {
+      (ends is some(end) and end <= day) == started.all(ban => ban.is_served_by(day))
+    }
+  }
+
+  claim if result is :awaiting_reinstatement(since) {
+    every day: Date { (since <= day) == started.all(ban => ban.is_served_by(day)) }
+  }
+
+  // The other states are only shown when they're true.
+  claim (result is :banned(_)) == started.any(ban => not ban.is_served_by(today))
+  claim (result is :not_yet_issued)
+    == (today < driver.licensed and started.all(ban => ban.is_served_by(today)))
+
   in_force = started.filter(ban => not is_lifted(ban, driver, today))
   if in_force.any(ban => ban.ends() is none) { return :banned(none) }
   last_end = in_force.filter_map(ban => ban.ends()).max()
