@@ -32,11 +32,17 @@ pub fn entries(rules: Policy, driver: Driver, known_by: Date) -> List<Entry> {
     }
   }
 
+  claim every entry: Entry {
+    result.has(entry) == is_entry(rules, driver, known_by, entry)
+  }
+
   claim every i in 0..result.size {
     every j in 0..i {
       result[j].source != result[i].source and result[j].day <= result[i].day
     }
   }
+
+  claim result.strictly_sorted(comes_before)
 
   courses = List.filled_by(driver.courses.size, at => Entry {
     day: driver.courses[at],
@@ -63,6 +69,16 @@ pub spec fn is_entry(rules: Policy, driver: Driver, known_by: Date, entry: Entry
     :occasion(at) => 0 <= at < driver.occasions.size
       and entry.day == driver.occasions[at].day
       and entry.points == driver.occasions[at].points_on(known_by)
+  }
+}
+
+// Entries go by their days, and a course comes before the offenses of its own day.
+pub spec fn comes_before(a: Entry, b: Entry) -> Bool {
+  if a.day != b.day { return a.day < b.day }
+  match (a.source, b.source) {
+    (:course(i), :course(j)) | (:occasion(i), :occasion(j)) => i < j
+    (:course(_), :occasion(_)) => true
+    (:occasion(_), :course(_)) => false
   }
 }
 

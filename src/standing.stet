@@ -2,10 +2,10 @@
 import time { Date }
 import ./bans { Ban }
 import ./calendar
-import ./counting { Count }
+import ./counting { Count, Entry }
 import ./history { Driver, Occasion, Offense }
 import ./license { License }
-import ./policy { Points, Policy }
+import ./policy { Points, Policy, Window }
 
 // The points fall by `points` at the start of `day`.
 pub data Expiration { day: Date, points: Int }
@@ -40,6 +40,37 @@ pub fn assess(rules: Policy, driver: Driver, today: Date) -> Standing {
     every entry in balance.count.entries { not bans.is_used(result.bans, entry.source) }
   }
 
+  // Each window has a balance, with the unused points that are within it and today's limit.
+  spec unused = bans.unused_entries(rules, driver, result.bans, today)
+  claim result.balances.size == rules.windows.size
+  claim every window in rules.windows {
+    any balance in result.balances { balance.count.window == window }
+  }
+
+  claim every window in rules.windows { window.months <= result.live().count.window.months }
+  claim every balance in result.balances {
+    count = balance.count
+    count.points == counting.total(unused, count.window.months, today)
+      and count.limit == rules.limit(count.window, driver.licensed, today)
+  }
+
+  // The margin takes one window to its limit, and anything less takes none.
+  claim every window in rules.windows {
+    result.points_to_ban <= room(rules, driver.licensed, unused, window, today)
+  }
+
+  claim any window in rules.windows {
+    result.points_to_ban == room(rules, driver.licensed, unused, window, today)
+  }
+
+  // A driver is one ticket away if the schedule has any that's heavy enough.
+  claim every _, points in rules.schedule {
+    (result.lightest_ban_ticket is some(lightest) and lightest <= points)
+      == (points >= result.points_to_ban)
+  }
+
+  claim if result.lightest_ban_ticket is some(lightest) { rules.schedule.values().has(lightest) }
+
   started = bans.imposed(rules, driver, today)
   record = bans.unused_entries(rules, driver, started, today)
   balances = rules.windows.sorted_by(window => -window.months).map(window => {
@@ -61,6 +92,11 @@ pub fn assess(rules: Policy, driver: Driver, today: Date) -> Standing {
     premature_reinstatements: license.premature_reinstatements(driver, started, today),
     bans: started,
   }
+}
+
+// How many points a window is short of its limit.
+pub spec fn room(rules: Policy, licensed: Date, record: [Entry], window: Window, day: Date) -> Int {
+  rules.limit(window, licensed, day) - counting.total(record, window.months, day)
 }
 
 // Counts again on each day that an entry leaves the window. An offense's own points wouldn't do,
