@@ -1,4 +1,6 @@
 // Works out a driver's bans, by replaying the convictions in the order that they were decided.
+part lemmas/bans
+
 import time { Date }
 import ./calendar { Months }
 import ./counting { Count, Entry }
@@ -36,9 +38,7 @@ pub fn imposed(rules: Policy, driver: Driver, today: Date) -> List<Ban> {
 
   // No ban is missed or late. Once a day's bans have started, no more are due.
   claim every day: Date {
-    if day <= today and was_convicted_on(driver, day) {
-      due(rules, driver, result.filter(ban => ban.starts <= day), day) is none
-    }
+    if day <= today { is_settled(rules, driver, started_by(result, day), day) }
   }
 
   var bans = List<Ban>()
@@ -48,9 +48,7 @@ pub fn imposed(rules: Policy, driver: Driver, today: Date) -> List<Ban> {
       ban.months == rules.ban_length(recent_bans(rules, bans[..at], ban.starts))
     }
 
-    invariant every past in days[..done] {
-      due(rules, driver, bans.filter(ban => ban.starts <= past), past) is none
-    }
+    invariant every past in days[..done] { is_settled(rules, driver, started_by(bans, past), past) }
 
     // Several convictions on one day can hold enough points for more than one ban.
     loop {
@@ -65,7 +63,7 @@ pub fn imposed(rules: Policy, driver: Driver, today: Date) -> List<Ban> {
 
       invariant every ban in bans { days[..done + 1].has(ban.starts) }
       invariant every past in days[..done] {
-        due(rules, driver, bans.filter(ban => ban.starts <= past), past) is none
+        is_settled(rules, driver, started_by(bans, past), past)
       }
 
       count = due(rules, driver, bans, day) else break
@@ -73,6 +71,7 @@ pub fn imposed(rules: Policy, driver: Driver, today: Date) -> List<Ban> {
     }
   }
 
+  proof no_day_is_missed(rules, driver, bans, days, today)
   bans
 }
 
@@ -84,6 +83,7 @@ pub fn due(rules: Policy, driver: Driver, bans: [Ban], day: Date) -> Count? {
     }
   }
 
+  claim (result is none) == is_settled(rules, driver, bans, day)
   claim (result is none)
     == is_clear(rules, driver.licensed, unused_entries(rules, driver, bans, day))
   claim if result is some(count) {
@@ -97,6 +97,10 @@ pub fn due(rules: Policy, driver: Driver, bans: [Ban], day: Date) -> Count? {
 pub fn unused_entries(rules: Policy, driver: Driver, bans: [Ban], day: Date) -> List<Entry> {
   claim result
     == counting.entries(rules, driver, day).filter(entry => not is_used(bans, entry.source))
+  claim is_record(rules, driver, bans, day, result)
+  claim is_clear(rules, driver.licensed, result) == is_settled(rules, driver, bans, day) by {
+    one_record_settles_it(rules, driver, bans, day, result)
+  }
 
   used = Set.of(bans.flat_map(ban => ban.count.entries.map(entry => entry.source)))
   prove every source: counting.Source { used.has(source) == is_used(bans, source) }
@@ -159,6 +163,31 @@ pub spec fn was_convicted_on(driver: Driver, day: Date) -> Bool {
   }
 }
 
+pub spec fn started_by(bans: [Ban], day: Date) -> [Ban] { bans.filter(ban => ban.starts <= day) }
+
+// The record has, in order, just the entries that are known on `day` and that no ban has used.
+pub spec fn is_record(
+  rules: Policy,
+  driver: Driver,
+  bans: [Ban],
+  day: Date,
+  record: [Entry],
+) -> Bool {
+  record.strictly_sorted(counting.comes_before) and every entry: Entry {
+    record.has(entry)
+      == (counting.is_entry(rules, driver, day, entry) and not is_used(bans, entry.source))
+  }
+}
+
+// No further ban is due on `day`.
+pub spec fn is_settled(rules: Policy, driver: Driver, bans: [Ban], day: Date) -> Bool {
+  opaque
+
+  every record: List<Entry> {
+    if is_record(rules, driver, bans, day, record) { is_clear(rules, driver.licensed, record) }
+  }
+}
+
 // At each offense, every window is below the limit that applied on that day.
 pub spec fn is_clear(rules: Policy, licensed: Date, record: [Entry]) -> Bool {
   every entry in record {
@@ -189,40 +218,4 @@ pub spec fn is_breach(rules: Policy, licensed: Date, record: [Entry], count: Cou
         count.entries.has(entry)
       }
     }
-}
-
-// `imposed` only looks at the days of convictions. These two lemmas show that it misses no ban on
-// any other day.
-pub proof fn nothing_is_due_before_a_conviction(
-  rules: Policy,
-  driver: Driver,
-  bans: [Ban],
-  today: Date,
-) {
-  require every day: Date {
-    if day <= today { not was_convicted_on(driver, day) }
-  }
-
-  claim due(rules, driver, bans, today) is none
-
-  prove every occasion in driver.occasions { occasion.points_on(today) == 0 }
-  prove every entry in unused_entries(rules, driver, bans, today) { entry.source is :course(_) }
-}
-
-pub proof fn nothing_falls_due_between_convictions(
-  rules: Policy,
-  driver: Driver,
-  bans: [Ban],
-  from: Date,
-  to: Date,
-) {
-  require from <= to
-  require every day: Date {
-    if from < day <= to { not was_convicted_on(driver, day) }
-  }
-
-  claim (due(rules, driver, bans, to) is none) == (due(rules, driver, bans, from) is none)
-
-  prove every occasion in driver.occasions { occasion.points_on(to) == occasion.points_on(from) }
-  prove identical(counting.entries(rules, driver, to), counting.entries(rules, driver, from))
 }

@@ -1,4 +1,6 @@
 // Adds up a driver's points within a counting window, by the days on which things happened.
+part lemmas/counting
+
 import time { Date }
 import ./calendar
 import ./history { Driver }
@@ -84,6 +86,10 @@ pub spec fn comes_before(a: Entry, b: Entry) -> Bool {
 
 pub spec fn is_within(day: Date, months: Int, last_day: Date) -> Bool {
   day <= last_day and calendar.whole_months(day, last_day) < months
+}
+
+pub spec fn up_to(record: [Entry], day: Date) -> [Entry] {
+  record.filter(entry => entry.day <= day)
 }
 
 // The points of the occasions within a window, before any course.

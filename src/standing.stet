@@ -1,4 +1,6 @@
 // The library's main call: where a driver stands on a given day.
+part lemmas/margin
+
 import time { Date }
 import ./bans { Ban }
 import ./calendar
@@ -54,6 +56,10 @@ pub fn assess(rules: Policy, driver: Driver, today: Date) -> Standing {
       and count.limit == rules.limit(count.window, driver.licensed, today)
   }
 
+  // Nobody is left at a limit without a ban.
+  claim bans.is_settled(rules, driver, result.bans, today)
+  claim result.points_to_ban >= 1
+
   // The margin takes one window to its limit, and anything less takes none.
   claim every window in rules.windows {
     result.points_to_ban <= room(rules, driver.licensed, unused, window, today)
@@ -73,6 +79,8 @@ pub fn assess(rules: Policy, driver: Driver, today: Date) -> Standing {
 
   started = bans.imposed(rules, driver, today)
   record = bans.unused_entries(rules, driver, started, today)
+  proof filter_all(started, ban => ban.starts <= today)
+  proof a_clear_record_has_room(rules, driver.licensed, record, today)
   balances = rules.windows.sorted_by(window => -window.months).map(window => {
     count = counting.count(rules, driver.licensed, record, window, today)
     Balance { expirations: expirations(rules, driver.licensed, count), count }

@@ -1,0 +1,85 @@
+// `imposed` only looks at the days of convictions. These lemmas show that it misses no ban on any
+// other day.
+part of bans
+
+// A driver has just one record on a day, so that's the only one that has to be clear.
+proof fn one_record_settles_it(
+  rules: Policy,
+  driver: Driver,
+  bans: [Ban],
+  day: Date,
+  record: List<Entry>,
+) {
+  require is_record(rules, driver, bans, day, record)
+
+  claim is_settled(rules, driver, bans, day) == is_clear(rules, driver.licensed, record) by {
+    unfold is_settled(rules, driver, bans, day)
+  }
+
+  prove every other: List<Entry> {
+    if is_record(rules, driver, bans, day, other) { identical(other, record) }
+  } by {
+    same_members_sorted(other, record, counting.comes_before)
+  }
+}
+
+proof fn nothing_is_due_before_a_conviction(
+  rules: Policy,
+  driver: Driver,
+  bans: [Ban],
+  today: Date,
+) {
+  require every day: Date {
+    if day <= today { not was_convicted_on(driver, day) }
+  }
+
+  claim is_settled(rules, driver, bans, today)
+
+  prove every occasion in driver.occasions { occasion.points_on(today) == 0 }
+}
+
+proof fn nothing_falls_due_between_convictions(
+  rules: Policy,
+  driver: Driver,
+  bans: [Ban],
+  from: Date,
+  to: Date,
+) {
+  require from <= to
+  require every day: Date {
+    if from < day <= to { not was_convicted_on(driver, day) }
+  }
+
+  claim is_settled(rules, driver, bans, to) == is_settled(rules, driver, bans, from)
+
+  prove every occasion in driver.occasions { occasion.points_on(to) == occasion.points_on(from) }
+  prove every record: List<Entry> {
+    is_record(rules, driver, bans, to, record) == is_record(rules, driver, bans, from, record)
+  }
+}
+
+proof fn no_day_is_missed(rules: Policy, driver: Driver, bans: [Ban], days: [Date], today: Date) {
+  require every day: Date {
+    days.has(day) == (day <= today and was_convicted_on(driver, day))
+  }
+
+  require every ban in bans { days.has(ban.starts) }
+  require every day in days { is_settled(rules, driver, started_by(bans, day), day) }
+
+  claim every day: Date {
+    if day <= today { is_settled(rules, driver, started_by(bans, day), day) }
+  } by {
+    if days.filter(past => past <= day).max() is some(last) {
+      prove every past in days {
+        if past <= day { past <= last }
+      }
+
+      prove every ban in bans { (ban.starts <= last) == (ban.starts <= day) }
+      filter_same(bans, ban => ban.starts <= last, ban => ban.starts <= day)
+      prove is_settled(rules, driver, started_by(bans, day), last)
+      nothing_falls_due_between_convictions(rules, driver, started_by(bans, day), last, day)
+    } else {
+      nothing_is_due_before_a_conviction(rules, driver, started_by(bans, day), day)
+    }
+  }
+}

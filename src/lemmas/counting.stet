@@ -1,0 +1,92 @@
+// How a window's total changes with its last day, and with the entries that it's taken over.
+part of counting
+
+// While no entry arrives, the passing of time never raises a total.
+pub proof fn totals_only_fall(record: [Entry], months: Int, day: Date, later: Date) {
+  require record.strictly_sorted(comes_before), day <= later
+  require every entry in record { entry.day <= day }
+
+  claim total(record, months, later) <= total(record, months, day)
+
+  if record.last() is some(last) {
+    rest = record[..record.size - 1]
+    totals_only_fall(rest, months, day, later)
+    if not is_within(last.day, months, later) { nothing_is_within(rest, months, later) }
+  }
+}
+
+pub proof fn nothing_is_within(record: [Entry], months: Int, day: Date) {
+  require every entry in record { not is_within(entry.day, months, day) }
+
+  claim total(record, months, day) == 0
+}
+
+pub proof fn later_entries_are_ignored(record: [Entry], months: Int, day: Date, today: Date) {
+  require day <= today
+
+  claim total(record, months, day) == total(up_to(record, today), months, day)
+
+  if record.size > 0 {
+    later_entries_are_ignored(record[..record.size - 1], months, day, today)
+  }
+}
+
+// Only a course can lower a total, and none comes after an offense on the offense's own day.
+proof fn the_rest_only_adds(record: [Entry], months: Int, at: Int) {
+  require record.strictly_sorted(comes_before)
+  require 0 <= at < record.size and record[at].source is :occasion(_)
+
+  claim total(record[..at + 1], months, record[at].day) <= total(record, months, record[at].day)
+
+  if at + 1 < record.size { the_rest_only_adds(record[..record.size - 1], months, at) }
+}
+
+// A total is at its highest on the day of an offense.
+pub proof fn totals_peak_at_offenses(
+  record: [Entry],
+  size: Int,
+  months: Int,
+  today: Date,
+  limit: Int,
+) {
+  require record.strictly_sorted(comes_before), 0 <= size <= record.size, limit > 0
+  require every entry in record {
+    if entry.source is :occasion(_) and entry.day <= today {
+      total(record, months, entry.day) < limit
+    }
+  }
+
+  claim total(record[..size], months, today) < limit
+
+  decreases size
+
+  if size > 0 {
+    last = record[size - 1]
+    totals_peak_at_offenses(record, size - 1, months, today, limit)
+    if last.source is :occasion(_) and last.day <= today {
+      totals_only_fall(record[..size], months, last.day, today)
+      the_rest_only_adds(record, months, size - 1)
+    }
+  }
+}
+
+// What one more offense does to each total up to its day.
+pub proof fn an_offense_adds_its_points(
+  before: [Entry],
+  after: [Entry],
+  added: Entry,
+  months: Int,
+  day: Date,
+) {
+  require before.strictly_sorted(comes_before), after.strictly_sorted(comes_before)
+  require every entry: Entry { after.has(entry) == (before.has(entry) or entry == added) }
+  require every entry in before { entry.day > added.day or comes_before(entry, added) }
+  require added.source is :occasion(_), months >= 1, day <= added.day
+
+  claim total(after, months, day)
+    == total(before, months, day) + if day == added.day { Int(added.points) } else { 0 }
+
+  later_entries_are_ignored(before, months, day, added.day)
+  later_entries_are_ignored(after, months, day, added.day)
+  same_members_sorted(up_to(after, added.day), up_to(before, added.day) + [added], comes_before)
+}

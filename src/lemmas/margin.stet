@@ -1,0 +1,102 @@
+// The margin means what it says: it's exactly what one more ticket needs to bring a ban.
+part of standing
+
+// If no offense reached a limit, no later day does.
+proof fn a_clear_record_has_room(rules: Policy, licensed: Date, record: [Entry], today: Date) {
+  require record.strictly_sorted(counting.comes_before), bans.is_clear(rules, licensed, record)
+
+  claim every window in rules.windows { room(rules, licensed, record, window, today) >= 1 } by {
+    limit = rules.limit(window, licensed, today)
+    prove every entry in record {
+      if entry.day <= today { rules.limit(window, licensed, entry.day) <= limit }
+    }
+
+    counting.totals_peak_at_offenses(record, record.size, window.months, today, limit)
+  }
+}
+
+// `ticketed` is the driver with one more occasion, which happened today and has been convicted.
+pub proof fn one_ticket_brings_a_ban_at_the_margin(
+  rules: Policy,
+  driver: Driver,
+  ticketed: Driver,
+  ticket: Occasion,
+  today: Date,
+) {
+  require ticketed.licensed == driver.licensed and ticketed.courses == driver.courses
+  require ticketed.occasions == driver.occasions + [ticket] and ticket.day == today
+
+  spec found = assess(rules, driver, today)
+  claim (bans.due(rules, ticketed, found.bans, today) is not none)
+    == (ticket.points_on(today) >= found.points_to_ban)
+
+  before = bans.unused_entries(rules, driver, found.bans, today)
+  after = bans.unused_entries(rules, ticketed, found.bans, today)
+  added = Entry {
+    day: today,
+    source: :occasion(driver.occasions.size),
+    points: ticket.points_on(today),
+  }
+
+  prove every ban in found.bans {
+    every entry in ban.count.entries { counting.is_entry(rules, driver, ban.starts, entry) }
+  }
+
+  prove not bans.is_used(found.bans, added.source)
+  prove bans.is_clear(rules, driver.licensed, before)
+  prove before.strictly_sorted(counting.comes_before)
+  prove after.strictly_sorted(counting.comes_before)
+  prove every entry in before { counting.is_entry(rules, driver, today, entry) }
+  prove every entry in before {
+    if entry.source is :occasion(_) { entry.day <= today }
+  }
+
+  prove every entry in before { entry.day > added.day or counting.comes_before(entry, added) }
+  prove every entry: Entry {
+    counting.is_entry(rules, ticketed, today, entry)
+      == (counting.is_entry(rules, driver, today, entry) or (entry == added and added.points > 0))
+  }
+
+  if added.points == 0 {
+    prove every entry: Entry { after.has(entry) == before.has(entry) }
+    same_members_sorted(before, after, counting.comes_before)
+  } else {
+    prove every entry: Entry { after.has(entry) == (before.has(entry) or entry == added) }
+    an_entry_breaches_at_the_margin(rules, driver.licensed, before, after, added)
+  }
+}
+
+proof fn an_entry_breaches_at_the_margin(
+  rules: Policy,
+  licensed: Date,
+  before: [Entry],
+  after: [Entry],
+  added: Entry,
+) {
+  require before.strictly_sorted(counting.comes_before),
+    after.strictly_sorted(counting.comes_before)
+  require every entry: Entry { after.has(entry) == (before.has(entry) or entry == added) }
+  require every entry in before { entry.day > added.day or counting.comes_before(entry, added) }
+  require every entry in before {
+    if entry.source is :occasion(_) { entry.day <= added.day }
+  }
+
+  require added.source is :occasion(_), bans.is_clear(rules, licensed, before)
+
+  claim bans.is_clear(rules, licensed, after) == every window in rules.windows {
+    added.points < room(rules, licensed, before, window, added.day)
+  }
+
+  prove after.has(added)
+  prove every entry in after {
+    every window in rules.windows {
+      if entry.day <= added.day {
+        counting.total(after, window.months, entry.day)
+          == counting.total(before, window.months, entry.day)
+            + if entry.day == added.day { Int(added.points) } else { 0 }
+      }
+    }
+  } by {
+    counting.an_offense_adds_its_points(before, after, added, window.months, entry.day)
+  }
+}
