@@ -138,9 +138,39 @@ pub fn count(
     }
   }
 
+  // Those entries are enough to work out the total on any later day, if nothing else happens.
+  claim if record.strictly_sorted(comes_before) {
+    result.entries.strictly_sorted(comes_before) and every later: Date {
+      if last_day <= later {
+        total(result.entries, window.months, later)
+          == total(up_to(record, last_day), window.months, later)
+      }
+    }
+  }
+
+  claim if record.strictly_sorted(comes_before) {
+    total(result.entries, window.months, last_day) == result.points
+  } by {
+    later_entries_are_ignored(record, window.months, last_day, last_day)
+  }
+
   var points = 0, counted = List<Entry>()
   for at, entry in record {
     invariant points == total(record[..at], window.months, last_day)
+    invariant every kept in counted { record[..at].has(kept) }
+    invariant if record.strictly_sorted(comes_before) { counted.strictly_sorted(comes_before) }
+    invariant if record.strictly_sorted(comes_before) {
+      every later: Date {
+        if last_day <= later {
+          total(counted, window.months, later)
+            == total(up_to(record[..at], last_day), window.months, later)
+        }
+      }
+    }
+
+    proof if record.strictly_sorted(comes_before) {
+      totals_stay_at_zero(record[..at], window.months, last_day)
+    }
 
     if not calendar.covers(entry.day, window.months, last_day) { continue }
     before = points

@@ -56,6 +56,18 @@ pub fn assess(rules: Policy, driver: Driver, today: Date) -> Standing {
       and count.limit == rules.limit(count.window, driver.licensed, today)
   }
 
+  // If nothing else happens, the points fall on the days that are shown, by as much as is shown.
+  claim every balance in result.balances {
+    every day: Date {
+      if today <= day {
+        counting.total(counting.up_to(unused, today), balance.count.window.months, day)
+          == balance.count.points - expired_by(balance.expirations, day)
+      }
+    }
+  }
+
+  claim every balance in result.balances { are_upcoming(balance.expirations, today) }
+
   // Nobody is left at a limit without a ban.
   claim bans.is_settled(rules, driver, result.bans, today)
   claim result.points_to_ban >= 1
@@ -88,6 +100,17 @@ pub fn assess(rules: Policy, driver: Driver, today: Date) -> Standing {
 
   points_to_ban = balances.map(balance => balance.count.limit - balance.count.points).min()
     else panic("a policy has a window")
+  prove every balance in balances {
+    rules.windows.has(balance.count.window)
+      and balance.count.limit - balance.count.points
+        == room(rules, driver.licensed, record, balance.count.window, today)
+  }
+
+  prove any balance in balances { points_to_ban == balance.count.limit - balance.count.points }
+  prove any window in rules.windows {
+    points_to_ban == room(rules, driver.licensed, record, window, today)
+  }
+
   if_convicted = with_pending_convicted(driver, today)
 
   Standing {
@@ -102,6 +125,19 @@ pub fn assess(rules: Policy, driver: Driver, today: Date) -> Standing {
   }
 }
 
+pub spec fn expired_by(upcoming: [Expiration], day: Date) -> Int {
+  upcoming.sum(expiration => if expiration.day <= day { expiration.points } else { 0 })
+}
+
+// Each takes off some points, on a later day than the one before it.
+pub spec fn are_upcoming(upcoming: [Expiration], today: Date) -> Bool {
+  every at, expiration in upcoming {
+    expiration.points > 0
+      and today < expiration.day
+      and every earlier in upcoming[..at] { earlier.day < expiration.day }
+  }
+}
+
 // How many points a window is short of its limit.
 pub spec fn room(rules: Policy, licensed: Date, record: [Entry], window: Window, day: Date) -> Int {
   rules.limit(window, licensed, day) - counting.total(record, window.months, day)
@@ -110,12 +146,58 @@ pub spec fn room(rules: Policy, licensed: Date, record: [Entry], window: Window,
 // Counts again on each day that an entry leaves the window. An offense's own points wouldn't do,
 // since a course may have taken some of them off already.
 fn expirations(rules: Policy, licensed: Date, live: Count) -> List<Expiration> {
+  spec months = live.window.months
+  proved require live.entries.strictly_sorted(counting.comes_before)
+  proved require every entry in live.entries {
+    counting.is_within(entry.day, months, live.last_day)
+  }
+
+  proved require live.points == counting.total(live.entries, months, live.last_day)
+
+  claim are_upcoming(result, live.last_day)
+  claim every day: Date {
+    if live.last_day <= day {
+      counting.total(live.entries, months, day) == live.points - expired_by(result, day)
+    }
+  }
+
   var upcoming = List<Expiration>(), points = live.points
-  for entry in live.entries {
+  spec var reached = live.last_day
+  for at, entry in live.entries {
+    invariant live.last_day <= reached and points == counting.total(live.entries, months, reached)
+    invariant every gone in live.entries[..at] {
+      calendar.whole_months(gone.day, reached) >= months
+    }
+
+    invariant every day: Date {
+      if day < reached and live.last_day <= day {
+        every staying in live.entries[at..] { calendar.whole_months(staying.day, day) < months }
+      }
+    }
+
+    invariant are_upcoming(upcoming, live.last_day)
+    invariant every expiration in upcoming { expiration.day <= reached }
+    invariant every day: Date {
+      if live.last_day <= day {
+        live.points - expired_by(upcoming, day)
+          == if day < reached { counting.total(live.entries, months, day) } else { points }
+      }
+    }
+
+    proof counting.nothing_expires_before_the_next_entry(live.entries, months, at, reached)
     day = calendar.period_end(entry.day, live.window.months) else break
+    prove reached <= day
     left = counting.count(rules, licensed, live.entries, live.window, day).points
+    proof counting.totals_only_fall(live.entries, months, reached, day)
     if left < points { upcoming.push(Expiration { day, points: points - left }) }
     points = left
+    spec reached = day
+  }
+
+  prove every day: Date {
+    if reached <= day { counting.total(live.entries, months, day) == points }
+  } by {
+    counting.totals_hold_until_an_entry_leaves(live.entries, months, reached, day)
   }
 
   upcoming

@@ -90,3 +90,48 @@ pub proof fn an_offense_adds_its_points(
   later_entries_are_ignored(after, months, day, added.day)
   same_members_sorted(up_to(after, added.day), up_to(before, added.day) + [added], comes_before)
 }
+
+proof fn totals_stay_at_zero(record: [Entry], months: Int, day: Date) {
+  require record.strictly_sorted(comes_before)
+
+  claim every later: Date {
+    if day <= later and total(record, months, day) == 0 {
+      total(up_to(record, day), months, later) == 0
+    }
+  } by {
+    later_entries_are_ignored(record, months, day, day)
+    totals_only_fall(up_to(record, day), months, day, later)
+  }
+}
+
+pub proof fn totals_hold_until_an_entry_leaves(
+  record: [Entry],
+  months: Int,
+  day: Date,
+  later: Date,
+) {
+  require every entry in record {
+    is_within(entry.day, months, day) == is_within(entry.day, months, later)
+  }
+
+  claim total(record, months, later) == total(record, months, day)
+}
+
+pub proof fn nothing_expires_before_the_next_entry(
+  record: [Entry],
+  months: Int,
+  next: Int,
+  from: Date,
+) {
+  require record.strictly_sorted(comes_before), 0 <= next < record.size
+  require every entry in record { entry.day <= from }
+  require every gone in record[..next] { calendar.whole_months(gone.day, from) >= months }
+
+  claim every day: Date {
+    if from <= day and calendar.whole_months(record[next].day, day) < months {
+      total(record, months, day) == total(record, months, from)
+    }
+  } by {
+    totals_hold_until_an_entry_leaves(record, months, from, day)
+  }
+}

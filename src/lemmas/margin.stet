@@ -25,6 +25,7 @@ pub proof fn one_ticket_brings_a_ban_at_the_margin(
 ) {
   require ticketed.licensed == driver.licensed and ticketed.courses == driver.courses
   require ticketed.occasions == driver.occasions + [ticket] and ticket.day == today
+  require assess(rules, driver, today) returns _
 
   spec found = assess(rules, driver, today)
   claim (bans.due(rules, ticketed, found.bans, today) is not none)
