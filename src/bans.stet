@@ -1,5 +1,5 @@
 // Works out a driver's bans, by replaying the convictions in the order that they were decided.
-part lemmas/bans
+part lemmas/bans, lemmas/same_bans
 
 import time { Date }
 import ./calendar { Months }
@@ -34,6 +34,10 @@ pub fn imposed(rules: Policy, driver: Driver, today: Date) -> List<Ban> {
   claim every ban in result { ban.starts <= today and was_convicted_on(driver, ban.starts) }
   claim every at, ban in result {
     ban.months == rules.ban_length(recent_bans(rules, result[..at], ban.starts))
+  }
+
+  claim every at, ban in result {
+    every earlier in result[..at] { earlier.starts <= ban.starts }
   }
 
   // No ban is missed or late. Once a day's bans have started, no more are due.

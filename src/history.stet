@@ -35,3 +35,23 @@ pub fn Occasion.points_on(self, day: Date) -> Points {
   @offenses.filter(offense => offense.is_convicted_by(day)).map(offense => offense.points).max()
     else 0
 }
+
+// The two histories differ in nothing but the convictions that come after `day`.
+pub spec fn agree_until(a: Driver, b: Driver, day: Date) -> Bool {
+  a.licensed == b.licensed
+    and a.courses == b.courses
+    and a.reinstatements == b.reinstatements
+    and a.occasions.size == b.occasions.size
+    and every at, occasion in a.occasions { occasions_agree_until(occasion, b.occasions[at], day) }
+}
+
+pub spec fn occasions_agree_until(a: Occasion, b: Occasion, day: Date) -> Bool {
+  a.day == b.day and a.offenses.size == b.offenses.size and every at, ours in a.offenses {
+    theirs = b.offenses[at]
+    ours.ticket == theirs.ticket
+      and ours.code == theirs.code
+      and ours.points == theirs.points
+      and (ours.convicted == theirs.convicted
+        or not (ours.is_convicted_by(day) or theirs.is_convicted_by(day)))
+  }
+}
