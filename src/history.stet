@@ -41,13 +41,18 @@ pub spec fn agree_until(a: Driver, b: Driver, day: Date) -> Bool {
   a.licensed == b.licensed
     and a.courses == b.courses
     and a.reinstatements == b.reinstatements
-    and a.occasions.size == b.occasions.size
-    and every at, occasion in a.occasions { occasions_agree_until(occasion, b.occasions[at], day) }
+    and occasions_agree_until(a.occasions, b.occasions, day)
 }
 
-pub spec fn occasions_agree_until(a: Occasion, b: Occasion, day: Date) -> Bool {
-  a.day == b.day and a.offenses.size == b.offenses.size and every at, ours in a.offenses {
-    theirs = b.offenses[at]
+pub spec fn occasions_agree_until(a: [Occasion], b: [Occasion], day: Date) -> Bool {
+  a.size == b.size and every at, ours in a {
+    ours.day == b[at].day and offenses_agree_until(ours.offenses, b[at].offenses, day)
+  }
+}
+
+pub spec fn offenses_agree_until(a: [Offense], b: [Offense], day: Date) -> Bool {
+  a.size == b.size and every at, ours in a {
+    theirs = b[at]
     ours.ticket == theirs.ticket
       and ours.code == theirs.code
       and ours.points == theirs.points

@@ -1,5 +1,5 @@
 // The library's main call: where a driver stands on a given day.
-part lemmas/margin
+part lemmas/late_convictions, lemmas/margin
 
 import time { Date }
 import ./bans { Ban }
@@ -88,6 +88,11 @@ pub fn assess(rules: Policy, driver: Driver, today: Date) -> Standing {
   }
 
   claim if result.lightest_ban_ticket is some(lightest) { rules.schedule.values().has(lightest) }
+
+  // Every pending case is listed, with a warning if convicting them all would bring a ban.
+  claim is_permutation(result.pending, undecided(driver.occasions, today))
+  claim result.pending_would_ban
+    == not bans.is_settled(rules, with_pending_convicted(driver, today), result.bans, today)
 
   started = bans.imposed(rules, driver, today)
   record = bans.unused_entries(rules, driver, started, today)
@@ -208,22 +213,42 @@ fn is_pending(offense: Offense, happened: Date, today: Date) -> Bool {
 }
 
 fn pending(driver: Driver, today: Date) -> List<Pending> {
-  var cases = List<Pending>()
-  for occasion in driver.occasions {
-    for offense in occasion.offenses {
-      if is_pending(offense, occasion.day, today) {
-        cases.push(Pending { day: occasion.day, offense })
-      }
-    }
-  }
+  claim result == in_order(undecided(driver.occasions, today))
 
+  cases = driver.occasions.flat_map(occasion => pending_cases(occasion, today))
+  prove cases == undecided(driver.occasions, today)
+  in_order(cases)
+}
+
+fn in_order(cases: [Pending]) -> List<Pending> {
   cases.sorted_by(
     open => (open.day, open.offense.ticket[..], open.offense.code[..], open.offense.points)
   )
 }
 
+// A conviction that comes after today isn't known yet, so it's left off.
+fn pending_cases(occasion: Occasion, today: Date) -> List<Pending> {
+  claim result == undecided_of(occasion.day, occasion.offenses, today)
+
+  occasion.offenses
+    .filter(offense => is_pending(offense, occasion.day, today))
+    .map(offense => Pending { day: occasion.day, offense: Offense { ..offense, convicted: none } })
+}
+
+spec fn undecided(occasions: [Occasion], today: Date) -> [Pending] {
+  occasions.flat_map(occasion => undecided_of(occasion.day, occasion.offenses, today))
+}
+
+spec fn undecided_of(day: Date, offenses: [Offense], today: Date) -> [Pending] {
+  offenses
+    .filter(offense => day <= today and not offense.is_convicted_by(today))
+    .map(offense => Pending { day, offense: Offense { ..offense, convicted: none } })
+}
+
 // Every occasion keeps its position, since that's how a ban names those that it used.
 fn with_pending_convicted(driver: Driver, today: Date) -> Driver {
+  claim is_all_convicted(driver, result, today)
+
   occasions = driver.occasions.map(occasion => Occasion {
     day: occasion.day,
     offenses: occasion.offenses.map(offense => Offense {
@@ -233,4 +258,22 @@ fn with_pending_convicted(driver: Driver, today: Date) -> Driver {
   })
 
   Driver { ..driver, occasions }
+}
+
+// `convicted` is the driver's history if every case that's pending is convicted today.
+pub spec fn is_all_convicted(driver: Driver, convicted: Driver, today: Date) -> Bool {
+  convicted.licensed == driver.licensed
+    and convicted.courses == driver.courses
+    and convicted.reinstatements == driver.reinstatements
+    and convicted.occasions.size == driver.occasions.size
+    and every at, before in driver.occasions {
+      after = convicted.occasions[at]
+      after.day == before.day
+        and after.offenses.size == before.offenses.size
+        and every i, offense in before.offenses {
+          is_open = before.day <= today and not offense.is_convicted_by(today)
+          after.offenses[i]
+            == if is_open { Offense { ..offense, convicted: today } } else { offense }
+        }
+    }
 }

@@ -70,3 +70,9 @@ test "a pending case is no threat if its occasion already counts for as much" {
     standing_on(veteran([occasion("2020-01-01", [(6, "2020-02-01"), (6, "")])]), "2020-03-01")
   expect standing.pending.size == 1 and not standing.pending_would_ban
 }
+
+test "a pending case doesn't give away a conviction that comes later" {
+  convicted = veteran([ticket("2020-01-01", 6, "2020-09-01")])
+  undecided = veteran([ticket("2020-01-01", 6, "")])
+  expect standing_on(convicted, "2020-03-01") == standing_on(undecided, "2020-03-01")
+}
