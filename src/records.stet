@@ -1,4 +1,6 @@
 // Reads a fleet's records from CSV, which has one event in each row, in any order.
+part lemmas/records
+
 import csv
 import time { Date }
 import ./history { Driver, Occasion, Offense }
@@ -43,10 +45,46 @@ type Draft {
 }
 
 // Returns the drivers in order of their names.
-pub fn parse(rules: Policy, text: Str) -> List<Driver> {
+pub fn parse(rules: Policy, text: Str) -> List<Driver> { gather(rules, read_rows(text)) }
+
+fn gather(rules: Policy, take numbered: List<(Int, Row)>) -> List<Driver> {
+  spec rows = (old numbered).map(((_, row)) => row)
+
+  // Each name is one driver, whose history is just what the rows with that name say.
+  claim if succeeds {
+    every row in rows {
+      any driver in result { driver.name == row.driver }
+    }
+  }
+
+  claim if succeeds {
+    every at, driver in result {
+      every other in result[..at] { other.name != driver.name }
+    }
+  }
+
+  claim if succeeds {
+    every driver in result { is_true_to(rules, rows, driver) }
+  }
+
   var drafts = Map<Text, Draft>()
-  for (line, row) in read_rows(text).sorted_by(((_, row)) => reading_order(row.event)) {
-    add_row(edit drafts, rules, row) catch problem { fail InvalidRecord { line, problem } }
+  numbered.sort_by(((_, row)) => reading_order(row.event))
+  spec var done: [Row] = []
+  for at, (line, row) in numbered {
+    invariant done == numbered[..at].map(((_, each_row)) => each_row)
+    invariant are_drafts_of(rules, done, drafts)
+
+    add_row(edit drafts, rules, row, proof_only(done)) catch problem {
+      fail InvalidRecord { line, problem }
+    }
+
+    spec done = done + [row]
+  }
+
+  prove every row: Row { rows.has(row) == done.has(row) }
+  prove every _, draft in drafts { is_true_to(rules, rows, draft.driver) } by {
+    a_draft_is_true(rules, done, draft)
+    order_is_ignored(rules, done, rows, draft.driver)
   }
 
   drafts.map((_, draft) => draft.driver).sorted_by(driver => driver.name[..])
@@ -77,24 +115,38 @@ fn read_rows(text: Str) -> List<(Int, Row)> {
   rows
 }
 
-fn add_row(edit drafts: Map<Text, Draft>, rules: Policy, row: Row) {
+// `done` is the rows that have been added so far, which only the proof needs.
+fn add_row(edit drafts: Map<Text, Draft>, rules: Policy, row: Row, done: ProofOnly<[Row]>) {
+  proved require are_drafts_of(rules, done, drafts)
+
+  claim if succeeds { are_drafts_of(rules, done + [row], drafts) }
+
   check_cells(row)
+  prove every name, other in drafts {
+    if name != row.driver { is_draft_of(rules, done + [row], other) }
+  } by {
+    other_rows_are_ignored(rules, done, row, other)
+  }
+
   if row.event is :licensed {
     if drafts.has(row.driver) { fail Problem.licensed_twice }
     drafts[row.driver] = Draft { driver: Driver { name: row.driver, licensed: row.date } }
+    return
   }
 
   edit draft = drafts.get(row.driver) else fail Problem.not_licensed
   match row.event {
     :licensed => {}
-    :offense => draft.add_offense(rules, row)
-    :conviction => draft.add_conviction(row)
+    :offense => draft.add_offense(rules, row, done)
+    :conviction => draft.add_conviction(rules, row, done)
     :course => {
       if draft.driver.courses.has(row.date) { fail Problem.course_repeated }
       draft.driver.courses.push(row.date)
     }
     :reinstatement => draft.driver.reinstatements.push_unique(row.date)
   }
+
+  prove is_draft_of(rules, done + [row], draft)
 }
 
 // A cell that would be ignored is refused. A code on a conviction, say, may be meant to change it.
@@ -105,7 +157,14 @@ fn check_cells(row: Row) {
   if row.event is not :conviction and row.ticket is not none { fail Problem.stray_ticket }
 }
 
-fn Draft.add_offense(edit self, rules: Policy, row: Row) {
+fn Draft.add_offense(edit self, rules: Policy, row: Row, done: ProofOnly<[Row]>) {
+  proved require is_draft_of(rules, done, self)
+    and row.driver == @driver.name
+    and row.event is :offense
+
+  claim @driver.name == old @driver.name
+  claim if succeeds { is_draft_of(rules, done + [row], self) }
+
   ticket = row.ticket else fail Problem.no_ticket
   code = row.code else fail Problem.no_code
   points = rules.schedule.get(code) else fail Problem.unknown_code
@@ -124,7 +183,14 @@ fn Draft.add_offense(edit self, rules: Policy, row: Row) {
   occasion.offenses.push(Offense { ticket, code, points })
 }
 
-fn Draft.add_conviction(edit self, row: Row) {
+fn Draft.add_conviction(edit self, rules: Policy, row: Row, done: ProofOnly<[Row]>) {
+  proved require is_draft_of(rules, done, self)
+    and row.driver == @driver.name
+    and row.event is :conviction
+
+  claim @driver.name == old @driver.name
+  claim if succeeds { is_draft_of(rules, done + [row], self) }
+
   ticket = row.ticket else fail Problem.no_ticket
   (occasion_at, offense_at) = @tickets.get(ticket) else fail Problem.unknown_ticket
   edit occasion = @driver.occasions[occasion_at]
@@ -132,3 +198,89 @@ fn Draft.add_conviction(edit self, row: Row) {
   if row.date < occasion.day { fail Problem.convicted_too_early }
   occasion.offenses[offense_at].convicted = row.date
 }
+
+// The driver has all that the rows say about them and nothing else, with each ticket in one place.
+spec fn is_true_to(rules: Policy, rows: [Row], driver: Driver) -> Bool {
+  nothing_is_lost(rules, rows, driver)
+    and nothing_is_invented(rows, driver)
+    and tickets_are_unique(driver)
+    and occasions_are_as_named(rows, driver)
+}
+
+spec fn nothing_is_lost(rules: Policy, rows: [Row], driver: Driver) -> Bool {
+  every row in rows {
+    row.driver != driver.name or match row.event {
+      :licensed => driver.licensed == row.date
+      :course => driver.courses.has(row.date)
+      :reinstatement => driver.reinstatements.has(row.date)
+      :offense => any occasion in driver.occasions {
+        occasion.day == row.date
+          and any offense in occasion.offenses { is_offense_of(rules, row, offense) }
+      }
+      :conviction => any occasion in driver.occasions {
+        any offense in occasion.offenses {
+          row.ticket == offense.ticket and offense.convicted == row.date
+        }
+      }
+    }
+  }
+}
+
+spec fn is_offense_of(rules: Policy, row: Row, offense: Offense) -> Bool {
+  row.ticket == offense.ticket
+    and row.code == offense.code
+    and rules.schedule.get(offense.code) == offense.points
+}
+
+spec fn nothing_is_invented(rows: [Row], driver: Driver) -> Bool {
+  has_day(rows, driver.name, :licensed, driver.licensed)
+    and every at, day in driver.courses {
+      has_day(rows, driver.name, :course, day) and not driver.courses[..at].has(day)
+    }
+    and every day in driver.reinstatements { has_day(rows, driver.name, :reinstatement, day) }
+    and every occasion in driver.occasions {
+      every offense in occasion.offenses {
+        has_ticket(rows, driver.name, :offense, offense.ticket)
+          and (offense.convicted is none
+            or has_ticket(rows, driver.name, :conviction, offense.ticket))
+      }
+    }
+}
+
+spec fn has_day(rows: [Row], name: Str, event: Event, day: Date) -> Bool {
+  any row in rows {
+    row.driver == name and row.event == event and row.date == day
+  }
+}
+
+spec fn has_ticket(rows: [Row], name: Str, event: Event, ticket: Str) -> Bool {
+  any row in rows {
+    row.driver == name and row.event == event and row.ticket == ticket
+  }
+}
+
+spec fn tickets_are_unique(driver: Driver) -> Bool {
+  every i, first in driver.occasions {
+    every j, second in driver.occasions {
+      every k, a in first.offenses {
+        every l, b in second.offenses { a.ticket != b.ticket or (i == j and k == l) }
+      }
+    }
+  }
+}
+
+// Two offenses are together exactly when their rows name the same occasion.
+spec fn occasions_are_as_named(rows: [Row], driver: Driver) -> Bool {
+  every a in rows {
+    every b in rows {
+      if is_offense_by(a, driver.name) and is_offense_by(b, driver.name) and a.ticket != b.ticket {
+        (a.occasion is not none and a.occasion == b.occasion) == any occasion in driver.occasions {
+          occasion.offenses.any(offense => a.ticket == offense.ticket)
+            and occasion.offenses.any(offense => b.ticket == offense.ticket)
+        }
+      }
+    }
+  }
+}
+
+spec fn is_offense_by(row: Row, name: Str) -> Bool { row.driver == name and row.event is :offense }
