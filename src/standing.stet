@@ -214,6 +214,7 @@ fn is_pending(offense: Offense, happened: Date, today: Date) -> Bool {
 
 fn pending(driver: Driver, today: Date) -> List<Pending> {
   claim result == in_order(undecided(driver.occasions, today))
+  claim is_permutation(result, undecided(driver.occasions, today))
 
   cases = driver.occasions.flat_map(occasion => pending_cases(occasion, today))
   prove cases == undecided(driver.occasions, today)
@@ -221,6 +222,8 @@ fn pending(driver: Driver, today: Date) -> List<Pending> {
 }
 
 fn in_order(cases: [Pending]) -> List<Pending> {
+  claim is_permutation(result, cases)
+
   cases.sorted_by(
     open => (open.day, open.offense.ticket[..], open.offense.code[..], open.offense.points)
   )
