@@ -48,23 +48,9 @@ pub fn imposed(rules: Policy, driver: Driver, today: Date) -> List<Ban> {
   var bans = List<Ban>()
   days = decision_days(driver, today)
   for done, day in days {
-    invariant every at, ban in bans {
-      ban.months == rules.ban_length(recent_bans(rules, bans[..at], ban.starts))
-    }
-
-    invariant every past in days[..done] { is_settled(rules, driver, started_by(bans, past), past) }
-
     // Several convictions on one day can hold enough points for more than one ban.
     loop {
       invariant every at, ban in bans { due(rules, driver, bans[..at], ban.starts) == ban.count }
-      invariant every at, ban in bans {
-        every entry in ban.count.entries { not is_used(bans[..at], entry.source) }
-      }
-
-      invariant every at, ban in bans {
-        ban.months == rules.ban_length(recent_bans(rules, bans[..at], ban.starts))
-      }
-
       invariant every ban in bans { days[..done + 1].has(ban.starts) }
       invariant every past in days[..done] {
         is_settled(rules, driver, started_by(bans, past), past)

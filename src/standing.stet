@@ -111,11 +111,6 @@ pub fn assess(rules: Policy, driver: Driver, today: Date) -> Standing {
         == room(rules, driver.licensed, record, balance.count.window, today)
   }
 
-  prove any balance in balances { points_to_ban == balance.count.limit - balance.count.points }
-  prove any window in rules.windows {
-    points_to_ban == room(rules, driver.licensed, record, window, today)
-  }
-
   if_convicted = with_pending_convicted(driver, today)
 
   Standing {
@@ -167,20 +162,15 @@ fn expirations(rules: Policy, licensed: Date, live: Count) -> List<Expiration> {
   }
 
   var upcoming = List<Expiration>(), points = live.points
-  spec var reached = live.last_day
+  spec var reached = live.last_day  // The day that was last counted.
   for at, entry in live.entries {
     invariant live.last_day <= reached and points == counting.total(live.entries, months, reached)
-    invariant every gone in live.entries[..at] {
-      calendar.whole_months(gone.day, reached) >= months
-    }
-
     invariant every day: Date {
       if day < reached and live.last_day <= day {
         every staying in live.entries[at..] { calendar.whole_months(staying.day, day) < months }
       }
     }
 
-    invariant are_upcoming(upcoming, live.last_day)
     invariant every expiration in upcoming { expiration.day <= reached }
     invariant every day: Date {
       if live.last_day <= day {
@@ -191,7 +181,6 @@ fn expirations(rules: Policy, licensed: Date, live: Count) -> List<Expiration> {
 
     proof counting.nothing_expires_before_the_next_entry(live.entries, months, at, reached)
     day = calendar.period_end(entry.day, live.window.months) else break
-    prove reached <= day
     left = counting.count(rules, licensed, live.entries, live.window, day).points
     proof counting.totals_only_fall(live.entries, months, reached, day)
     if left < points { upcoming.push(Expiration { day, points: points - left }) }
@@ -216,9 +205,7 @@ fn pending(driver: Driver, today: Date) -> List<Pending> {
   claim result == in_order(undecided(driver.occasions, today))
   claim is_permutation(result, undecided(driver.occasions, today))
 
-  cases = driver.occasions.flat_map(occasion => pending_cases(occasion, today))
-  prove cases == undecided(driver.occasions, today)
-  in_order(cases)
+  in_order(driver.occasions.flat_map(occasion => pending_cases(occasion, today)))
 }
 
 fn in_order(cases: [Pending]) -> List<Pending> {
@@ -238,6 +225,7 @@ fn pending_cases(occasion: Occasion, today: Date) -> List<Pending> {
     .map(offense => Pending { day: occasion.day, offense: Offense { ..offense, convicted: none } })
 }
 
+// The offenses that have happened by `today`, and haven't been convicted by then.
 spec fn undecided(occasions: [Occasion], today: Date) -> [Pending] {
   occasions.flat_map(occasion => undecided_of(occasion.day, occasion.offenses, today))
 }

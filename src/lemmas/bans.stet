@@ -12,9 +12,7 @@ proof fn one_record_settles_it(
 ) {
   require is_record(rules, driver, bans, day, record)
 
-  claim is_settled(rules, driver, bans, day) == is_clear(rules, driver.licensed, record) by {
-    unfold is_settled(rules, driver, bans, day)
-  }
+  claim is_settled(rules, driver, bans, day) == is_clear(rules, driver.licensed, record)
 
   prove every other: List<Entry> {
     if is_record(rules, driver, bans, day, other) { identical(other, record) }
@@ -53,9 +51,6 @@ proof fn nothing_falls_due_between_convictions(
   claim is_settled(rules, driver, bans, to) == is_settled(rules, driver, bans, from)
 
   prove every occasion in driver.occasions { occasion.points_on(to) == occasion.points_on(from) }
-  prove every record: List<Entry> {
-    is_record(rules, driver, bans, to, record) == is_record(rules, driver, bans, from, record)
-  }
 }
 
 proof fn no_day_is_missed(rules: Policy, driver: Driver, bans: [Ban], days: [Date], today: Date) {
@@ -70,13 +65,7 @@ proof fn no_day_is_missed(rules: Policy, driver: Driver, bans: [Ban], days: [Dat
     if day <= today { is_settled(rules, driver, started_by(bans, day), day) }
   } by {
     if days.filter(past => past <= day).max() is some(last) {
-      prove every past in days {
-        if past <= day { past <= last }
-      }
-
-      prove every ban in bans { (ban.starts <= last) == (ban.starts <= day) }
       filter_same(bans, ban => ban.starts <= last, ban => ban.starts <= day)
-      prove is_settled(rules, driver, started_by(bans, day), last)
       nothing_falls_due_between_convictions(rules, driver, started_by(bans, day), last, day)
     } else {
       nothing_is_due_before_a_conviction(rules, driver, started_by(bans, day), day)

@@ -26,20 +26,14 @@ pub proof fn a_late_conviction_changes_no_earlier_answer(
     bans.unused_entries(rules, b, started, today),
     counting.comes_before,
   )
-  prove ours.balances == theirs.balances
   prove ours.points_to_ban == theirs.points_to_ban
-  prove ours.lightest_ban_ticket == theirs.lightest_ban_ticket
-  prove ours.license == theirs.license
-  prove ours.premature_reinstatements == theirs.premature_reinstatements
 
   same_cases(a.occasions, b.occasions, today)
-  prove ours.pending == theirs.pending
 
   ours_convicted = with_pending_convicted(a, today)
   theirs_convicted = with_pending_convicted(b, today)
   still_agree(a, b, ours_convicted, theirs_convicted, today)
   bans.settled_for_both(rules, ours_convicted, theirs_convicted, started, today)
-  prove ours.pending_would_ban == theirs.pending_would_ban
 }
 
 proof fn same_cases(a: [Occasion], b: [Occasion], today: Date) {

@@ -7,10 +7,6 @@ proof fn a_clear_record_has_room(rules: Policy, licensed: Date, record: [Entry],
 
   claim every window in rules.windows { room(rules, licensed, record, window, today) >= 1 } by {
     limit = rules.limit(window, licensed, today)
-    prove every entry in record {
-      if entry.day <= today { rules.limit(window, licensed, entry.day) <= limit }
-    }
-
     counting.totals_peak_at_offenses(record, record.size, window.months, today, limit)
   }
 }
@@ -43,8 +39,6 @@ pub proof fn one_ticket_brings_a_ban_at_the_margin(
     every entry in ban.count.entries { counting.is_entry(rules, driver, ban.starts, entry) }
   }
 
-  prove not bans.is_used(found.bans, added.source)
-  prove bans.is_clear(rules, driver.licensed, before)
   prove before.strictly_sorted(counting.comes_before)
   prove after.strictly_sorted(counting.comes_before)
   prove every entry in before { counting.is_entry(rules, driver, today, entry) }
@@ -52,16 +46,11 @@ pub proof fn one_ticket_brings_a_ban_at_the_margin(
     if entry.source is :occasion(_) { entry.day <= today }
   }
 
-  prove every entry in before { entry.day > added.day or counting.comes_before(entry, added) }
-  prove every entry: Entry {
-    counting.is_entry(rules, ticketed, today, entry)
-      == (counting.is_entry(rules, driver, today, entry) or (entry == added and added.points > 0))
-  }
-
   if added.points == 0 {
     prove every entry: Entry { after.has(entry) == before.has(entry) }
     same_members_sorted(before, after, counting.comes_before)
   } else {
+    // The ticket adds one entry to the record, which no earlier ban can have used.
     prove every entry: Entry { after.has(entry) == (before.has(entry) or entry == added) }
     an_entry_breaches_at_the_margin(rules, driver.licensed, before, after, added)
   }

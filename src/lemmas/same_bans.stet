@@ -16,10 +16,7 @@ pub proof fn earlier_bans_stand(rules: Policy, a: Driver, b: Driver, day: Date, 
 pub proof fn settled_for_both(rules: Policy, a: Driver, b: Driver, bans: [Ban], day: Date) {
   require history.agree_until(a, b, day)
 
-  claim is_settled(rules, a, bans, day) == is_settled(rules, b, bans, day) by {
-    unfold is_settled(rules, a, bans, day)
-    unfold is_settled(rules, b, bans, day)
-  }
+  claim is_settled(rules, a, bans, day) == is_settled(rules, b, bans, day)
 
   same_records(rules, a, b, bans, day)
 }
@@ -29,14 +26,6 @@ pub proof fn same_records(rules: Policy, a: Driver, b: Driver, bans: [Ban], day:
 
   claim every record: List<Entry> {
     is_record(rules, a, bans, day, record) == is_record(rules, b, bans, day, record)
-  }
-
-  prove every at in 0..a.occasions.size {
-    a.occasions[at].points_on(day) == b.occasions[at].points_on(day)
-  }
-
-  prove every entry: Entry {
-    counting.is_entry(rules, a, day, entry) == counting.is_entry(rules, b, day, entry)
   }
 }
 
@@ -95,13 +84,14 @@ proof fn no_ban_comes_later(
   claim at < theirs.size and theirs[at].starts <= ours[at].starts
 
   day = ours[at].starts
+
+  // The ban was due on that day, so the other driver can't have ended the day without one.
   prove not is_settled(rules, a, ours[..at], day)
   settled_for_both(rules, a, b, ours[..at], day)
   if at == theirs.size or day < theirs[at].starts {
     filter_all(theirs[..at], ban => ban.starts <= day)
     filter_none(theirs[at..], ban => ban.starts <= day)
     filter_join(theirs[..at], theirs[at..], ban => ban.starts <= day)
-    prove started_by(theirs, day) == ours[..at]
   }
 }
 
@@ -128,6 +118,5 @@ proof fn bans_agree(
     no_ban_comes_later(rules, a, b, ours, theirs, today, at)
     no_ban_comes_later(rules, b, a, theirs, ours, today, at)
     same_count_is_due(rules, a, b, ours[..at], ours[at].starts, ours[at].count, theirs[at].count)
-    prove ours[at] == theirs[at]
   }
 }
