@@ -1,5 +1,6 @@
-import ./helpers { date, sample_policy, ticket, veteran }
+import ./helpers { date, occasion, sample_policy, ticket, veteran }
 import ./history { Occasion, Offense }
+import ./policy { Window }
 import ./records
 
 test "the offenses of one day are listed by ticket, whichever row came first" {
@@ -49,4 +50,67 @@ test "drivers who are equally near a ban are listed by name" {
   drivers = [Driver { ..veteran([]), name: "Bo" }, veteran([])]
   lines = fleet(sample_policy(), drivers, date("2027-01-06")).lines()
   expect lines[3].starts_with("Ann ") and lines[4].starts_with("Bo ")
+}
+
+test "a statement shows each window, and the ends of periods that meet a short month" {
+  rules = Policy {
+    ..sample_policy(),
+    windows: [
+      Window { months: 6, limit: 9, new_driver_limit: 6 },
+      Window { months: 36, limit: 12, new_driver_limit: 6 },
+    ],
+  }
+
+  driver = veteran([
+    ticket("2023-01-31", 9, "2023-08-31"),
+    ticket("2023-08-31", 3, "2023-12-31"),
+    ticket("2024-02-29", 3, "2024-02-29"),
+  ])
+  expect statement(rules, driver, date("2024-02-28")).starts_with(
+    "Ann on 2024-02-28: banned until 2024-02-29\nPoints to a ban: 6. One ticket away: yes, 6+"
+  )
+
+  expected = """
+    Ann on 2024-02-29: not reinstated since 2024-02-29
+    Points to a ban: 6. One ticket away: yes, 6+ points.
+
+    Live points in 36 months: 6, limit 12
+      2023-08-31  +3  T speeding
+      2024-02-29  +3  T speeding
+    Upcoming expirations
+      2026-08-31  -3
+      2027-02-28  -3
+
+    Live points in 6 months: 3, limit 9
+      2024-02-29  +3  T speeding
+    Upcoming expirations
+      2024-08-29  -3
+
+    Banned from 2023-08-31 until 2024-02-29 (6 months)
+    Points used in 6 months: 9, limit 9
+      2023-01-31  +9  T speeding
+
+    """
+  expect statement(rules, driver, date("2024-02-29")) == expected
+}
+
+test "a ban's points name only the offenses that had been convicted when it started" {
+  driver = veteran([occasion("2020-01-01", [(12, "2020-02-01"), (3, "2020-03-01")])])
+  expect statement(sample_policy(), driver, date("2020-04-01"))
+    .ends_with("\n  2020-01-01  +12  T speeding\n")
+}
+
+test "a pending case that would bring no ban has no warning" {
+  driver = veteran([ticket("2020-01-01", 3, "")])
+  today = date("2020-04-01")
+  expect statement(sample_policy(), driver, today).contains("\nPending cases\n")
+  expect fleet(sample_policy(), [driver], today).lines()[3].words().list()
+    == ["Ann", "licensed", "0", "12", "no", "1", "-"]
+}
+
+test "a ban or points that outlast the calendar are shown with no end" {
+  driver = veteran([ticket("9999-11-01", 12, "9999-12-01"), ticket("9999-12-02", 3, "9999-12-02")])
+  text = statement(sample_policy(), driver, date("9999-12-31"))
+  expect text.starts_with("Ann on 9999-12-31: banned until after 9999\n")
+  expect text.contains("Live points in 36 months: 3,") and not text.contains("expirations")
 }
