@@ -69,9 +69,10 @@ fn gather(rules: Policy, take numbered: List<(Int, Row)>) -> List<Driver> {
 
   var drafts = Map<Text, Draft>()
   numbered.sort_by(((_, row)) => reading_order(row.event))
+  spec sorted = numbered
   spec var done: [Row] = []
-  for at, (line, row) in numbered {
-    invariant done == numbered[..at].map(((_, each_row)) => each_row)
+  for at, (line, row) in take numbered {
+    invariant done == sorted[..at].map(((_, each_row)) => each_row)
     invariant are_drafts_of(rules, done, drafts)
 
     add_row(edit drafts, rules, row, proof_only(done)) catch problem {
