@@ -87,17 +87,37 @@ Proved, for any policy and history on which the calculation finishes:
 - A ban uses up every occasion that carried points in its window. Nothing that it used counts toward
   another ban, or is listed among the live entries.
 - An occasion counts once, as its most serious convicted offense.
-- A course never raises a count or takes it below zero.
+- A course never raises a count or takes it below zero, and comes before the offenses of its day.
 - A ban's length goes by the number of recent bans, and more of those never make it shorter. A new
   driver's limit is never looser.
 - A license is valid exactly when it has been issued, and every ban has ended and been followed by a
   reinstatement or the first license.
+- A ban's end is the first day on which its months have been served. The day in "banned until" and
+  "not reinstated since" is the first on which all of the driver's bans have been.
+- A window's live points are the unused convicted points within it, less any courses. If nothing
+  else happens, they fall on the days of the expirations, by those amounts, and on no other day.
+- The margin to a ban is at least 1. One more occasion today, once convicted, makes a further ban due
+  exactly when its points reach that margin. "One ticket away" is the lightest ticket in the schedule
+  that reaches it, and "no" means that none does.
+- The pending cases are just the offenses that have happened and haven't been convicted. They have a
+  warning exactly when convicting them all today would make a further ban due.
+- Adding, moving or removing a conviction changes no part of the standing on a day before it, and a
+  ban that has started stays as it was.
+- If the rows are accepted, each driver has just what the rows with that name say. Each offense is
+  there once, with its row's date, its code's points and its conviction's date, and two offenses
+  share an occasion exactly when their rows name the same one.
 
-Only tested, against a model that lives through each day: which count a ban uses when several
-reach a limit, which courses it uses up, a course on the day of an offense, the end dates that are
-shown, the live totals and their expirations, and that a later conviction changes no earlier answer.
-The margin to a ban and the warning about pending cases are tested by adding the convictions.
-Reading the files and printing the reports are tested by examples, and on shuffled and damaged records.
+The proofs begin with rows that have been split into cells, and end with a `Standing`. They don't
+show that the calculation finishes. The longer ones are in src/lemmas/.
+
+Only tested:
+- Which count a ban uses when several reach a limit, and which courses it uses up. Each day's
+  standing is compared with a model, on random histories that meet month ends and leap days.
+- That the order of the rows shows in no table or statement, and that offenses, courses and
+  reinstatements that are dated later change nothing that's printed. These use random fleets.
+- That good rows are accepted, by random fleets, and what's said of bad ones, mostly by examples.
+- Reading JSON and CSV, printing the reports, and the note on a reinstatement during a ban. These
+  use examples, and damaged records.
 
 The policy's limits and lengths, and that no conviction comes before its offense, are checked at run
 time.
