@@ -64,11 +64,21 @@ proof fn no_day_is_missed(rules: Policy, driver: Driver, bans: [Ban], days: [Dat
   claim every day: Date {
     if day <= today { is_settled(rules, driver, started_by(bans, day), day) }
   } by {
-    if days.filter(past => past <= day).max() is some(last) {
+    if latest_by(days, day) is some(last) {
       filter_same(bans, ban => ban.starts <= last, ban => ban.starts <= day)
       nothing_falls_due_between_convictions(rules, driver, started_by(bans, day), last, day)
     } else {
       nothing_is_due_before_a_conviction(rules, driver, started_by(bans, day), day)
     }
   }
+}
+
+// Returns the latest of `days` that isn't after `day`.
+spec fn latest_by(days: [Date], day: Date) -> Date? {
+  claim if result is some(last) { days.has(last) and last <= day }
+  claim every past in days { day < past or (result is some(last) and past <= last) }
+
+  final = days.last() else return none
+  before = latest_by(days[..days.size - 1], day)
+  if day < final or (before is some(other) and final <= other) { before } else { final }
 }

@@ -39,15 +39,12 @@ pub proof fn one_ticket_brings_a_ban_at_the_margin(
     every entry in ban.count.entries { counting.is_entry(rules, driver, ban.starts, entry) }
   }
 
-  prove before.strictly_sorted(counting.comes_before)
-  prove after.strictly_sorted(counting.comes_before)
   prove every entry in before { counting.is_entry(rules, driver, today, entry) }
   prove every entry in before {
     if entry.source is :occasion(_) { entry.day <= today }
   }
 
   if added.points == 0 {
-    prove every entry: Entry { after.has(entry) == before.has(entry) }
     same_members_sorted(before, after, counting.comes_before)
   } else {
     // The ticket adds one entry to the record, which no earlier ban can have used.
