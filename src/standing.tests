@@ -76,3 +76,32 @@ test "a pending case doesn't give away a conviction that comes later" {
   undecided = veteran([ticket("2020-01-01", 6, "")])
   expect standing_on(convicted, "2020-03-01") == standing_on(undecided, "2020-03-01")
 }
+
+test "a ban in a short window doesn't bring back older points that a course took off" {
+  rules = Policy {
+    ..sample_policy(),
+    windows: [
+      Window { months: 12, limit: 4, new_driver_limit: 4 },
+      Window { months: 60, limit: 8, new_driver_limit: 8 },
+    ],
+    course_points: 4,
+  }
+
+  offenses: List<(Str, Points)> = [
+    ("2022-01-01", 3),
+    ("2023-01-01", 3),
+    ("2024-01-01", 1),
+    ("2024-03-01", 4),
+    ("2025-06-01", 2),
+  ]
+  driver = veteran(offenses.map(((day, points)) => ticket(day, points, day)), ["2024-02-01"])
+  expect assess(rules, driver, date("2024-02-01")).live().count.points == 3
+
+  // The ban is for the 4 points that came after the course, which leaves the same 3.
+  banned = assess(rules, driver, date("2024-03-01"))
+  expect banned.bans.map(ban => ban.count.points) == [4]
+  expect banned.live().count.points == 3
+
+  later = assess(rules, driver, date("2025-06-01"))
+  expect later.bans == banned.bans and later.live().count.points == 5
+}
