@@ -190,13 +190,14 @@ pub spec fn is_clear(rules: Policy, licensed: Date, record: [Entry]) -> Bool {
 }
 
 // The count ends at an offense, reaches the limit that applied on that day, and has all of the
-// occasions in its window.
+// occasions in its window. Its entries add up to its points.
 pub spec fn is_breach(rules: Policy, licensed: Date, record: [Entry], count: Count) -> Bool {
   rules.windows.has(count.window)
     and record.any(entry => entry.source is :occasion(_) and entry.day == count.last_day)
     and count.limit == rules.limit(count.window, licensed, count.last_day)
     and count.points == counting.total(record, count.window.months, count.last_day)
     and count.points >= count.limit
+    and count.points == counting.net(count.entries)
     and count.entries.all(
       entry => record.has(entry)
         and counting.is_within(entry.day, count.window.months, count.last_day)

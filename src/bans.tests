@@ -1,5 +1,6 @@
 import ./helpers { date, occasion, sample_policy, ticket, veteran }
 import ./policy { Window }
+import ./worlds { World, random_world, random_world_of_courses }
 
 // Describes each ban that the driver ever gets.
 fn outcome(driver: Driver, rules: Policy = sample_policy()) -> List<Text> {
@@ -102,4 +103,29 @@ test "any window can bring a ban, and the longest that reached its limit is used
     == ["2022-01-01: 6 months for 5"]
   expect outcome(veteran([ticket("2020-01-01", 3, "2020-01-01"), last]), rules)
     == ["2022-01-01: 6 months for 8"]
+}
+
+// Checks each window's total on every day, before and after the ban at `at` uses up its points.
+fn check_what_a_ban_takes(world: World, started: [Ban], at: Size) {
+  driver = world.driver()
+  ban = started[at]
+  before = unused_entries(world.rules, driver, started[..at], ban.starts)
+  after = unused_entries(world.rules, driver, started[..at + 1], ban.starts)
+  for window in world.rules.windows {
+    for day in world.timeline.days[..world.timeline.last_tick + 1] {
+      taken = counting.count(world.rules, driver.licensed, before, window, day).points
+        - counting.count(world.rules, driver.licensed, after, window, day).points
+      expect 0 <= taken
+      if day == ban.count.last_day and window.months >= ban.count.window.months {
+        expect taken == ban.count.points
+      }
+    }
+  }
+}
+
+test "a ban takes just its own points out of a window, and adds to none" (seed: u64) {
+  for world in [random_world(seed), random_world_of_courses(seed)] {
+    started = imposed(world.rules, world.driver(), world.date(world.timeline.last_tick))
+    for at in 0..started.size { check_what_a_ban_takes(world, started, at) }
+  }
 }

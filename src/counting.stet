@@ -101,6 +101,15 @@ pub spec fn earned(record: [Entry], months: Int, last_day: Date) -> Int {
   })
 }
 
+// The occasions' points, less the whole of each course's.
+pub spec fn net(record: [Entry]) -> Int {
+  record.sum(entry => if entry.source is :occasion(_) {
+    Int(entry.points)
+  } else {
+    -Int(entry.points)
+  })
+}
+
 // The points within a window, after each course has taken off what it can.
 pub spec fn total(record: [Entry], months: Int, last_day: Date) -> Int {
   claim 0 <= result <= earned(record, months, last_day)
@@ -129,7 +138,8 @@ pub fn count(
     record.has(entry) and is_within(entry.day, window.months, last_day)
   }
 
-  // The entries account for all of the points, so a ban that uses them up leaves none behind.
+  // The entries add up to the points, so a ban that uses them up takes no more and no less.
+  claim net(result.entries) == result.points
   claim every entry in record {
     if entry.source is :occasion(_)
         and entry.points > 0

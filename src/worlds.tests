@@ -116,6 +116,26 @@ pub fn random_fleet(seed: u64) -> List<World> {
 
 pub fn random_world(seed: u64) -> World { random_fleet(seed)[0] }
 
+// The short window often bans first, after a course has taken points off offenses on both sides of
+// that window's start. The worlds above seldom get there.
+pub fn random_world_of_courses(seed: u64) -> World {
+  var rng = random.new(seed)
+  short_limit = Limit(4 + rng.below(3))
+  rules = Policy {
+    ..random_policy(edit rng),
+    schedule: Map.of_pairs(List.filled_by(5, points => ("code{points}", Points(points)))),
+    windows: [
+      Window { months: 2, limit: short_limit, new_driver_limit: short_limit },
+      Window { months: 8, limit: short_limit + 6, new_driver_limit: short_limit + 3 },
+    ],
+    course_points: Points(3 + rng.below(4)),
+  }
+
+  timeline = random_timeline(edit rng)
+  courses = Set.of(List.filled_by(4, _ => rng.below(timeline.last_tick * 2 / 3))).keys()
+  World { ..random_history(edit rng, "Ann", rules, timeline), courses }
+}
+
 pub fn World.driver(self) -> Driver {
   occasions = @tickets.group_by(ticket => ticket.stop).map((_, tickets) => Occasion {
     day: @date(tickets[0].happened),
