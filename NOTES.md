@@ -24,6 +24,7 @@ SPEC.md leaves these open. Each is followed by what the program does today.
 5. Nobody is shown as licensed during a ban, or after it until they're reinstated.
 6. A repeat ban is never shorter than a first, and a new driver's limit is never looser.
 7. The order in which records are entered makes no difference.
+8. A ban never brings back points that a course took off.
 
 ## Other rules
 - A period of months is over on its anniversary, or on the last day of a month too short to have one.
@@ -36,7 +37,8 @@ SPEC.md leaves these open. Each is followed by what the program does today.
 - Points that have expired by today still bring a ban if a late conviction completes their window.
 - "Points" and "Next expiration" are those of the longest window. "To ban" is that of the tightest.
 - A course comes before the offenses of its own day. Its credit expires with the points that it took
-  off, and is used up by a ban whose count it lowered. There's no limit on how often one is taken.
+  off. A ban uses up as much of the credit as lowered its count, and the rest still comes off the
+  other offenses that happened before the course. There's no limit on how often one is taken.
 - A reinstatement during a ban has no effect, and the driver's statement says so. It isn't refused,
   since a late conviction can make it premature after it was recorded.
 - A first license also lifts a ban that had ended by then.

@@ -86,6 +86,8 @@ Proved, for any policy and history on which the calculation finishes:
   starts on the day of the conviction that made it due.
 - A ban uses up every occasion that carried points in its window. Nothing that it used counts toward
   another ban, or is listed among the live entries.
+- A ban's points are those of its occasions, less the credit that it uses up from courses. The rest
+  of a course's credit stays on the record.
 - An occasion counts once, as its most serious convicted offense.
 - A course never raises a count or takes it below zero, and comes before the offenses of its day.
 - A ban's length goes by the number of recent bans, and more of those never make it shorter. A new
@@ -111,8 +113,10 @@ The proofs begin with rows that have been split into cells, and end with a `Stan
 show that the calculation finishes. The longer ones are in src/lemmas/.
 
 Only tested:
-- Which count a ban uses when several reach a limit, and which courses it uses up. Each day's
-  standing is compared with a model, on random histories that meet month ends and leap days.
+- Which count a ban uses when several reach a limit, and how it divides the credit among several
+  courses. Each day's standing is compared with a model, on random histories that meet month ends
+  and leap days.
+- That a ban adds points to no window, on random histories with many courses.
 - That the order of the rows shows in no table or statement, and that offenses, courses and
   reinstatements that are dated later change nothing that's printed. These use random fleets.
 - That good rows are accepted, by random fleets, and what's said of bad ones, mostly by examples.

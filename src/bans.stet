@@ -5,7 +5,7 @@ import time { Date }
 import ./calendar { Months }
 import ./counting { Count, Entry }
 import ./history { Driver }
-import ./policy { Policy }
+import ./policy { Points, Policy }
 
 // `count` is the one that reached the limit. The ban uses up all of its entries.
 pub data Ban { starts: Date, months: Months, count: Count }
@@ -26,7 +26,7 @@ pub spec fn Ban.is_served_by(self, day: Date) -> Bool {
 pub fn imposed(rules: Policy, driver: Driver, today: Date) -> List<Ban> {
   // Nothing that one ban used counts toward another.
   claim every at, ban in result {
-    every entry in ban.count.entries { not is_used(result[..at], entry.source) }
+    every entry in ban.count.entries { is_available(rules, result[..at], entry) }
   }
 
   // Each ban was due, given those before it, on the day of a conviction.
@@ -69,7 +69,8 @@ pub fn imposed(rules: Policy, driver: Driver, today: Date) -> List<Ban> {
 pub fn due(rules: Policy, driver: Driver, bans: [Ban], day: Date) -> Count? {
   claim if result is some(count) {
     every entry in count.entries {
-      not is_used(bans, entry.source) and counting.is_entry(rules, driver, day, entry)
+      is_available(rules, bans, entry)
+        and (entry.source is :course(_) or counting.is_entry(rules, driver, day, entry))
     }
   }
 
@@ -83,10 +84,10 @@ pub fn due(rules: Policy, driver: Driver, bans: [Ban], day: Date) -> Count? {
   first_breach(rules, driver.licensed, unused_entries(rules, driver, bans, day))
 }
 
-// Returns the entries as they're known on `day`, without those that `bans` have used up.
+// Returns the entries as they're known on `day`, without what `bans` have used up. A ban uses the
+// whole of an occasion. It leaves the rest of a course's credit, which may be keeping points off
+// offenses that the ban didn't count.
 pub fn unused_entries(rules: Policy, driver: Driver, bans: [Ban], day: Date) -> List<Entry> {
-  claim result
-    == counting.entries(rules, driver, day).filter(entry => not is_used(bans, entry.source))
   claim is_record(rules, driver, bans, day, result)
   claim is_clear(rules, driver.licensed, result) == is_settled(rules, driver, bans, day) by {
     one_record_settles_it(rules, driver, bans, day, result)
@@ -94,7 +95,38 @@ pub fn unused_entries(rules: Policy, driver: Driver, bans: [Ban], day: Date) -> 
 
   used = Set.of(bans.flat_map(ban => ban.count.entries.map(entry => entry.source)))
   prove every source: counting.Source { used.has(source) == is_used(bans, source) }
-  counting.entries(rules, driver, day).filter(entry => not used.has(entry.source))
+  known = counting.entries(rules, driver, day)
+  reduced = known.map(entry => {
+    points: Points = match entry.source {
+      :occasion(_) => if used.has(entry.source) { 0 } else { entry.points }
+      :course(_) => unused_credit(rules, bans, entry.source)
+    }
+
+    Entry { ..entry, points }
+  })
+
+  prove reduced.strictly_sorted(counting.comes_before)
+  prove every entry in reduced {
+    entry.points == 0 or is_left(rules, driver, bans, day, entry)
+  }
+
+  prove every entry: Entry {
+    if is_left(rules, driver, bans, day, entry) { reduced.has(entry) }
+  }
+
+  reduced.filter(entry => entry.points > 0)
+}
+
+fn unused_credit(rules: Policy, bans: [Ban], course: counting.Source) -> Points {
+  claim result == max(credit_left(rules, bans, course), 0)
+
+  taken_off = bans.sum(ban => ban.count.entries.sum(entry => if entry.source == course {
+    Int(entry.points)
+  } else {
+    0
+  }))
+
+  Points(max(rules.course_points - taken_off, 0))  // A caller's bans may be from another policy.
 }
 
 // Returns the days up to `today` on which the driver was convicted, in order.
@@ -147,6 +179,27 @@ pub spec fn is_used(bans: [Ban], source: counting.Source) -> Bool {
   }
 }
 
+// How many points a course can still take off, after those that it took off in the bans' counts.
+pub spec fn credit_left(rules: Policy, bans: [Ban], course: counting.Source) -> Int {
+  opaque
+
+  claim result <= rules.course_points
+
+  rules.course_points - bans.sum(ban => ban.count.entries.sum(entry => if entry.source == course {
+    Int(entry.points)
+  } else {
+    0
+  }))
+}
+
+// The entry has no points that the bans have used.
+pub spec fn is_available(rules: Policy, bans: [Ban], entry: Entry) -> Bool {
+  match entry.source {
+    :occasion(_) => not is_used(bans, entry.source)
+    :course(_) => entry.points <= credit_left(rules, bans, entry.source)
+  }
+}
+
 pub spec fn was_convicted_on(driver: Driver, day: Date) -> Bool {
   any occasion in driver.occasions {
     any offense in occasion.offenses { offense.convicted == day }
@@ -155,7 +208,18 @@ pub spec fn was_convicted_on(driver: Driver, day: Date) -> Bool {
 
 pub spec fn started_by(bans: [Ban], day: Date) -> [Ban] { bans.filter(ban => ban.starts <= day) }
 
-// The record has, in order, just the entries that are known on `day` and that no ban has used.
+// The entry is an occasion that's known on `day` and that no ban has used, or a course with all the
+// credit that it has left.
+pub spec fn is_left(rules: Policy, driver: Driver, bans: [Ban], day: Date, entry: Entry) -> Bool {
+  match entry.source {
+    :occasion(_) => counting.is_entry(rules, driver, day, entry) and not is_used(bans, entry.source)
+    :course(at) => driver.courses.get(at) == entry.day
+      and 0 < entry.points
+      and entry.points == credit_left(rules, bans, entry.source)
+  }
+}
+
+// The record has, in order, just the entries that are left on `day`.
 pub spec fn is_record(
   rules: Policy,
   driver: Driver,
@@ -164,8 +228,7 @@ pub spec fn is_record(
   record: [Entry],
 ) -> Bool {
   record.strictly_sorted(counting.comes_before) and every entry: Entry {
-    record.has(entry)
-      == (counting.is_entry(rules, driver, day, entry) and not is_used(bans, entry.source))
+    record.has(entry) == is_left(rules, driver, bans, day, entry)
   }
 }
 
@@ -199,7 +262,7 @@ pub spec fn is_breach(rules: Policy, licensed: Date, record: [Entry], count: Cou
     and count.points >= count.limit
     and count.points == counting.net(count.entries)
     and count.entries.all(
-      entry => record.has(entry)
+      entry => counting.is_drawn_from(record, entry)
         and counting.is_within(entry.day, count.window.months, count.last_day)
     )
     and every entry in record {

@@ -1,5 +1,5 @@
 import ./helpers { date, occasion, sample_policy, ticket, veteran }
-import ./policy { Window }
+import ./policy { Points, Window }
 import ./worlds { World, random_world, random_world_of_courses }
 
 // Describes each ban that the driver ever gets.
@@ -87,6 +87,17 @@ test "a course that was counted in one ban gives no credit against another" {
     ["2020-02-01"],
   )
   expect outcome(driver) == ["2020-03-01: 6 months for 12", "2021-06-01: 12 months for 12"]
+}
+
+test "the credit that a ban didn't use comes off an earlier offense that's convicted later" {
+  tickets = [ticket("2020-01-01", 1, "2020-01-01"), ticket("2020-03-01", 12, "2020-03-01")]
+  (points, ban_count) = each((7, 1), (8, 2))  // The course has 2 points left, so the late 6 are 4.
+  driver = veteran(
+    tickets
+      + [ticket("2020-01-15", 6, "2021-01-01"), ticket("2021-06-01", Points(points), "2021-06-01")],
+    ["2020-02-01"],
+  )
+  expect outcome(driver).size == ban_count
 }
 
 test "any window can bring a ban, and the longest that reached its limit is used up" {

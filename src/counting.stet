@@ -13,6 +13,7 @@ pub type Source = course(Int) | occasion(Int)
 pub data Entry { day: Date, source: Source, points: Points }
 
 // The points within the window that ends on `last_day`, and the entries that made a difference.
+// A course is there with just the points that it took off.
 pub data Count { window: Window, last_day: Date, limit: Limit, points: Int, entries: List<Entry> }
 
 pub fn Count.reaches_limit(self) -> Bool { @points >= @limit }
@@ -84,6 +85,14 @@ pub spec fn comes_before(a: Entry, b: Entry) -> Bool {
   }
 }
 
+// The entry is one of the record's occasions, or some or all of one of its courses.
+pub spec fn is_drawn_from(record: [Entry], entry: Entry) -> Bool {
+  if entry.source is :occasion(_) { return record.has(entry) }
+  any whole in record {
+    whole.source == entry.source and whole.day == entry.day and entry.points <= whole.points
+  }
+}
+
 pub spec fn is_within(day: Date, months: Int, last_day: Date) -> Bool {
   day <= last_day and calendar.whole_months(day, last_day) < months
 }
@@ -135,7 +144,7 @@ pub fn count(
   claim result.limit == rules.limit(window, licensed, last_day)
   claim result.points == total(record, window.months, last_day)
   claim every entry in result.entries {
-    record.has(entry) and is_within(entry.day, window.months, last_day)
+    is_drawn_from(record, entry) and is_within(entry.day, window.months, last_day)
   }
 
   // The entries add up to the points, so a ban that uses them up takes no more and no less.
@@ -167,7 +176,7 @@ pub fn count(
   var points = 0, counted = List<Entry>()
   for at, entry in record {
     invariant points == total(record[..at], window.months, last_day)
-    invariant every kept in counted { record[..at].has(kept) }
+    invariant every kept in counted { is_drawn_from(record[..at], kept) }
     invariant if record.strictly_sorted(comes_before) { counted.strictly_sorted(comes_before) }
     invariant if record.strictly_sorted(comes_before) {
       every later: Date {
@@ -179,17 +188,19 @@ pub fn count(
     }
 
     proof if record.strictly_sorted(comes_before) {
-      totals_stay_at_zero(record[..at], window.months, last_day)
+      no_later_total_is_higher(record[..at], window.months, last_day)
     }
 
     if not calendar.covers(entry.day, window.months, last_day) { continue }
-    before = points
-    points = match entry.source {
-      :occasion(_) => points + entry.points
-      :course(_) => max(points - entry.points, 0)  // A course can't bank credit.
+    change = match entry.source {
+      :occasion(_) => Int(entry.points)
+      :course(_) => -min(points, entry.points)  // A course can't bank credit.
     }
 
-    if points != before { counted.push(entry) }
+    points += change
+    if change != 0 {
+      counted.push(Entry { ..entry, points: Points(change.abs()) })
+    }
   }
 
   Count {

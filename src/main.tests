@@ -95,7 +95,7 @@ test "a statement shows the points that each ban used, and what's left" with sce
 test "a statement explains occasions, courses, pending cases and reinstatements" with scenarios {
   with_tool(() => {
     expect statement_of("Amara").contains("\n  2024-03-10  +6  A1 phone, A2 speeding\n")
-    expect statement_of("Elif").contains("\n  2025-07-12  course, up to 2 off\n")
+    expect statement_of("Elif").contains("\n  2025-07-12  course, 2 off\n")
     expect statement_of("Ben")
       .ends_with("would bring a ban if convicted\n  2026-11-30  B2 speeding, 3 points\n")
     expect statement_of("Ben", "2026-02-15").starts_with("Ben on 2026-02-15: not yet licensed\n")

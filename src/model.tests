@@ -3,14 +3,14 @@
 import ./license { License }
 import ./policy { Window }
 import ./standing { Expiration, Standing }
-import ./worlds { Ticket, World, random_world }
+import ./worlds { Ticket, World, random_world, random_world_of_courses }
 
 data Model {
   world: World,
   stops: Map<Int, (Int, Int)> = Map(),  // When each unused stop happened, and its points so far.
   used_stops: Set<Int> = Set(),
-  used_courses: Set<Int> = Set(),
-  bans: List<(Int, Int)> = [],  // When each one starts and ends.
+  used_credit: Map<Int, Int> = Map(),  // How much of each course the bans have used.
+  bans: List<(Int, Int)> = [],         // When each one starts and ends.
   may_drive: Bool = false,
 }
 
@@ -28,14 +28,18 @@ fn Model.window_start(self, window: Window, last: Int) -> Int {
   first
 }
 
+fn Model.credit(self, course: Int) -> Int {
+  @world.rules.course_points - (@used_credit.get(course) else 0)
+}
+
 // Credit can't be banked, so the total is that of the worst run of days that ends at `last`.
 fn Model.total(self, first: Int, last: Int) -> Int {
   stops = @stops.values().filter(stop => first <= stop.0 <= last)
   var worst = 0
   for (from, _) in stops {
     earned = stops.filter(stop => from <= stop.0).sum(stop => stop.1)
-    courses = @world.courses.count(tick => from < tick <= last and not @used_courses.has(tick))
-    worst = max(worst, earned - courses * @world.rules.course_points)
+    credit = @world.courses.filter(tick => from < tick <= last).sum(tick => @credit(tick))
+    worst = max(worst, earned - credit)
   }
 
   worst
@@ -48,8 +52,10 @@ fn Model.ban(edit self, now: Int) -> Bool {
       first = @window_start(window, last)
       if @total(first, last) < @limit(window, last) { continue }
 
-      helpful = @world.courses.filter(tick => first <= tick <= last and @total(first, tick - 1) > 0)
-      @used_courses.extend(helpful)
+      taken_off = @world.courses
+        .filter(tick => first <= tick <= last)
+        .map(tick => (tick, min(@credit(tick), @total(first, tick - 1))))
+      for (tick, points) in taken_off { @used_credit.get_or_insert(tick, 0) += points }
       for stop, (happened, _) in @stops {
         if first <= happened <= last { @used_stops.add(stop) }
       }
@@ -106,8 +112,7 @@ fn standing_on(world: World, tick: Int) -> Standing {
   standing.assess(world.rules, world.driver(), world.date(tick))
 }
 
-test "each day's standing matches the model's" (seed: u64) {
-  world = random_world(seed)
+fn compare_with_model(world: World) {
   var model = Model { world }
   for now in 0..=world.timeline.last_tick {
     model.live_through(now)
@@ -124,6 +129,14 @@ test "each day's standing matches the model's" (seed: u64) {
       expect balance.expirations == model.expirations(window, now)
     }
   }
+}
+
+test "each day's standing matches the model's" (seed: u64) {
+  compare_with_model(random_world(seed))
+}
+
+test "each day's standing matches the model's when there are many courses" (seed: u64) {
+  compare_with_model(random_world_of_courses(seed))
 }
 
 // Returns how many bans there are once a ticket from `now` is convicted, before any other is.

@@ -97,7 +97,7 @@ fn entry_lines(driver: Driver, entries: [Entry], known_by: Date) -> List<Text> {
     .map(entry => (entry, offense_names(driver, entry, known_by)))
     .sorted_by(((entry, names)) => (entry.day, names[..], entry.points))
     .map(((entry, names)) => match entry.source {
-      :course(_) => "  {entry.day}  course, up to {entry.points} off"
+      :course(_) => "  {entry.day}  course, {entry.points} off"
       :occasion(_) => "  {entry.day}  +{entry.points}  {names}"
     })
 }

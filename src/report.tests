@@ -17,7 +17,7 @@ test "the offenses of one day are listed by ticket, whichever row came first" {
   speeding = "Ann,offense,2026-01-01,T2,speeding,"
   lines = """
       2025-01-01  +3  T3 speeding
-      2026-01-01  course, up to 3 off
+      2026-01-01  course, 3 off
       2026-01-01  +6  T1 phone
       2026-01-01  +3  T2 speeding
 

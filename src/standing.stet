@@ -39,7 +39,7 @@ pub fn assess(rules: Policy, driver: Driver, today: Date) -> Standing {
 
   // Points that a ban has used are never shown as live.
   claim every balance in result.balances {
-    every entry in balance.count.entries { not bans.is_used(result.bans, entry.source) }
+    every entry in balance.count.entries { bans.is_available(rules, result.bans, entry) }
   }
 
   // Each window has a balance, with the unused points that are within it and today's limit.

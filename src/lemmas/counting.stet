@@ -91,12 +91,12 @@ pub proof fn an_offense_adds_its_points(
   same_members_sorted(up_to(after, added.day), up_to(before, added.day) + [added], comes_before)
 }
 
-proof fn totals_stay_at_zero(record: [Entry], months: Int, day: Date) {
+proof fn no_later_total_is_higher(record: [Entry], months: Int, day: Date) {
   require record.strictly_sorted(comes_before)
 
   claim every later: Date {
-    if day <= later and total(record, months, day) == 0 {
-      total(up_to(record, day), months, later) == 0
+    if day <= later {
+      total(up_to(record, day), months, later) <= total(record, months, day)
     }
   } by {
     later_entries_are_ignored(record, months, day, day)
