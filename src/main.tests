@@ -111,3 +111,9 @@ test "a ticket's name can't send control characters to the terminal" with scenar
     expect statement_of("Ben").contains("B\u{fffd}[2J speeding")
   })
 }
+
+test "a driver is found with a space after the name" with scenarios {
+  with_tool(() => {
+    expect statement_of("Carla\u{a0}").starts_with("Carla on 2027-01-06: banned")
+  })
+}

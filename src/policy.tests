@@ -41,3 +41,7 @@ test "a policy that makes no sense is refused" {
   expect refusal(`{"months": 36, "limit": 12, "new_driver_limit": 6}`, "")
     .contains("needs at least one window")
 }
+
+test "a code is in the schedule without the spaces around it" {
+  expect parse(sample.replace(`"speeding"`, `"speeding "`)).schedule.keys() == ["speeding"]
+}

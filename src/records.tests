@@ -97,3 +97,21 @@ test "a spreadsheet's export is read, with its quotes, line ends and columns of 
   // An empty cell in quotes isn't the name of an occasion that joins them.
   expect driver.occasions.map(occasion => occasion.offenses.size) == [1, 1]
 }
+
+// Returns how many offenses each occasion has, when two of one day have these `occasion` cells.
+fn occasion_sizes(first: Str, second: Str) -> List<Int> {
+  rows = """
+    Ann,licensed,2000-01-01,,,
+    Ann,offense,2026-01-01,T1,phone,{first}
+    Ann,offense,2026-01-01,T2,phone,{second}
+    """
+  parse(sample_policy(), "{header}{rows}")[0].occasions.map(occasion => occasion.offenses.size)
+}
+
+test "a no-break space after an occasion's name doesn't split the occasion" {
+  expect occasion_sizes("stop", "stop\u{a0}") == [2]
+}
+
+test "cells that hold just a no-break space don't join their offenses" {
+  expect occasion_sizes("\u{a0}", "\u{a0}") == [1, 1]
+}
