@@ -68,6 +68,35 @@ test "a fleet's rows are read back as its occasions, points and dates" (seed: u6
   expect drivers.map(driver => in_order(driver)) == fleet.map(world => expected_driver(world))
 }
 
+// Every character that std calls blank. None is above U+FFFF.
+const blanks: List<Char> = List
+  .filled_by(0x10000, code => Char.of(u32(code)))
+  .filter_map(c => c)
+  .filter(c => "{c}".is_blank())
+
+fn padding(edit rng: Rng) -> Text {
+  List.filled_by(rng.below(3), _ => "{blanks[rng.below(blanks.size)]}").join("")
+}
+
+// Pads every cell but the event and the date, including those that are empty.
+fn padded(row: Str, edit rng: Rng) -> Text {
+  var cells = List<Text>()
+  for at, cell in row.split(',').list() {
+    cells.push(if at is 1 | 2 { cell } else { "\"{padding(edit rng)}{cell}{padding(edit rng)}\"" })
+  }
+
+  cells.join(",")
+}
+
+test "no kind of space around a name, a ticket, a code or an occasion changes what's read" (
+  seed: u64,
+) {
+  fleet = random_fleet(seed)
+  var rng = random.new(seed)
+  rows = shuffled_rows(fleet, edit rng)
+  expect read(fleet, rows.map(row => padded(row, edit rng))) == read(fleet, rows)
+}
+
 test "the order of the rows shows in neither the table nor any statement" (seed: u64) {
   fleet = random_fleet(seed)
   var rng = random.new(seed)
