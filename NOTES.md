@@ -43,8 +43,9 @@ SPEC.md leaves these open. Each is followed by what the program does today.
   since a late conviction can make it premature after it was recorded.
 - A first license also lifts a ban that had ended by then.
 - Offenses with no `occasion` count separately, even on one day. Those of one occasion need one date.
-- Names, tickets, codes and occasions are compared exactly, apart from spaces around them. Tickets
-  and occasions belong to one driver, so two drivers may use the same ones.
+- Names, tickets, codes and occasions are compared exactly, apart from spaces around them, which
+  include no-break and zero-width ones. A cell with only spaces is empty. Tickets and occasions
+  belong to one driver, so two drivers may use the same ones.
 - A statement lists one day's offenses by ticket, after any course. The fleet's table lists drivers
   who tie by name.
 - One row that can't be right stops the whole report, with its line number.

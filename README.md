@@ -109,8 +109,8 @@ Proved, for any policy and history on which the calculation finishes:
   there once, with its row's date, its code's points and its conviction's date, and two offenses
   share an occasion exactly when their rows name the same one.
 
-The proofs begin with rows that have been split into cells, and end with a `Standing`. They don't
-show that the calculation finishes. The longer ones are in src/lemmas/.
+The proofs begin with rows that have been split into cells and trimmed, and end with a `Standing`.
+They don't show that the calculation finishes. The longer ones are in src/lemmas/.
 
 Only tested:
 - Which count a ban uses when several reach a limit, and how it divides the credit among several
@@ -119,7 +119,8 @@ Only tested:
 - That a ban adds points to no window, on random histories with many courses.
 - That the order of the rows shows in no table or statement, and that offenses, courses and
   reinstatements that are dated later change nothing that's printed. These use random fleets.
-- That good rows are accepted, by random fleets, and what's said of bad ones, mostly by examples.
+- That good rows are accepted, and that spaces around their cells are ignored, by random fleets.
+  What's said of bad rows is mostly tested by examples.
 - Reading JSON and CSV, printing the reports, and the note on a reinstatement during a ban. These
   use examples, and damaged records.
 

@@ -6,6 +6,7 @@ import io
 import system
 import time { Date }
 import zone
+import ./labels
 import ./policy
 import ./records
 import ./report
@@ -44,7 +45,7 @@ fn make_report(options: Options) -> Text {
 
   today = options.on else local_today()
   name = options.driver else return report.fleet(rules, drivers, today)
-  driver = drivers.first_where(driver => driver.name == name)
+  driver = drivers.first_where(driver => driver.name == labels.trim(name))
     else fail Failure.invalid_input("the records have no driver named {name}")
   report.statement(rules, driver, today)
 }

@@ -2,6 +2,7 @@
 import json { Json }
 import time { Date }
 import ./calendar { Months }
+import ./labels
 
 pub type Points = u32
 pub type Limit = Points where it >= 1
@@ -29,8 +30,25 @@ pub data Policy {
 pub Window is Json
 pub Policy is Json
 
+// Two codes that differ only in the spaces around them. A row couldn't say which one it means.
+pub data RepeatedCode { code: Text }
+
+pub RepeatedCode is Shown {
+  fn text(self) -> Text { "the schedule has the code {@code} twice" }
+}
+
 // Reads a policy from JSON. An unknown name is refused, since it may be a misspelled rule.
-pub fn parse(source: [u8]) -> Policy { json.decode_strict<Policy>(source) }
+pub fn parse(source: [u8]) -> Policy {
+  rules = json.decode_strict<Policy>(source)
+  var schedule = Map<Text, Points>()
+  for written, points in rules.schedule {
+    code = labels.trim(written)
+    if schedule.has(code) { fail RepeatedCode { code } }
+    schedule[code] = points
+  }
+
+  Policy { ..rules, schedule }
+}
 
 // Returns the limit on `day` for a driver who was first licensed on `licensed`.
 pub fn Policy.limit(self, window: Window, licensed: Date, day: Date) -> Limit {

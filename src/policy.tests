@@ -44,4 +44,6 @@ test "a policy that makes no sense is refused" {
 
 test "a code is in the schedule without the spaces around it" {
   expect parse(sample.replace(`"speeding"`, `"speeding "`)).schedule.keys() == ["speeding"]
+  expect refusal(`"speeding": 3`, `"speeding": 3, "speeding\u00a0": 4`)
+    == "the schedule has the code speeding twice"
 }

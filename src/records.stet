@@ -4,6 +4,7 @@ part lemmas/records
 import csv
 import time { Date }
 import ./history { Driver, Occasion, Offense }
+import ./labels
 import ./policy { Policy }
 
 type Event = licensed | offense | conviction | course | reinstatement
@@ -110,10 +111,27 @@ fn read_rows(text: Str) -> List<(Int, Row)> {
 
   while reader.next() {
     if reader.row.all(cell => cell.is_blank()) { continue }
-    rows.push((reader.line, reader.decode<Row>(csv.RecordOptions { trim_cells: true })))
+    row = reader.decode<Row>(csv.RecordOptions { trim_cells: true })
+    rows.push((reader.line, trimmed(row)))
   }
 
   rows
+}
+
+// `trim_cells` only knows plain spaces and tabs.
+fn trimmed(row: Row) -> Row {
+  Row {
+    ..row,
+    driver: labels.trim(row.driver),
+    ticket: trimmed_cell(row.ticket),
+    code: trimmed_cell(row.code),
+    occasion: trimmed_cell(row.occasion),
+  }
+}
+
+fn trimmed_cell(cell: Text?) -> Text? {
+  label = labels.trim(try cell)
+  if label.is_empty() { none } else { label }
 }
 
 // `done` is the rows that have been added so far, which only the proof needs.
