@@ -1,5 +1,5 @@
 #!/bin/sh
-# Runs the built program, $PROGRAM, on the real clock and on a large fleet.
+# Runs the built program, $PROGRAM, on the real clock, a full disk and a large fleet.
 set -eu
 
 cat > policy.json <<'END'
@@ -20,6 +20,18 @@ for zone in EAST-14 WEST+11; do
   after=$(TZ=$zone date +%F)
   grep -qx -e "Licensed on $before: 0 of 0" -e "Licensed on $after: 0 of 0" out
 done
+
+# Neither a time zone that doesn't exist nor a full disk passes for a report.
+status=0
+TZ=No/Where "$PROGRAM" policy.json empty.csv > out 2> err || status=$?
+test "$status" = 2
+test ! -s out
+grep -q 'No/Where' err
+
+status=0
+"$PROGRAM" policy.json empty.csv --on 2027-01-06 > /dev/full 2> err || status=$?
+test "$status" = 3
+grep -q 'output was lost' err
 
 # 50,000 drivers have a ticket a month for up to 4 months, and the fourth brings a ban.
 # One more driver has 2,000 tickets, and so 500 bans.
