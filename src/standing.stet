@@ -103,6 +103,11 @@ pub fn assess(rules: Policy, driver: Driver, today: Date) -> Standing {
     Balance { expirations: expirations(rules, driver.licensed, count), count }
   })
 
+  // A count draws only on the record, which has nothing that a ban has used.
+  prove every entry: Entry {
+    if counting.is_drawn_from(record, entry) { bans.is_available(rules, started, entry) }
+  }
+
   points_to_ban = balances.map(balance => balance.count.limit - balance.count.points).min()
     else panic("a policy has a window")
   prove every balance in balances {

@@ -26,7 +26,6 @@ pub proof fn a_late_conviction_changes_no_earlier_answer(
     bans.unused_entries(rules, b, started, today),
     counting.comes_before,
   )
-  prove ours.points_to_ban == theirs.points_to_ban
 
   same_cases(a.occasions, b.occasions, today)
 

@@ -35,19 +35,10 @@ pub proof fn one_ticket_brings_a_ban_at_the_margin(
     points: ticket.points_on(today),
   }
 
-  prove every ban in found.bans {
-    every entry in ban.count.entries {
-      entry.source is :course(_) or counting.is_entry(rules, driver, ban.starts, entry)
-    }
-  }
-
-  prove not bans.is_used(found.bans, added.source)
   prove every entry: Entry {
     bans.is_left(rules, ticketed, found.bans, today, entry)
       == (bans.is_left(rules, driver, found.bans, today, entry)
         or (entry == added and added.points > 0))
-  } by {
-    cases entry.source
   }
 
   prove every entry in before { bans.is_left(rules, driver, found.bans, today, entry) }
