@@ -7,13 +7,21 @@ SPEC.md leaves these open. Each is followed by what the program does today.
    to reach the limit, in the order that the offenses happened. Later offenses stay live, and may
    bring a second ban on the same day.
 2. **What if a worse offense is convicted after its occasion was used for a ban?** It adds nothing.
-   The occasion has been counted, and is used up as a whole.
+   The occasion has been counted, and is used up as a whole. So if a ban used a stop's 3 points, a
+   later 12-point conviction from that stop leaves the driver with 0, and no statement lists it. The
+   alternative is to count the 9 that the ban didn't use.
 3. **Do bans that overlap run one after the other?** No. Each starts on the day it was decided.
 4. **Does a license come back by itself when a ban ends?** No. It takes a reinstatement.
 5. **What does a course do?** It takes points off the offenses that happened before its day, even
    those convicted later. It can't bank credit, or undo a limit that was reached before its day.
 6. **What makes a ban a repeat?** Another ban that started within `repeat_months` before it, even
-   if the later ban is for older offenses.
+   if the later ban is for older offenses. So four 6-point offenses that are convicted on one day
+   can give a driver who was never banned the length of a second ban.
+7. **Should "One ticket away" allow for pending cases?** It doesn't. With a limit of 12, a driver who
+   has 3 points and 6 pending gets no warning, though that conviction and a 3-point ticket would ban.
+8. **Should likely slips in the records be refused?** They're taken as written. `Stop` and `stop` are
+   two occasions, and `-` or `n/a` joins one day's offenses into one. An offense in 2062 is ignored,
+   and one in 1926 is judged by the new driver's limit.
 
 ## Rules that must always hold
 1. A driver is banned exactly when convicted offenses within one counting window reach the limit

@@ -78,6 +78,9 @@ fn may_drive(policy_json: Str, records_csv: Str, today: Date) -> List<Text> {
 }
 ```
 
+The time for one driver grows with the cube of the offenses that no ban has used: about 10 ms for
+100, and 2 s for 1,000. A fleet of 50,000 ordinary drivers takes about 2 s.
+
 ## What's proved, and what's tested
 
 Proved, for any policy and history on which the calculation finishes:
@@ -88,7 +91,8 @@ Proved, for any policy and history on which the calculation finishes:
   another ban, or is listed among the live entries.
 - A ban's points are those of its occasions, less the credit that it uses up from courses. The rest
   of a course's credit stays on the record.
-- An occasion counts once, as its most serious convicted offense.
+- An occasion counts once, as its most serious offense that's been convicted so far. Once a ban has
+  used it, a worse conviction from that occasion adds nothing.
 - A course never raises a count or takes it below zero, and comes before the offenses of its day.
 - A ban's length goes by the number of recent bans, and more of those never make it shorter. A new
   driver's limit is never looser.
@@ -100,7 +104,7 @@ Proved, for any policy and history on which the calculation finishes:
   else happens, they fall on the days of the expirations, by those amounts, and on no other day.
 - The margin to a ban is at least 1. One more occasion today, once convicted, makes a further ban due
   exactly when its points reach that margin. "One ticket away" is the lightest ticket in the schedule
-  that reaches it, and "no" means that none does.
+  that reaches it, and "no" means that none does. Neither allows for pending cases.
 - The pending cases are just the offenses that have happened and haven't been convicted. They have a
   warning exactly when convicting them all today would make a further ban due.
 - Adding, moving or removing a conviction changes no part of the standing on a day before it, and a
