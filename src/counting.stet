@@ -149,6 +149,8 @@ pub fn count(
 
   // The entries add up to the points, so a ban that uses them up takes no more and no less.
   claim net(result.entries) == result.points
+
+  // Every occasion with points is among them, so that ban leaves none behind.
   claim every entry in record {
     if entry.source is :occasion(_)
         and entry.points > 0
