@@ -3,7 +3,7 @@ part lemmas/bans, lemmas/same_bans
 
 import time { Date }
 import ./calendar { Months }
-import ./counting { Count, Entry }
+import ./counting { Count, Entry, Source }
 import ./history { Driver }
 import ./policy { Points, Policy }
 
@@ -26,7 +26,9 @@ pub spec fn Ban.is_served_by(self, day: Date) -> Bool {
 pub fn imposed(rules: Policy, driver: Driver, today: Date) -> List<Ban> {
   // Nothing that one ban used counts toward another.
   claim every at, ban in result {
-    every entry in ban.count.entries { is_available(rules, result[..at], entry) }
+    every entry in ban.count.entries {
+      is_available(rules, driver, result[..at], ban.starts, entry)
+    }
   }
 
   // Each ban was due, given those before it, on the day of a conviction.
@@ -68,10 +70,7 @@ pub fn imposed(rules: Policy, driver: Driver, today: Date) -> List<Ban> {
 // Returns the count that calls for a further ban on `day`, if there is one.
 pub fn due(rules: Policy, driver: Driver, bans: [Ban], day: Date) -> Count? {
   claim if result is some(count) {
-    every entry in count.entries {
-      is_available(rules, bans, entry)
-        and (entry.source is :course(_) or counting.is_entry(rules, driver, day, entry))
-    }
+    every entry in count.entries { is_available(rules, driver, bans, day, entry) }
   }
 
   claim (result is none) == is_settled(rules, driver, bans, day)
@@ -84,25 +83,20 @@ pub fn due(rules: Policy, driver: Driver, bans: [Ban], day: Date) -> Count? {
   first_breach(rules, driver.licensed, unused_entries(rules, driver, bans, day))
 }
 
-// Returns the entries as they're known on `day`, without what `bans` have used up. A ban uses the
-// whole of an occasion. It leaves the rest of a course's credit, which may be keeping points off
-// offenses that the ban didn't count.
+// Returns the entries as they're known on `day`, without what `bans` have used up. An occasion
+// has points again once a worse offense from it is convicted. A course keeps the rest of its
+// credit, which may be keeping points off offenses that no ban counted.
 pub fn unused_entries(rules: Policy, driver: Driver, bans: [Ban], day: Date) -> List<Entry> {
   claim is_record(rules, driver, bans, day, result)
   claim is_clear(rules, driver.licensed, result) == is_settled(rules, driver, bans, day) by {
     one_record_settles_it(rules, driver, bans, day, result)
   }
 
-  used = Set.of(bans.flat_map(ban => ban.count.entries.map(entry => entry.source)))
-  prove every source: counting.Source { used.has(source) == is_used(bans, source) }
+  used = used_by_source(bans)
   known = counting.entries(rules, driver, day)
   reduced = known.map(entry => {
-    points: Points = match entry.source {
-      :occasion(_) => if used.has(entry.source) { 0 } else { entry.points }
-      :course(_) => unused_credit(rules, bans, entry.source)
-    }
-
-    Entry { ..entry, points }
+    left = entry.points - (used.get(entry.source) else 0)
+    Entry { ..entry, points: Points(max(left, 0)) }  // A caller's bans may be from another policy.
   })
 
   prove reduced.strictly_sorted(counting.comes_before)
@@ -117,16 +111,16 @@ pub fn unused_entries(rules: Policy, driver: Driver, bans: [Ban], day: Date) -> 
   reduced.filter(entry => entry.points > 0)
 }
 
-fn unused_credit(rules: Policy, bans: [Ban], course: counting.Source) -> Points {
-  claim result == max(credit_left(rules, bans, course), 0)
+// Adds up what the bans have used of each occasion and each course.
+fn used_by_source(bans: [Ban]) -> Map<Source, Int> {
+  claim every source: Source { (result.get(source) else 0) == used_points(bans, source) }
 
-  taken_off = bans.sum(ban => ban.count.entries.sum(entry => if entry.source == course {
-    Int(entry.points)
-  } else {
-    0
-  }))
+  var used = Map<Source, Int>()
+  for ban in bans {
+    for entry in ban.count.entries { used.get_or_insert(entry.source, 0) += entry.points }
+  }
 
-  Points(max(rules.course_points - taken_off, 0))  // A caller's bans may be from another policy.
+  used
 }
 
 // Returns the days up to `today` on which the driver was convicted, in order.
@@ -173,30 +167,26 @@ fn recent_bans(rules: Policy, bans: [Ban], day: Date) -> Size {
   bans.count(ban => not calendar.has_ended(ban.starts, months, day))
 }
 
-pub spec fn is_used(bans: [Ban], source: counting.Source) -> Bool {
-  any ban in bans {
-    any entry in ban.count.entries { entry.source == source }
-  }
-}
-
-// How many points a course can still take off, after those that it took off in the bans' counts.
-pub spec fn credit_left(rules: Policy, bans: [Ban], course: counting.Source) -> Int {
+// What the bans have used of an occasion's points, or of a course's credit.
+pub spec fn used_points(bans: [Ban], source: Source) -> Int {
   opaque
 
-  claim result <= rules.course_points
+  claim result >= 0
 
-  rules.course_points - bans.sum(ban => ban.count.entries.sum(entry => if entry.source == course {
-    Int(entry.points)
-  } else {
-    0
-  }))
+  bans.sum(ban => counting.points_from(ban.count.entries, source))
 }
 
-// The entry has no points that the bans have used.
-pub spec fn is_available(rules: Policy, bans: [Ban], entry: Entry) -> Bool {
+// The entry has no points that the bans have used. An occasion's has all the rest.
+pub spec fn is_available(
+  rules: Policy,
+  driver: Driver,
+  bans: [Ban],
+  day: Date,
+  entry: Entry,
+) -> Bool {
   match entry.source {
-    :occasion(_) => not is_used(bans, entry.source)
-    :course(_) => entry.points <= credit_left(rules, bans, entry.source)
+    :occasion(_) => is_left(rules, driver, bans, day, entry)
+    :course(_) => entry.points + used_points(bans, entry.source) <= rules.course_points
   }
 }
 
@@ -208,14 +198,15 @@ pub spec fn was_convicted_on(driver: Driver, day: Date) -> Bool {
 
 pub spec fn started_by(bans: [Ban], day: Date) -> [Ban] { bans.filter(ban => ban.starts <= day) }
 
-// The entry is an occasion that's known on `day` and that no ban has used, or a course with all the
-// credit that it has left.
+// The entry is an occasion's most serious conviction by `day`, or a course's credit, less all that
+// the bans have used of it.
 pub spec fn is_left(rules: Policy, driver: Driver, bans: [Ban], day: Date, entry: Entry) -> Bool {
-  match entry.source {
-    :occasion(_) => counting.is_entry(rules, driver, day, entry) and not is_used(bans, entry.source)
-    :course(at) => driver.courses.get(at) == entry.day
-      and 0 < entry.points
-      and entry.points == credit_left(rules, bans, entry.source)
+  whole = entry.points + used_points(bans, entry.source)
+  entry.points > 0 and match entry.source {
+    :occasion(at) => 0 <= at < driver.occasions.size
+      and entry.day == driver.occasions[at].day
+      and whole == driver.occasions[at].points_on(day)
+    :course(at) => driver.courses.get(at) == entry.day and whole == rules.course_points
   }
 }
 

@@ -45,12 +45,34 @@ test "a late conviction can't reuse the points of an earlier ban" {
     == ["2020-04-01: 6 months for 12", "2022-02-01: 12 months for 12"]
 }
 
-test "an occasion that a ban used never counts again" {
+test "a worse conviction counts for what no ban has used of its occasion" {
   driver = veteran([
     occasion("2020-01-01", [(6, "2020-02-01"), (24, "2021-01-01")]),
     ticket("2020-03-01", 6, "2020-04-01"),
   ])
-  expect outcome(driver) == ["2020-04-01: 6 months for 12"]
+  expect outcome(driver) == ["2020-04-01: 6 months for 12", "2021-01-01: 12 months for 18"]
+}
+
+test "a later conviction that's no more serious adds nothing to an occasion that a ban used" {
+  driver = veteran([
+    occasion("2020-01-01", [(12, "2020-02-01"), (each(3, 12), "2021-01-01")]),
+    ticket("2020-03-01", 11, "2020-04-01"),
+  ])
+  expect outcome(driver) == ["2020-02-01: 6 months for 12"]
+}
+
+test "what several bans have used of an occasion is all taken off" {
+  stop = occasion("2020-01-01", [(12, "2020-02-01"), (25, "2020-03-01"), (39, "2020-04-01")])
+  expect outcome(veteran([stop])) == [
+    "2020-02-01: 6 months for 12",
+    "2020-03-01: 12 months for 13",
+    "2020-04-01: 24 months for 14",
+  ]
+}
+
+test "what a worse conviction adds is judged by the limit on the day of its occasion" {
+  stop = occasion("2001-12-31", [(6, "2002-02-01"), (12, "2009-01-01")])
+  expect outcome(veteran([stop])) == ["2002-02-01: 6 months for 6", "2009-01-01: 6 months for 6"]
 }
 
 test "convictions on one day can bring two bans" {

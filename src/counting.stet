@@ -110,6 +110,11 @@ pub spec fn earned(record: [Entry], months: Int, last_day: Date) -> Int {
   })
 }
 
+// The points that the entries have from one occasion or course.
+pub spec fn points_from(record: [Entry], source: Source) -> Int {
+  record.sum(entry => if entry.source == source { Int(entry.points) } else { 0 })
+}
+
 // The occasions' points, less the whole of each course's.
 pub spec fn net(record: [Entry]) -> Int {
   record.sum(entry => if entry.source is :occasion(_) {

@@ -7,10 +7,10 @@ import ./worlds { Ticket, World, random_world, random_world_of_courses }
 
 data Model {
   world: World,
-  stops: Map<Int, (Int, Int)> = Map(),  // When each unused stop happened, and its points so far.
-  used_stops: Set<Int> = Set(),
-  used_credit: Map<Int, Int> = Map(),  // How much of each course the bans have used.
-  bans: List<(Int, Int)> = [],         // When each one starts and ends.
+  stops: Map<Int, (Int, Int)> = Map(),   // When each stop happened, and its unused points.
+  worst_tickets: Map<Int, Int> = Map(),  // The most points that each stop has been convicted for.
+  used_credit: Map<Int, Int> = Map(),    // How much of each course the bans have used.
+  bans: List<(Int, Int)> = [],           // When each one starts and ends.
   may_drive: Bool = false,
 }
 
@@ -56,11 +56,7 @@ fn Model.ban(edit self, now: Int) -> Bool {
         .filter(tick => first <= tick <= last)
         .map(tick => (tick, min(@credit(tick), @total(first, tick - 1))))
       for (tick, points) in taken_off { @used_credit.get_or_insert(tick, 0) += points }
-      for stop, (happened, _) in @stops {
-        if first <= happened <= last { @used_stops.add(stop) }
-      }
-
-      @stops.retain((stop, _) => not @used_stops.has(stop))
+      @stops.retain((_, stop) => not (first <= stop.0 <= last))
       recent = @bans.count(
         ban => not (@world.rules.repeat_months is some(months) and @after(ban.0, months) <= now)
       )
@@ -75,9 +71,10 @@ fn Model.ban(edit self, now: Int) -> Bool {
 
 fn Model.live_through(edit self, now: Int) {
   for ticket in copy @world.tickets {
-    if ticket.convicted == now and ticket.points > 0 and not @used_stops.has(ticket.stop) {
-      so_far = @stops.get(ticket.stop).map(stop => stop.1) else 0
-      @stops[ticket.stop] = (ticket.happened, max(so_far, ticket.points))
+    rise = ticket.points - (@worst_tickets.get(ticket.stop) else 0)
+    if ticket.convicted == now and rise > 0 {
+      @worst_tickets[ticket.stop] = ticket.points
+      @stops.get_or_insert(ticket.stop, (ticket.happened, 0)).1 += rise
     }
   }
 
@@ -192,6 +189,17 @@ test "the random worlds often have repeat bans, and bans that use a course" {
   expect outcomes.count(
     bans => bans.any(ban => ban.count.entries.any(entry => entry.source is :course(_)))
   ) >= 5
+}
+
+test "the random worlds often have an occasion that two bans draw on" {
+  sharing = final_standings().count(found => {
+    sources = found.bans
+      .flat_map(ban => ban.count.entries.map(entry => entry.source))
+      .filter(source => source is :occasion(_))
+    Set.of(sources).size < sources.size
+  })
+
+  expect sharing >= 10
 }
 
 test "the random worlds often meet a short month, a leap day and a driver one ticket away" {

@@ -39,7 +39,9 @@ pub fn assess(rules: Policy, driver: Driver, today: Date) -> Standing {
 
   // Points that a ban has used are never shown as live.
   claim every balance in result.balances {
-    every entry in balance.count.entries { bans.is_available(rules, result.bans, entry) }
+    every entry in balance.count.entries {
+      bans.is_available(rules, driver, result.bans, today, entry)
+    }
   }
 
   // Each window has a balance, with the unused points that are within it and today's limit.
@@ -105,7 +107,9 @@ pub fn assess(rules: Policy, driver: Driver, today: Date) -> Standing {
 
   // A count draws only on the record, which has nothing that a ban has used.
   prove every entry: Entry {
-    if counting.is_drawn_from(record, entry) { bans.is_available(rules, started, entry) }
+    if counting.is_drawn_from(record, entry) {
+      bans.is_available(rules, driver, started, today, entry)
+    }
   }
 
   points_to_ban = balances.map(balance => balance.count.limit - balance.count.points).min()

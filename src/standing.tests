@@ -105,3 +105,28 @@ test "a ban in a short window doesn't bring back older points that a course took
   later = assess(rules, driver, date("2025-06-01"))
   expect later.bans == banned.bans and later.live().count.points == 5
 }
+
+// A ban on 2020-04-01 uses 3 points from the stop, whose worse charge is convicted on `worse`.
+fn banned_with_a_worse_charge(points: Points, worse: Str, courses: [Str] = []) -> Driver {
+  stop = occasion("2020-03-01", [(3, "2020-04-01"), (points, worse)])
+  veteran([ticket("2020-01-01", 9, "2020-02-01"), stop], courses)
+}
+
+test "what a worse conviction adds is live from its day, and expires with its occasion" {
+  driver = banned_with_a_worse_charge(12, "2021-01-01")
+  before = standing_on(driver, "2020-12-31")
+  after = standing_on(driver, "2021-01-01")
+  expect before.live().count.points == 0 and after.live().count.points == 9
+  expect upcoming(after.live()) == ["2023-03-01: 9"]
+  expect after.bans.size == 1 and after.bans == before.bans
+}
+
+test "a course between an occasion and its worse conviction takes points off what that adds" {
+  driver = banned_with_a_worse_charge(12, "2021-01-01", ["2020-06-01"])
+  expect standing_on(driver, "2021-01-01").live().count.points == 6
+}
+
+test "a pending worse charge threatens a ban with just the points that no ban has used" {
+  expect not standing_on(banned_with_a_worse_charge(14, ""), "2021-01-01").pending_would_ban
+  expect standing_on(banned_with_a_worse_charge(15, ""), "2021-01-01").pending_would_ban
+}
