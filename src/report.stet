@@ -94,7 +94,7 @@ fn ban_section(driver: Driver, ban: Ban) -> List<Text> {
 // they're listed by ticket, after any course.
 fn entry_lines(driver: Driver, entries: [Entry], known_by: Date) -> List<Text> {
   entries
-    .map(entry => (entry, offense_names(driver, entry, known_by)))
+    .map(entry => (entry, describe_occasion(driver, entry, known_by)))
     .sorted_by(((entry, names)) => (entry.day, names[..], entry.points))
     .map(((entry, names)) => match entry.source {
       :course(_) => "  {entry.day}  course, {entry.points} off"
@@ -102,11 +102,15 @@ fn entry_lines(driver: Driver, entries: [Entry], known_by: Date) -> List<Text> {
     })
 }
 
-// Names all of an occasion's offenses that had been convicted by `known_by`. A course has none.
-fn offense_names(driver: Driver, entry: Entry, known_by: Date) -> Text {
+// Names all of an occasion's offenses that had been convicted by `known_by`, and says what earlier
+// bans took from it, which is whatever the entry lacks. A course has no such words.
+fn describe_occasion(driver: Driver, entry: Entry, known_by: Date) -> Text {
   :occasion(at) = entry.source else return ""
-  convicted = driver.occasions[at].offenses.filter(offense => offense.is_convicted_by(known_by))
-  convicted.map(offense => "{offense.ticket} {offense.code}").sorted().join(", ")
+  occasion = driver.occasions[at]
+  convicted = occasion.offenses.filter(offense => offense.is_convicted_by(known_by))
+  names = convicted.map(offense => "{offense.ticket} {offense.code}").sorted().join(", ")
+  used = occasion.points_on(known_by) - entry.points
+  if used == 0 { names } else { "{names} ({used} already used)" }
 }
 
 fn describe_months(months: Int) -> Text { months.with_noun("month", "months") }

@@ -100,6 +100,23 @@ test "a ban's points name only the offenses that had been convicted when it star
     .ends_with("\n  2020-01-01  +12  T speeding\n")
 }
 
+test "a line says all that earlier bans took from its occasion" {
+  stop = occasion("2020-01-01", [(15, "2020-02-01"), (27, "2020-03-01"), (29, "2020-04-01")])
+  text = statement(sample_policy(), veteran([stop]), date("2020-04-01"))
+  expect text.lines().filter(line => line.starts_with("  2020-01-01  +")) == [
+    "  2020-01-01  +2  T speeding, T speeding, T speeding (27 already used)",
+    "  2020-01-01  +15  T speeding",
+    "  2020-01-01  +12  T speeding, T speeding (15 already used)",
+  ]
+}
+
+test "points that a course took off in a ban's count are among those already used" {
+  stop = occasion("2020-01-01", [(3, "2020-01-01"), (9, "2020-06-01")])
+  driver = veteran([stop, ticket("2020-03-01", 12, "2020-03-01")], ["2020-02-01"])
+  expect statement(sample_policy(), driver, date("2020-06-01"))
+    .contains(": 6, limit 12\n  2020-01-01  +6  T speeding, T speeding (3 already used)\nUpcoming")
+}
+
 test "a pending case that would bring no ban has no warning" {
   driver = veteran([ticket("2020-01-01", 3, "")])
   today = date("2020-04-01")
