@@ -35,7 +35,7 @@ pub fn imposed(rules: Policy, driver: Driver, today: Date) -> List<Ban> {
   claim every at, ban in result { due(rules, driver, result[..at], ban.starts) == ban.count }
   claim every ban in result { ban.starts <= today and was_convicted_on(driver, ban.starts) }
   claim every at, ban in result {
-    ban.months == rules.ban_length(recent_bans(rules, result[..at], ban.starts))
+    ban.months == rules.ban_length(recent_ban_days(rules, result[..at], ban.starts).size)
   }
 
   claim every at, ban in result {
@@ -59,7 +59,8 @@ pub fn imposed(rules: Policy, driver: Driver, today: Date) -> List<Ban> {
       }
 
       count = due(rules, driver, bans, day) else break
-      bans.push(Ban { starts: day, months: rules.ban_length(recent_bans(rules, bans, day)), count })
+      months = rules.ban_length(recent_ban_days(rules, bans, day).size)
+      bans.push(Ban { starts: day, months, count })
     }
   }
 
@@ -156,15 +157,19 @@ fn first_breach(rules: Policy, licensed: Date, record: [Entry]) -> Count? {
   none
 }
 
-// Counts the bans that make one on `day` a repeat.
-fn recent_bans(rules: Policy, bans: [Ban], day: Date) -> Size {
-  claim result == bans.count(
-    ban => not (rules.repeat_months is some(limit)
-      and calendar.whole_months(ban.starts, day) >= limit)
-  )
+// Returns the days whose bans make one on `day` a repeat. That day itself isn't one of them.
+fn recent_ban_days(rules: Policy, bans: [Ban], day: Date) -> Set<Date> {
+  claim every earlier: Date {
+    result.has(earlier)
+      == (earlier < day
+        and bans.any(ban => ban.starts == earlier)
+        and not (rules.repeat_months is some(limit)
+          and calendar.whole_months(earlier, day) >= limit))
+  }
 
-  months = rules.repeat_months else return bans.size
-  bans.count(ban => not calendar.has_ended(ban.starts, months, day))
+  earlier_days = bans.map(ban => ban.starts).filter(starts => starts < day)
+  months = rules.repeat_months else return Set.of(earlier_days)
+  Set.of(earlier_days.filter(starts => not calendar.has_ended(starts, months, day)))
 }
 
 // What the bans have used of an occasion's points, or of a course's credit.

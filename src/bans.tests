@@ -75,10 +75,16 @@ test "what a worse conviction adds is judged by the limit on the day of its occa
   expect outcome(veteran([stop])) == ["2002-02-01: 6 months for 6", "2009-01-01: 6 months for 6"]
 }
 
-test "convictions on one day can bring two bans" {
+test "convictions on one day can bring two bans, which have one length" {
   tickets = [1, 2, 3, 4, 5].map(month => ticket("2020-0{month}-01", 6, "2020-09-01"))
-  expect outcome(veteran(tickets))
-    == ["2020-09-01: 6 months for 12", "2020-09-01: 12 months for 12"]
+  expect outcome(veteran(tickets)) == ["2020-09-01: 6 months for 12", "2020-09-01: 6 months for 12"]
+}
+
+test "bans that start together count as one when a later ban is a repeat" {
+  hearings = ["2020-09-01", "2020-09-01", "2020-09-01", "2020-09-02", "2020-09-02", "2021-01-01"]
+  driver = veteran(List.filled_by(6, at => ticket("2020-0{at + 1}-01", 12, hearings[at])))
+  rules = Policy { ..sample_policy(), ban_months: [1, 2, 3, 4], repeat_months: each(36, none) }
+  expect imposed(rules, driver, date("2022-01-01")).map(ban => ban.months) == [1, 1, 1, 2, 2, 3]
 }
 
 test "bans grow longer while the earlier ones are recent" {

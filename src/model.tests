@@ -3,7 +3,7 @@
 import ./license { License }
 import ./policy { Window }
 import ./standing { Expiration, Standing }
-import ./worlds { Ticket, World, random_world, random_world_of_courses }
+import ./worlds { Ticket, World, random_world, random_world_of_courses, random_world_of_hearings }
 
 data Model {
   world: World,
@@ -57,9 +57,12 @@ fn Model.ban(edit self, now: Int) -> Bool {
         .map(tick => (tick, min(@credit(tick), @total(first, tick - 1))))
       for (tick, points) in taken_off { @used_credit.get_or_insert(tick, 0) += points }
       @stops.retain((_, stop) => not (first <= stop.0 <= last))
-      recent = @bans.count(
-        ban => not (@world.rules.repeat_months is some(months) and @after(ban.0, months) <= now)
-      )
+      recent = List
+        .filled_by(now, tick => tick)
+        .count(
+          tick => @bans.any(ban => ban.0 == tick)
+            and not (@world.rules.repeat_months is some(months) and @after(tick, months) <= now)
+        )
       @bans.push((now, @after(now, @world.rules.ban_months[min(recent, 2)])))
       @may_drive = false
       return true
@@ -136,6 +139,10 @@ test "each day's standing matches the model's when there are many courses" (seed
   compare_with_model(random_world_of_courses(seed))
 }
 
+test "each day's standing matches the model's when cases are heard together" (seed: u64) {
+  compare_with_model(random_world_of_hearings(seed))
+}
+
 // Returns how many bans there are once a ticket from `now` is convicted, before any other is.
 fn bans_after_ticket(world: World, now: Int, points: Int) -> Int {
   settled = world.tickets.filter(ticket => ticket.convicted is some(tick) and tick <= now)
@@ -189,6 +196,15 @@ test "the random worlds often have repeat bans, and bans that use a course" {
   expect outcomes.count(
     bans => bans.any(ban => ban.count.entries.any(entry => entry.source is :course(_)))
   ) >= 5
+}
+
+test "the worlds of hearings often have bans that start together, and a later one" {
+  together = List.filled_by(100, seed => random_world_of_hearings(u64(seed))).count(world => {
+    days = standing_on(world, world.timeline.last_tick).bans.map(ban => ban.starts)
+    days.any(day => days.count(other => other == day) > 1 and days.any(later => day < later))
+  })
+
+  expect together >= 10
 }
 
 test "the random worlds often have an occasion that two bans draw on" {

@@ -64,7 +64,8 @@ pub fn Policy.limit(self, window: Window, licensed: Date, day: Date) -> Limit {
   if is_new_driver { window.new_driver_limit } else { window.limit }
 }
 
-// Returns the length of a ban that comes after `earlier_bans` recent ones.
+// Returns the length of a ban that comes after `earlier_bans` recent ones. Those that started on
+// one day count as one.
 pub fn Policy.ban_length(self, earlier_bans: Size) -> Months {
   claim result == (@ban_months.get(earlier_bans) else @ban_months[@ban_months.size - 1])
 

@@ -136,6 +136,18 @@ pub fn random_world_of_courses(seed: u64) -> World {
   World { ..random_history(edit rng, "Ann", rules, timeline), courses }
 }
 
+// The court sits on only a few days, so bans often start together.
+pub fn random_world_of_hearings(seed: u64) -> World {
+  world = random_world(seed)
+  gap = world.timeline.last_tick / 3
+  tickets = world.tickets.map(ticket => Ticket {
+    ..ticket,
+    convicted: ticket.convicted.map(tick => tick.round_up(gap)),
+  })
+
+  World { ..world, tickets }
+}
+
 pub fn World.driver(self) -> Driver {
   occasions = @tickets.group_by(ticket => ticket.stop).map((_, tickets) => Occasion {
     day: @date(tickets[0].happened),
