@@ -272,3 +272,61 @@ test "the ban after those of one hearing is a second ban" with scenarios {
     """
   check_report(example_policy, one_hearing, "--on 2026-09-01", expected)
 }
+
+const pending_cases = """
+  driver,event,date,ticket,code,occasion
+  Di,licensed,2010-05-01,,,
+  Di,offense,2026-01-05,D1,speeding,
+  Di,conviction,2026-03-02,D1,,
+  Di,offense,2026-10-05,D2,phone,
+  Ed,licensed,2010-05-01,,,
+  Ed,offense,2026-01-05,E1,phone,
+  Ed,conviction,2026-03-02,E1,,
+  Ed,offense,2026-10-05,E2,phone,
+  Flo,licensed,2010-05-01,,,
+  Flo,offense,2026-10-05,F1,speeding,stop
+  Flo,offense,2026-10-05,F2,red-light,stop
+  Gus,licensed,2010-05-01,,,
+  Gus,offense,2026-01-05,G1,phone,
+  Gus,conviction,2026-03-02,G1,,
+  Gus,offense,2026-10-05,G2,parking,
+  Hal,licensed,2010-05-01,,,
+  Hal,offense,2026-10-05,H1,phone,
+  Hal,course,2026-11-02,,,
+  Ivy,licensed,2010-05-01,,,
+  Ivy,offense,2024-01-06,I1,phone,
+
+  """
+
+test "the table warns of pending cases that would leave a driver one ticket away" with scenarios {
+  expected = """
+    Licensed on 2027-01-06: 6 of 6
+
+    Driver  License   Points  To ban  One ticket away  Pending                  Next expiration
+    Ed      licensed       6       6  yes, 6+ points   1, would ban             6 on 2029-01-05
+    Gus     licensed       6       6  yes, 6+ points   1, then one ticket away  6 on 2029-01-05
+    Di      licensed       3       9  no               1, then one ticket away  3 on 2029-01-05
+    Flo     licensed       0      12  no               2                        -
+    Hal     licensed       0      12  no               1                        -
+    Ivy     licensed       0      12  no               1                        -
+
+    """
+  check_report(example_policy, pending_cases, "--on 2027-01-06", expected)
+}
+
+test "a statement warns of pending cases that would leave one ticket to a ban" with scenarios {
+  expected = """
+    Di on 2027-01-06: licensed
+    Points to a ban: 9. One ticket away: no.
+
+    Live points in 36 months: 3, limit 12
+      2026-01-05  +3  D1 speeding
+    Upcoming expirations
+      2029-01-05  -3
+
+    Pending cases, which would leave the driver one ticket away if convicted
+      2026-10-05  D2 phone, 6 points
+
+    """
+  check_report(example_policy, pending_cases, "--on 2027-01-06 --driver Di", expected)
+}

@@ -143,11 +143,14 @@ test "each day's standing matches the model's when cases are heard together" (se
   compare_with_model(random_world_of_hearings(seed))
 }
 
+fn new_ticket(now: Int, points: Int) -> Ticket {
+  Ticket { name: "New", stop: -1, happened: now, code: "new", points, convicted: now + 1 }
+}
+
 // Returns how many bans there are once a ticket from `now` is convicted, before any other is.
 fn bans_after_ticket(world: World, now: Int, points: Int) -> Int {
   settled = world.tickets.filter(ticket => ticket.convicted is some(tick) and tick <= now)
-  added = Ticket { name: "New", stop: -1, happened: now, code: "new", points, convicted: now + 1 }
-  standing_on(World { ..world, tickets: settled + [added] }, now + 1).bans.size
+  standing_on(World { ..world, tickets: settled + [new_ticket(now, points)] }, now + 1).bans.size
 }
 
 test "the margin is exactly what a new ticket needs to bring a ban" (seed: u64) {
@@ -170,15 +173,37 @@ test "one ticket away names the lightest in the schedule that does bring a ban" 
   }
 }
 
+// The cases that are pending on `now` are convicted on the next tick, and so is each of `added`.
+fn bans_after_hearing(world: World, now: Int, added: [Ticket]) -> Int {
+  tickets = world.tickets
+    .filter(ticket => ticket.happened <= now)
+    .map(ticket => Ticket { ..ticket, convicted: min(ticket.convicted else now + 1, now + 1) })
+  standing_on(World { ..world, tickets: tickets + added }, now + 1).bans.size
+}
+
 test "the warning about pending cases comes true when they're convicted" (seed: u64) {
   world = random_world(seed)
   for now in 0..=world.timeline.last_tick {
-    tickets = world.tickets
-      .filter(ticket => ticket.happened <= now)
-      .map(ticket => Ticket { ..ticket, convicted: min(ticket.convicted else now + 1, now + 1) })
     before = standing_on(world, now)
-    after = standing_on(World { ..world, tickets }, now + 1)
-    expect before.pending_would_ban == (after.bans.size > before.bans.size)
+    expect before.pending_would_ban == (bans_after_hearing(world, now, []) > before.bans.size)
+  }
+}
+
+test "pending cases leave a driver one ticket away just when one more does bring a ban" (
+  seed: u64,
+) {
+  world = random_world(seed)
+  weights = Set.of(world.rules.schedule.values()).keys()
+  for now in 0..=world.timeline.last_tick {
+    before = standing_on(world, now)
+    is_warned = world.tickets.any(
+      ticket => ticket.happened <= now < (ticket.convicted else now + 1)
+    )
+      and bans_after_hearing(world, now, []) == before.bans.size
+      and weights.any(
+        points => bans_after_hearing(world, now, [new_ticket(now, points)]) > before.bans.size
+      )
+    expect before.pending_would_leave_one_ticket_away == is_warned
   }
 }
 

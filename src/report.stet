@@ -69,7 +69,14 @@ fn balance_section(driver: Driver, balance: Balance, today: Date) -> List<Text> 
 
 fn pending_section(found: Standing) -> List<Text> {
   if found.pending.is_empty() { return [] }
-  warning = if found.pending_would_ban { ", which would bring a ban if convicted" } else { "" }
+  warning = if found.pending_would_ban {
+    ", which would bring a ban if convicted"
+  } else if found.pending_would_leave_one_ticket_away {
+    ", which would leave the driver one ticket away if convicted"
+  } else {
+    ""
+  }
+
   var lines: List<Text> = ["", "Pending cases{warning}"]
   for pending in found.pending {
     offense = pending.offense
@@ -132,5 +139,11 @@ fn describe_risk(found: Standing) -> Text {
 
 fn describe_pending(found: Standing) -> Text {
   if found.pending.is_empty() { return "-" }
-  if found.pending_would_ban { "{found.pending.size}, would ban" } else { "{found.pending.size}" }
+  cases = found.pending.size
+  if found.pending_would_ban { return "{cases}, would ban" }
+  if found.pending_would_leave_one_ticket_away {
+    "{cases}, then one ticket away"
+  } else {
+    "{cases}"
+  }
 }

@@ -26,6 +26,8 @@ pub data Standing {
   lightest_ban_ticket: Points?,  // The least in the schedule that would. None if nothing would.
   pending: List<Pending>,        // Oldest first.
   pending_would_ban: Bool,       // Whether a ban follows if all of those are convicted.
+  // Whether there are some, and convicting them all brings no ban, but one more ticket then would.
+  pending_would_leave_one_ticket_away: Bool,
   premature_reinstatements: List<Date>,
 }
 
@@ -96,6 +98,12 @@ pub fn assess(rules: Policy, driver: Driver, today: Date) -> Standing {
   claim result.pending_would_ban
     == not bans.is_settled(rules, with_pending_convicted(driver, today), result.bans, today)
 
+  // Failing that, they have a warning if a ticket from the schedule would then fill a window.
+  claim result.pending_would_leave_one_ticket_away
+    == (not result.pending.is_empty()
+      and not result.pending_would_ban
+      and is_one_ticket_away(rules, with_pending_convicted(driver, today), result.bans, today))
+
   started = bans.imposed(rules, driver, today)
   record = bans.unused_entries(rules, driver, started, today)
   proof filter_all(started, ban => ban.starts <= today)
@@ -120,18 +128,40 @@ pub fn assess(rules: Policy, driver: Driver, today: Date) -> Standing {
         == room(rules, driver.licensed, record, balance.count.window, today)
   }
 
+  cases = pending(driver, today)
   if_convicted = with_pending_convicted(driver, today)
+  would_ban = bans.due(rules, if_convicted, started, today) is not none
 
   Standing {
     license: license.status(driver, started, today),
     balances,
     points_to_ban,
     lightest_ban_ticket: rules.schedule.values().filter(points => points >= points_to_ban).min(),
-    pending: pending(driver, today),
-    pending_would_ban: bans.due(rules, if_convicted, started, today) is not none,
+    pending_would_ban: would_ban,
+    pending_would_leave_one_ticket_away: not cases.is_empty()
+      and not would_ban
+      and is_one_ticket_away(rules, if_convicted, started, today),
+    pending: cases,
     premature_reinstatements: license.premature_reinstatements(driver, started, today),
     bans: started,
   }
+}
+
+// Returns whether the schedule has a ticket that would take a window to its limit today.
+fn is_one_ticket_away(rules: Policy, driver: Driver, started: [Ban], today: Date) -> Bool {
+  spec unused = bans.unused_entries(rules, driver, started, today)
+  claim result == any points in rules.schedule.values() {
+    any window in rules.windows {
+      points >= room(rules, driver.licensed, unused, window, today)
+    }
+  }
+
+  heaviest = rules.schedule.values().max() else return false
+  record = bans.unused_entries(rules, driver, started, today)
+  rules.windows.any(window => {
+    count = counting.count(rules, driver.licensed, record, window, today)
+    heaviest >= count.limit - count.points
+  })
 }
 
 pub spec fn expired_by(upcoming: [Expiration], day: Date) -> Int {

@@ -130,3 +130,23 @@ test "a pending worse charge threatens a ban with just the points that no ban ha
   expect not standing_on(banned_with_a_worse_charge(14, ""), "2021-01-01").pending_would_ban
   expect standing_on(banned_with_a_worse_charge(15, ""), "2021-01-01").pending_would_ban
 }
+
+test "a pending worse charge leaves a driver one ticket away by the points that no ban has used" {
+  (points, is_warned) = each((8, false), (9, true), (14, true), (15, false))  // The last would ban.
+  standing =
+    standing_on(banned_with_a_worse_charge(Points(points), ""), each("2020-04-01", "2021-01-01"))
+  expect standing.pending_would_leave_one_ticket_away == is_warned
+  expect standing.points_to_ban == 12 and standing.lightest_ban_ticket is none
+}
+
+test "being one ticket away brings no warning about pending cases until there is one" {
+  driver = veteran([ticket("2020-01-01", 6, "2020-02-01"), ticket("2020-03-01", 0, "")])
+  expect not standing_on(driver, "2020-02-29").pending_would_leave_one_ticket_away
+  expect standing_on(driver, "2020-03-01").pending_would_leave_one_ticket_away
+}
+
+test "nobody is left one ticket away by a schedule that has none" {
+  rules = Policy { ..sample_policy(), schedule: Map() }
+  driver = veteran([ticket("2020-01-01", 11, "")])
+  expect not assess(rules, driver, date("2020-03-01")).pending_would_leave_one_ticket_away
+}
