@@ -1,5 +1,5 @@
 // Works out a driver's bans, by replaying the convictions in the order that they were decided.
-part lemmas/bans, lemmas/same_bans
+part lemmas/bans, lemmas/same_bans, lemmas/used_points
 
 import time { Date }
 import ./calendar { Months }
@@ -31,11 +31,16 @@ pub fn imposed(rules: Policy, driver: Driver, today: Date) -> List<Ban> {
     }
   }
 
+  // Together they use no more than an occasion's most serious conviction, or a course's credit.
+  claim every source: Source {
+    used_points(result, source) <= worth(rules, driver, today, source)
+  }
+
   // Each ban was due, given those before it, on the day of a conviction.
   claim every at, ban in result { due(rules, driver, result[..at], ban.starts) == ban.count }
   claim every ban in result { ban.starts <= today and was_convicted_on(driver, ban.starts) }
   claim every at, ban in result {
-    ban.months == rules.ban_length(recent_ban_days(rules, result[..at], ban.starts).size)
+    ban.months == rules.ban_length(recent_ban_days(rules, result[..at], ban.starts))
   }
 
   claim every at, ban in result {
@@ -54,13 +59,19 @@ pub fn imposed(rules: Policy, driver: Driver, today: Date) -> List<Ban> {
     loop {
       invariant every at, ban in bans { due(rules, driver, bans[..at], ban.starts) == ban.count }
       invariant every ban in bans { days[..done + 1].has(ban.starts) }
+      invariant every source: Source {
+        used_points(bans, source) <= worth(rules, driver, today, source)
+      }
+
       invariant every past in days[..done] {
         is_settled(rules, driver, started_by(bans, past), past)
       }
 
       count = due(rules, driver, bans, day) else break
-      months = rules.ban_length(recent_ban_days(rules, bans, day).size)
-      bans.push(Ban { starts: day, months, count })
+      months = rules.ban_length(recent_ban_days(rules, bans, day))
+      ban = Ban { starts: day, months, count }
+      proof a_ban_overdraws_nothing(rules, driver, bans, ban, today)
+      bans.push(ban)
     }
   }
 
@@ -74,6 +85,7 @@ pub fn due(rules: Policy, driver: Driver, bans: [Ban], day: Date) -> Count? {
     every entry in count.entries { is_available(rules, driver, bans, day, entry) }
   }
 
+  claim if result is some(count) { are_covered(rules, driver, bans, day, count.entries) }
   claim (result is none) == is_settled(rules, driver, bans, day)
   claim (result is none)
     == is_clear(rules, driver.licensed, unused_entries(rules, driver, bans, day))
@@ -89,6 +101,10 @@ pub fn due(rules: Policy, driver: Driver, bans: [Ban], day: Date) -> Count? {
 // credit, which may be keeping points off offenses that no ban counted.
 pub fn unused_entries(rules: Policy, driver: Driver, bans: [Ban], day: Date) -> List<Entry> {
   claim is_record(rules, driver, bans, day, result)
+  claim are_covered(rules, driver, bans, day, result) by {
+    a_record_is_covered(rules, driver, bans, day, result)
+  }
+
   claim is_clear(rules, driver.licensed, result) == is_settled(rules, driver, bans, day) by {
     one_record_settles_it(rules, driver, bans, day, result)
   }
@@ -157,19 +173,37 @@ fn first_breach(rules: Policy, licensed: Date, record: [Entry]) -> Count? {
   none
 }
 
-// Returns the days whose bans make one on `day` a repeat. That day itself isn't one of them.
-fn recent_ban_days(rules: Policy, bans: [Ban], day: Date) -> Set<Date> {
-  claim every earlier: Date {
-    result.has(earlier)
-      == (earlier < day
-        and bans.any(ban => ban.starts == earlier)
-        and not (rules.repeat_months is some(limit)
-          and calendar.whole_months(earlier, day) >= limit))
+// Counts the days whose bans make one on `day` a repeat.
+fn recent_ban_days(rules: Policy, bans: [Ban], day: Date) -> Size {
+  claim result == repeat_days(rules, bans, day)
+
+  var days = Set<Date>()
+  for at, ban in bans {
+    invariant days.size == repeat_days(rules, bans[..at], day)
+    invariant every past: Date {
+      days.has(past)
+        == (is_recent(rules, past, day) and bans[..at].any(earlier => earlier.starts == past))
+    }
+
+    has_lapsed = rules.repeat_months is some(months) and calendar.has_ended(ban.starts, months, day)
+    if ban.starts < day and not has_lapsed { days.add(ban.starts) }
   }
 
-  earlier_days = bans.map(ban => ban.starts).filter(starts => starts < day)
-  months = rules.repeat_months else return Set.of(earlier_days)
-  Set.of(earlier_days.filter(starts => not calendar.has_ended(starts, months, day)))
+  days.size
+}
+
+// On how many days before `day`, and within `repeat_months` of it, one of the bans started.
+spec fn repeat_days(rules: Policy, bans: [Ban], day: Date) -> Int {
+  last = bans.last() else return 0
+  rest = bans[..bans.size - 1]
+  is_first_of_its_day = rest.all(ban => ban.starts != last.starts)
+  repeat_days(rules, rest, day)
+    + if is_first_of_its_day and is_recent(rules, last.starts, day) { 1 } else { 0 }
+}
+
+spec fn is_recent(rules: Policy, past: Date, day: Date) -> Bool {
+  past < day
+    and not (rules.repeat_months is some(limit) and calendar.whole_months(past, day) >= limit)
 }
 
 // What the bans have used of an occasion's points, or of a course's credit.
@@ -179,6 +213,26 @@ pub spec fn used_points(bans: [Ban], source: Source) -> Int {
   claim result >= 0
 
   bans.sum(ban => counting.points_from(ban.count.entries, source))
+}
+
+// An occasion's most serious conviction by `day`, or all of a course's credit.
+pub spec fn worth(rules: Policy, driver: Driver, day: Date, source: Source) -> Int {
+  :occasion(at) = source else return rules.course_points
+  if 0 <= at < driver.occasions.size { driver.occasions[at].points_on(day) } else { 0 }
+}
+
+// Between them, the entries have no more of an occasion or a course than the bans have left of it.
+pub spec fn are_covered(
+  rules: Policy,
+  driver: Driver,
+  bans: [Ban],
+  day: Date,
+  entries: [Entry],
+) -> Bool {
+  every source: Source {
+    counting.points_from(entries, source)
+      <= max(worth(rules, driver, day, source) - used_points(bans, source), 0)
+  }
 }
 
 // The entry has no points that the bans have used. An occasion's has all the rest.
@@ -257,6 +311,7 @@ pub spec fn is_breach(rules: Policy, licensed: Date, record: [Entry], count: Cou
     and count.points == counting.total(record, count.window.months, count.last_day)
     and count.points >= count.limit
     and count.points == counting.net(count.entries)
+    and counting.is_part_of(count.entries, record)
     and count.entries.all(
       entry => counting.is_drawn_from(record, entry)
         and counting.is_within(entry.day, count.window.months, count.last_day)

@@ -115,6 +115,11 @@ pub spec fn points_from(record: [Entry], source: Source) -> Int {
   record.sum(entry => if entry.source == source { Int(entry.points) } else { 0 })
 }
 
+// The entries have no more from any occasion or course than the record has.
+pub spec fn is_part_of(entries: [Entry], record: [Entry]) -> Bool {
+  every source: Source { points_from(entries, source) <= points_from(record, source) }
+}
+
 // The occasions' points, less the whole of each course's.
 pub spec fn net(record: [Entry]) -> Int {
   record.sum(entry => if entry.source is :occasion(_) {
@@ -152,6 +157,8 @@ pub fn count(
     is_drawn_from(record, entry) and is_within(entry.day, window.months, last_day)
   }
 
+  claim is_part_of(result.entries, record)
+
   // The entries add up to the points, so a ban that uses them up takes no more and no less.
   claim net(result.entries) == result.points
 
@@ -184,6 +191,7 @@ pub fn count(
   for at, entry in record {
     invariant points == total(record[..at], window.months, last_day)
     invariant every kept in counted { is_drawn_from(record[..at], kept) }
+    invariant is_part_of(counted, record[..at])
     invariant if record.strictly_sorted(comes_before) { counted.strictly_sorted(comes_before) }
     invariant if record.strictly_sorted(comes_before) {
       every later: Date {

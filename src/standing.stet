@@ -46,6 +46,15 @@ pub fn assess(rules: Policy, driver: Driver, today: Date) -> Standing {
     }
   }
 
+  // No occasion counts for more than its most serious conviction, in bans and live points together.
+  claim every balance in result.balances {
+    every at, occasion in driver.occasions {
+      bans.used_points(result.bans, :occasion(at))
+          + counting.points_from(balance.count.entries, :occasion(at))
+        <= occasion.points_on(today)
+    }
+  }
+
   // Each window has a balance, with the unused points that are within it and today's limit.
   spec unused = bans.unused_entries(rules, driver, result.bans, today)
   claim result.balances.size == rules.windows.size
@@ -120,6 +129,7 @@ pub fn assess(rules: Policy, driver: Driver, today: Date) -> Standing {
     }
   }
 
+  prove every balance in balances { counting.is_part_of(balance.count.entries, record) }
   points_to_ban = balances.map(balance => balance.count.limit - balance.count.points).min()
     else panic("a policy has a window")
   prove every balance in balances {

@@ -19,20 +19,22 @@ pub proof fn a_late_conviction_changes_no_earlier_answer(
   prove ours.bans == theirs.bans
   started = ours.bans
 
-  bans.same_records(rules, a, b, started, today)
-  prove bans.is_record(rules, a, started, today, bans.unused_entries(rules, b, started, today))
-  same_members_sorted(
-    bans.unused_entries(rules, a, started, today),
-    bans.unused_entries(rules, b, started, today),
-    counting.comes_before,
-  )
-
+  bans.same_unused_entries(rules, a, b, started, today)
+  prove ours.license == theirs.license
+  prove ours.premature_reinstatements == theirs.premature_reinstatements
+  prove ours.balances == theirs.balances
+  prove ours.points_to_ban == theirs.points_to_ban
+  prove ours.lightest_ban_ticket == theirs.lightest_ban_ticket
   same_cases(a.occasions, b.occasions, today)
+  prove ours.pending == theirs.pending
 
   ours_convicted = with_pending_convicted(a, today)
   theirs_convicted = with_pending_convicted(b, today)
   still_agree(a, b, ours_convicted, theirs_convicted, today)
   bans.settled_for_both(rules, ours_convicted, theirs_convicted, started, today)
+  prove ours.pending_would_ban == theirs.pending_would_ban
+  bans.same_unused_entries(rules, ours_convicted, theirs_convicted, started, today)
+  prove ours.pending_would_leave_one_ticket_away == theirs.pending_would_leave_one_ticket_away
 }
 
 proof fn same_cases(a: [Occasion], b: [Occasion], today: Date) {

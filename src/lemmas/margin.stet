@@ -35,6 +35,7 @@ pub proof fn one_ticket_brings_a_ban_at_the_margin(
     points: ticket.points_on(today),
   }
 
+  prove bans.used_points(found.bans, added.source) == 0
   prove every entry: Entry {
     bans.is_left(rules, ticketed, found.bans, today, entry)
       == (bans.is_left(rules, driver, found.bans, today, entry)
@@ -47,6 +48,7 @@ pub proof fn one_ticket_brings_a_ban_at_the_margin(
   }
 
   if added.points == 0 {
+    prove every entry: Entry { after.has(entry) == before.has(entry) }
     same_members_sorted(before, after, counting.comes_before)
   } else {
     // The ticket adds one entry to the record, which no earlier ban can have used.

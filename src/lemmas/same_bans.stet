@@ -21,11 +21,27 @@ pub proof fn settled_for_both(rules: Policy, a: Driver, b: Driver, bans: [Ban], 
   same_records(rules, a, b, bans, day)
 }
 
-pub proof fn same_records(rules: Policy, a: Driver, b: Driver, bans: [Ban], day: Date) {
+proof fn same_records(rules: Policy, a: Driver, b: Driver, bans: [Ban], day: Date) {
   require history.agree_until(a, b, day)
 
   claim every record: List<Entry> {
     is_record(rules, a, bans, day, record) == is_record(rules, b, bans, day, record)
+  }
+}
+
+pub proof fn same_unused_entries(rules: Policy, a: Driver, b: Driver, bans: [Ban], day: Date) {
+  require history.agree_until(a, b, day)
+
+  claim if unused_entries(rules, a, bans, day) returns ours
+      and unused_entries(rules, b, bans, day) returns theirs {
+    identical(ours, theirs)
+  }
+
+  if unused_entries(rules, a, bans, day) returns ours
+      and unused_entries(rules, b, bans, day) returns theirs {
+    same_records(rules, a, b, bans, day)
+    prove is_record(rules, a, bans, day, theirs)
+    same_members_sorted(ours, theirs, counting.comes_before)
   }
 }
 
@@ -43,20 +59,14 @@ proof fn same_count_is_due(
 
   claim ours == theirs
 
-  same_records(rules, a, b, bans, day)
-  prove is_record(rules, a, bans, day, unused_entries(rules, b, bans, day))
-  same_members_sorted(
-    unused_entries(rules, a, bans, day),
-    unused_entries(rules, b, bans, day),
-    counting.comes_before,
-  )
+  same_unused_entries(rules, a, b, bans, day)
 }
 
 // What `imposed` claims, of the days up to `today`.
 spec fn follow_the_rules(rules: Policy, driver: Driver, bans: [Ban], today: Date) -> Bool {
   every at, ban in bans {
     due(rules, driver, bans[..at], ban.starts) == ban.count
-      and ban.months == rules.ban_length(recent_ban_days(rules, bans[..at], ban.starts).size)
+      and ban.months == rules.ban_length(recent_ban_days(rules, bans[..at], ban.starts))
       and every earlier in bans[..at] { earlier.starts <= ban.starts }
   }
     and every day: Date {
