@@ -1,5 +1,5 @@
 // Works out a driver's bans, by replaying the convictions in the order that they were decided.
-part lemmas/bans, lemmas/same_bans, lemmas/used_points
+part lemmas/bans, lemmas/lengths, lemmas/same_bans, lemmas/used_points
 
 import time { Date }
 import ./calendar { Months }
@@ -40,7 +40,7 @@ pub fn imposed(rules: Policy, driver: Driver, today: Date) -> List<Ban> {
   claim every at, ban in result { due(rules, driver, result[..at], ban.starts) == ban.count }
   claim every ban in result { ban.starts <= today and was_convicted_on(driver, ban.starts) }
   claim every at, ban in result {
-    ban.months == rules.ban_length(recent_ban_days(rules, result[..at], ban.starts))
+    ban.months == rules.ban_length(repeat_days(rules, result[..at], ban.starts))
   }
 
   claim every at, ban in result {
@@ -194,6 +194,8 @@ fn recent_ban_days(rules: Policy, bans: [Ban], day: Date) -> Size {
 
 // On how many days before `day`, and within `repeat_months` of it, one of the bans started.
 spec fn repeat_days(rules: Policy, bans: [Ban], day: Date) -> Int {
+  claim 0 <= result <= bans.size
+
   last = bans.last() else return 0
   rest = bans[..bans.size - 1]
   is_first_of_its_day = rest.all(ban => ban.starts != last.starts)

@@ -66,7 +66,7 @@ proof fn same_count_is_due(
 spec fn follow_the_rules(rules: Policy, driver: Driver, bans: [Ban], today: Date) -> Bool {
   every at, ban in bans {
     due(rules, driver, bans[..at], ban.starts) == ban.count
-      and ban.months == rules.ban_length(recent_ban_days(rules, bans[..at], ban.starts))
+      and ban.months == rules.ban_length(repeat_days(rules, bans[..at], ban.starts))
       and every earlier in bans[..at] { earlier.starts <= ban.starts }
   }
     and every day: Date {
