@@ -27,22 +27,77 @@ pub proof fn one_ticket_brings_a_ban_at_the_margin(
   claim (bans.due(rules, ticketed, found.bans, today) is not none)
     == (ticket.points_on(today) >= found.points_to_ban)
 
+  prove bans.used_points(found.bans, :occasion(driver.occasions.size)) == 0
   before = bans.unused_entries(rules, driver, found.bans, today)
   after = bans.unused_entries(rules, ticketed, found.bans, today)
+  a_ticket_breaches_at_the_margin(rules, driver, ticketed, ticket, found.bans, today, before, after)
+}
+
+// `ticketed` is the driver with every pending case convicted, and then one more occasion today. If
+// those cases bring no ban, they have a warning just when the schedule's heaviest ticket then does.
+pub proof fn one_ticket_brings_a_ban_after_a_warning(
+  rules: Policy,
+  driver: Driver,
+  ticketed: Driver,
+  ticket: Occasion,
+  today: Date,
+) {
+  require ticketed.licensed == driver.licensed and ticketed.courses == driver.courses
+  require ticketed.occasions == with_pending_convicted(driver, today).occasions + [ticket]
+  require ticket.day == today and rules.schedule.values().max() == ticket.points_on(today)
+  require assess(rules, driver, today) returns _
+
+  spec found = assess(rules, driver, today)
+  claim if not found.pending.is_empty() and not found.pending_would_ban {
+    found.pending_would_leave_one_ticket_away
+      == (bans.due(rules, ticketed, found.bans, today) is not none)
+  }
+
+  if not found.pending.is_empty() and not found.pending_would_ban {
+    convicted = with_pending_convicted(driver, today)
+    prove bans.used_points(found.bans, :occasion(driver.occasions.size)) == 0
+    before = bans.unused_entries(rules, convicted, found.bans, today)
+    after = bans.unused_entries(rules, ticketed, found.bans, today)
+    a_ticket_breaches_at_the_margin(
+      rules, convicted, ticketed, ticket, found.bans, today, before, after,
+    )
+  }
+}
+
+proof fn a_ticket_breaches_at_the_margin(
+  rules: Policy,
+  driver: Driver,
+  ticketed: Driver,
+  ticket: Occasion,
+  started: [Ban],
+  today: Date,
+  before: [Entry],
+  after: [Entry],
+) {
+  require ticketed.licensed == driver.licensed and ticketed.courses == driver.courses
+  require ticketed.occasions == driver.occasions + [ticket] and ticket.day == today
+  require bans.is_record(rules, driver, started, today, before)
+  require bans.is_record(rules, ticketed, started, today, after)
+  require bans.is_clear(rules, driver.licensed, before)
+  require bans.used_points(started, :occasion(driver.occasions.size)) == 0
+
+  claim bans.is_clear(rules, driver.licensed, after) == every window in rules.windows {
+    ticket.points_on(today) < room(rules, driver.licensed, before, window, today)
+  }
+
   added = Entry {
     day: today,
     source: :occasion(driver.occasions.size),
     points: ticket.points_on(today),
   }
 
-  prove bans.used_points(found.bans, added.source) == 0
   prove every entry: Entry {
-    bans.is_left(rules, ticketed, found.bans, today, entry)
-      == (bans.is_left(rules, driver, found.bans, today, entry)
+    bans.is_left(rules, ticketed, started, today, entry)
+      == (bans.is_left(rules, driver, started, today, entry)
         or (entry == added and added.points > 0))
   }
 
-  prove every entry in before { bans.is_left(rules, driver, found.bans, today, entry) }
+  prove every entry in before { bans.is_left(rules, driver, started, today, entry) }
   prove every entry in before {
     if entry.source is :occasion(_) { entry.day <= today }
   }
@@ -50,6 +105,7 @@ pub proof fn one_ticket_brings_a_ban_at_the_margin(
   if added.points == 0 {
     prove every entry: Entry { after.has(entry) == before.has(entry) }
     same_members_sorted(before, after, counting.comes_before)
+    a_clear_record_has_room(rules, driver.licensed, before, today)
   } else {
     // The ticket adds one entry to the record, which no earlier ban can have used.
     prove every entry: Entry { after.has(entry) == (before.has(entry) or entry == added) }
