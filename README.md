@@ -21,12 +21,17 @@ Build it with `stet build`, which writes tmp/main.
 
 Those who can't drive come first, and then those nearest to a ban. "One ticket away" gives the
 lightest ticket in the schedule that would bring a ban if it happened today. "Pending" counts the
-offenses that haven't been convicted, and says whether convicting them all would bring one.
+offenses that haven't been convicted. It adds "would ban" if convicting them all today would bring
+one, or else "then one ticket away" if one more ticket after that would. The other columns and the
+order go by convictions alone.
 
 `--driver NAME` shows one driver's live points, upcoming expirations, and each ban with its dates and
 the points that it used:
 
     $ tmp/main example/policy.json example/records.csv --on 2027-01-06 --driver Carla
+
+If a ban used a stop's 3 points, and a 12-point charge from that stop is convicted later, the other 9
+count. Their line ends with "(3 already used)".
 
 Without `--on`, the day is today in the local time zone. Anything dated after it is ignored. The exit
 code is 1 for a mistake in the policy or the records, or an unknown driver, 2 for a wrong option or a
@@ -58,11 +63,19 @@ The rows may be in any order, so a late conviction just goes at the end.
 | `course` | When it was completed. | |
 | `reinstatement` | When the license was given back. | |
 
+Labels and dates are taken as written, so take care:
+- `Stop` and `stop` are two occasions.
+- `-` names an occasion, and so joins the offenses that have it. For none, leave the cell empty.
+- A mistyped year may go unnoticed. An offense in 2062 is ignored until then.
+- A file that's cut short may go unnoticed too.
+
 ## The library
 
 The library is all of src/ but main.stet, and uses no files and no clock. Its main call is
 `standing.assess`, which returns the license's state, the bans, the live points and their
-expirations. Build the `Policy` and each `history.Driver` yourself, or read them from text:
+expirations, and the pending cases with their two warnings, `pending_would_ban` and
+`pending_would_leave_one_ticket_away`. Build the `Policy` and each `history.Driver` yourself, or read
+them from text:
 
 ```stet
 import time { Date }
@@ -87,15 +100,18 @@ Proved, for any policy and history on which the calculation finishes:
 - A ban follows exactly when convicted offenses within one window, less any courses and whatever
   earlier bans used, reach the limit that applied on the day of the last of those offenses. It
   starts on the day of the conviction that made it due.
-- A ban uses up every occasion that carried points in its window. Nothing that it used counts toward
-  another ban, or is listed among the live entries.
+- A ban uses all the points that the occasions in its window carry. No point that it used counts
+  toward another ban, or is listed among the live entries.
 - A ban's points are those of its occasions, less the credit that it uses up from courses. The rest
   of a course's credit stays on the record.
-- An occasion counts once, as its most serious offense that's been convicted so far. Once a ban has
-  used it, a worse conviction from that occasion adds nothing.
+- An occasion carries the points of its most serious conviction so far, less all that bans have used
+  from it, on the day that it happened. It never counts for more than that conviction, in bans and
+  a window's live points together.
 - A course never raises a count or takes it below zero, and comes before the offenses of its day.
-- A ban's length goes by the number of recent bans, and more of those never make it shorter. A new
-  driver's limit is never looser.
+- A ban's length goes by the number of earlier days, within `repeat_months`, on which a ban started,
+  and more of those never make it shorter. Bans that start together have one length, which for a
+  driver who was never banned before is that of a first ban.
+- A new driver's limit is never looser.
 - A license is valid exactly when it has been issued, and every ban has ended and been followed by a
   reinstatement or the first license.
 - A ban's end is the first day on which its months have been served. The day in "banned until" and
@@ -105,8 +121,10 @@ Proved, for any policy and history on which the calculation finishes:
 - The margin to a ban is at least 1. One more occasion today, once convicted, makes a further ban due
   exactly when its points reach that margin. "One ticket away" is the lightest ticket in the schedule
   that reaches it, and "no" means that none does. Neither allows for pending cases.
-- The pending cases are just the offenses that have happened and haven't been convicted. They have a
-  warning exactly when convicting them all today would make a further ban due.
+- The pending cases are just the offenses that have happened and haven't been convicted. They have the
+  warning "would ban" exactly when convicting them all today would make a further ban due. Otherwise,
+  if there are any, they have "then one ticket away" exactly when the schedule's heaviest ticket, on a
+  new occasion today, would then make one due.
 - Adding, moving or removing a conviction changes no part of the standing on a day before it, and a
   ban that has started stays as it was.
 - If the rows are accepted, each driver has just what the rows with that name say. Each offense is
@@ -125,8 +143,8 @@ Only tested:
   reinstatements that are dated later change nothing that's printed. These use random fleets.
 - That good rows are accepted, and that spaces around their cells are ignored, by random fleets.
   What's said of bad rows is mostly tested by examples.
-- Reading JSON and CSV, printing the reports, and the note on a reinstatement during a ban. These
-  use examples, and damaged records.
+- Reading JSON and CSV, printing the reports, the figure in "already used", and the note on a
+  reinstatement during a ban. These use examples, and damaged records.
 
 The policy's limits and lengths, and that no conviction comes before its offense, are checked at run
 time.
