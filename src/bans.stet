@@ -59,12 +59,13 @@ pub fn imposed(rules: Policy, driver: Driver, today: Date) -> List<Ban> {
     loop {
       invariant every at, ban in bans { due(rules, driver, bans[..at], ban.starts) == ban.count }
       invariant every ban in bans { days[..done + 1].has(ban.starts) }
-      invariant every source: Source {
-        used_points(bans, source) <= worth(rules, driver, today, source)
-      }
-
       invariant every past in days[..done] {
         is_settled(rules, driver, started_by(bans, past), past)
+      }
+
+      // A ban takes only what's left, and an occasion's worth never falls as the days go by.
+      invariant every source: Source {
+        used_points(bans, source) <= worth(rules, driver, today, source)
       }
 
       count = due(rules, driver, bans, day) else break
@@ -117,10 +118,6 @@ pub fn unused_entries(rules: Policy, driver: Driver, bans: [Ban], day: Date) -> 
   })
 
   prove reduced.strictly_sorted(counting.comes_before)
-  prove every entry in reduced {
-    entry.points == 0 or is_left(rules, driver, bans, day, entry)
-  }
-
   prove every entry: Entry {
     if is_left(rules, driver, bans, day, entry) { reduced.has(entry) }
   }

@@ -115,7 +115,6 @@ pub fn assess(rules: Policy, driver: Driver, today: Date) -> Standing {
 
   started = bans.imposed(rules, driver, today)
   record = bans.unused_entries(rules, driver, started, today)
-  proof filter_all(started, ban => ban.starts <= today)
   proof a_clear_record_has_room(rules, driver.licensed, record, today)
   balances = rules.windows.sorted_by(window => -window.months).map(window => {
     count = counting.count(rules, driver.licensed, record, window, today)
@@ -129,7 +128,6 @@ pub fn assess(rules: Policy, driver: Driver, today: Date) -> Standing {
     }
   }
 
-  prove every balance in balances { counting.is_part_of(balance.count.entries, record) }
   points_to_ban = balances.map(balance => balance.count.limit - balance.count.points).min()
     else panic("a policy has a window")
   prove every balance in balances {

@@ -14,6 +14,7 @@ pub proof fn bans_of_one_day_never_lengthen_each_other(rules: Policy, driver: Dr
       }
     }
   } by {
+    // All the bans between the two started on that day too.
     if started[first].starts == started[later].starts {
       its_own_day_is_ignored(rules, started, first, later, started[later].starts)
     }

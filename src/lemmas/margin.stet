@@ -27,7 +27,6 @@ pub proof fn one_ticket_brings_a_ban_at_the_margin(
   claim (bans.due(rules, ticketed, found.bans, today) is not none)
     == (ticket.points_on(today) >= found.points_to_ban)
 
-  prove bans.used_points(found.bans, :occasion(driver.occasions.size)) == 0
   before = bans.unused_entries(rules, driver, found.bans, today)
   after = bans.unused_entries(rules, ticketed, found.bans, today)
   a_ticket_breaches_at_the_margin(rules, driver, ticketed, ticket, found.bans, today, before, after)
@@ -55,7 +54,6 @@ pub proof fn one_ticket_brings_a_ban_after_a_warning(
 
   if not found.pending.is_empty() and not found.pending_would_ban {
     convicted = with_pending_convicted(driver, today)
-    prove bans.used_points(found.bans, :occasion(driver.occasions.size)) == 0
     before = bans.unused_entries(rules, convicted, found.bans, today)
     after = bans.unused_entries(rules, ticketed, found.bans, today)
     a_ticket_breaches_at_the_margin(
@@ -97,13 +95,7 @@ proof fn a_ticket_breaches_at_the_margin(
         or (entry == added and added.points > 0))
   }
 
-  prove every entry in before { bans.is_left(rules, driver, started, today, entry) }
-  prove every entry in before {
-    if entry.source is :occasion(_) { entry.day <= today }
-  }
-
   if added.points == 0 {
-    prove every entry: Entry { after.has(entry) == before.has(entry) }
     same_members_sorted(before, after, counting.comes_before)
     a_clear_record_has_room(rules, driver.licensed, before, today)
   } else {

@@ -40,7 +40,6 @@ pub proof fn same_unused_entries(rules: Policy, a: Driver, b: Driver, bans: [Ban
   if unused_entries(rules, a, bans, day) returns ours
       and unused_entries(rules, b, bans, day) returns theirs {
     same_records(rules, a, b, bans, day)
-    prove is_record(rules, a, bans, day, theirs)
     same_members_sorted(ours, theirs, counting.comes_before)
   }
 }
@@ -99,7 +98,6 @@ proof fn no_ban_comes_later(
   prove not is_settled(rules, a, ours[..at], day)
   settled_for_both(rules, a, b, ours[..at], day)
   if at == theirs.size or day < theirs[at].starts {
-    filter_all(theirs[..at], ban => ban.starts <= day)
     filter_none(theirs[at..], ban => ban.starts <= day)
     filter_join(theirs[..at], theirs[at..], ban => ban.starts <= day)
   }
