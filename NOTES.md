@@ -1,28 +1,36 @@
 # Notes
 
 ## Open questions
-None. The owner has answered them all, and the answers are among the rules below.
+1. Should time served under a ban that's set aside count toward a new ban from its freed points?
+   The ticket gives no credit, so none is given. A driver who has served a whole ban and been
+   reinstated can thus win an appeal, and be banned again in full that day.
 
 ## Rules that must always hold
 1. A ban follows exactly when the unused convicted points within one counting window reach the limit
    that applied to that driver. Both the window and the limit go by when the offenses happened.
-2. A ban starts on the day it was decided. A late conviction never changes an earlier day's answer.
-3. No point counts toward two bans.
-4. An occasion never counts for more than its most serious conviction, in bans and live points
-   together.
+2. A ban starts on the day it was decided. No dismissal, conviction or reversal changes the answer
+   for a day before it.
+3. Every ban that stands reaches its limit on convictions that stand, and no point counts toward two
+   such bans.
+4. An occasion never counts for more than its most serious conviction that stands, in bans and live
+   points together.
 5. Nobody is shown as licensed during a ban, or after it until they're reinstated.
 6. A repeat ban is never shorter than a first, and a new driver's limit is never looser.
 7. The order in which records are entered makes no difference.
 8. A ban never brings back points that a course took off.
 9. Bans that start on one day never lengthen each other.
+10. A reversal never lengthens a ban or moves its start.
+
+A ban that has been set aside is no longer a ban, in these rules or those below.
 
 ## Other rules
-- An occasion carries the points of its most serious conviction so far, less all that bans have used
-  from it. What a worse conviction adds counts from the day of that conviction, but belongs to the
-  day of the occasion, for windows, limits, courses and expiry. A pending worse charge counts the
+- An occasion carries the points of its most serious conviction that stands, less all that bans have
+  used from it. What a worse conviction adds counts from the day of that conviction, but belongs to
+  the day of the occasion, for windows, limits, courses and expiry. A pending worse charge counts the
   same way in the warnings.
-- A statement's line for such points ends with what earlier bans took from the occasion, as in
-  "(3 already used)". That's what their own lines show for it, before any course.
+- A statement's line for such points ends with what bans took from the occasion, as in
+  "(3 already used)": all the bans on a live line, and the earlier ones on a ban's line. That's what
+  their own lines show for it, before any course.
 - A ban uses the first count to reach its limit, in the order that the offenses happened. Later
   offenses stay live, and may bring another ban on the same day, with its own points and its own
   section on the statement.
@@ -33,6 +41,8 @@ None. The owner has answered them all, and the answers are among the rules below
   today then would, they have the warning "then one ticket away". That holds even for a driver who is
   one ticket away already. The other columns and the table's order go by convictions alone.
 - The warnings take a ban that started today as it stands, with the pending cases convicted after it.
+  They take today's recount as done too. So a pending retrial may warn "would ban" on the day that a
+  ban is set aside, though a conviction on that very day would have kept the old ban instead.
 - A period of months is over on its anniversary, or on the last day of a month too short to have one.
   So points from 2024-03-10 last through 2027-03-09, and a driver who is "banned until" a day may be
   reinstated on that day.
@@ -58,5 +68,22 @@ None. The owner has answered them all, and the answers are among the rules below
 - A statement lists one day's offenses by ticket, after any course. The fleet's table lists drivers
   who tie by name.
 - One row that can't be right stops the whole report, with its line number.
-- There's no event for an acquittal or an appeal. Remove the offense's rows.
+- A case is pending, and counts in the warnings as charged, until its conviction or dismissal.
+- A conviction may have any code from the schedule. From its day the offense has that code and its
+  points. A closed case shows that code, even if the conviction was reversed on its own day.
+- From its reversal, a conviction counts for nothing and isn't pending. If both are on one day, it
+  never counts. A retrial takes a new ticket on the same occasion.
+- On a reversal's day, with all of that day's decisions taken together, each ban is recounted, oldest
+  first. An occasion's line is cut to what its worst standing conviction leaves after the earlier
+  bans, even if that conviction came after the ban started. A course takes off no more than the total
+  before it. No line grows, and one with nothing left goes.
+- A ban that still reaches its own limit stands, and uses only the recounted lines. Any other is set
+  aside for good: it needs no reinstatement, makes no other a repeat, and uses no points or credit.
+- Bans that stand keep their starts, and take the lengths that they'd have without those set aside.
+  Reinstatements, even earlier ones, are judged against these dates.
+- Freed points and credit belong to their original days. If unused points then reach a limit, a new
+  ban starts on the reversal's day.
+- A ban's line names the occasion's convictions that stood when the ban started. Once one of those is
+  reversed, it names those that stand on the report's day.
+- Each ban that's set aside has a line on the statement, even if another has the same two dates.
 - One policy applies to the whole history, so changing it changes past bans too.
