@@ -35,6 +35,12 @@ pub fn ticket(day: Str, points: Points, convicted: Str) -> Occasion {
   occasion(day, [(points, convicted)])
 }
 
+// Dismisses the occasion's first offense.
+pub fn dismissed(take stop: Occasion, day: Str) -> Occasion {
+  stop.offenses[0].dismissed = date(day)
+  stop
+}
+
 // Makes a driver who has long since stopped being new.
 pub fn veteran(take occasions: List<Occasion>, courses: [Str] = []) -> Driver {
   Driver {

@@ -2,13 +2,21 @@
 import time { Date }
 import ./policy { Points }
 
-// `convicted` is none while the case is pending.
-pub data Offense { ticket: Text, code: Text, points: Points, convicted: Date? = none }
+// A case is pending until it's convicted or dismissed.
+pub data Offense {
+  ticket: Text,
+  code: Text,
+  points: Points,
+  convicted: Date? = none,
+  dismissed: Date? = none,
+} where convicted is none or dismissed is none, "a case can't be both convicted and dismissed"
 
 // The offenses that were committed together, such as those of one traffic stop.
 pub data Occasion { day: Date, offenses: List<Offense> }
   where offenses.all(offense => day <= (offense.convicted else day)),
-    "a conviction can't come before its offense"
+    "a conviction can't come before its offense",
+    offenses.all(offense => day <= (offense.dismissed else day)),
+    "a dismissal can't come before its offense"
 
 pub data Driver {
   name: Text,
@@ -20,6 +28,15 @@ pub data Driver {
 
 pub fn Offense.is_convicted_by(self, day: Date) -> Bool {
   @convicted is some(decided) and decided <= day
+}
+
+pub fn Offense.is_dismissed_by(self, day: Date) -> Bool {
+  @dismissed is some(decided) and decided <= day
+}
+
+// Returns the offense as it was before anything was decided.
+pub fn Offense.as_charged(self) -> Offense {
+  Offense { ticket: @ticket, code: @code, points: @points }
 }
 
 // Returns what the occasion counts for on `day`: its most serious offense that's been convicted.
@@ -36,7 +53,7 @@ pub fn Occasion.points_on(self, day: Date) -> Points {
     else 0
 }
 
-// The two histories differ in nothing but the convictions that come after `day`.
+// The two histories differ in nothing but the decisions that come after `day`.
 pub spec fn agree_until(a: Driver, b: Driver, day: Date) -> Bool {
   a.licensed == b.licensed
     and a.courses == b.courses
@@ -58,5 +75,7 @@ pub spec fn offenses_agree_until(a: [Offense], b: [Offense], day: Date) -> Bool 
       and ours.points == theirs.points
       and (ours.convicted == theirs.convicted
         or not (ours.is_convicted_by(day) or theirs.is_convicted_by(day)))
+      and (ours.dismissed == theirs.dismissed
+        or not (ours.is_dismissed_by(day) or theirs.is_dismissed_by(day)))
   }
 }

@@ -14,7 +14,7 @@ import ./report
 // Shows which drivers are licensed, and how near each one is to a ban.
 data Options {
   policy: cli.File,   // the point schedule, counting windows and ban lengths, as JSON
-  records: cli.File,  // the licenses, offenses, convictions, courses and reinstatements, as CSV
+  records: cli.File,  // the licenses, offenses, decisions, courses and reinstatements, as CSV
   on: Date?,          // report as of this day, such as 2027-01-06, and not today
   driver: Text?,      // show this driver in full, with each ban and expiration
 }

@@ -7,7 +7,7 @@ import ./history { Driver, Occasion, Offense }
 import ./labels
 import ./policy { Policy }
 
-type Event = licensed | offense | conviction | course | reinstatement
+type Event = licensed | offense | conviction | dismissal | course | reinstatement
 
 data Row { driver: Text, event: Event, date: Date, ticket: Text?, code: Text?, occasion: Text? }
 
@@ -19,16 +19,19 @@ pub table Problem      | message: Str {
   no_driver            | "the driver's name is missing"
   not_licensed         | "this driver has no `licensed` row (is the name spelled the same way?)"
   licensed_twice       | "this driver has another `licensed` row (use `reinstatement` after a ban)"
-  no_ticket            | "an offense or a conviction needs a ticket"
+  no_ticket            | "an offense, or a decision on one, needs a ticket"
   no_code              | "an offense needs a code"
   stray_offense_cell   | "only an offense can have a code or an occasion"
-  stray_ticket         | "only an offense or a conviction can have a ticket"
+  stray_ticket         | "only an offense, or a decision on one, can have a ticket"
   unknown_code         | "this code isn't in the policy's schedule"
   ticket_reused        | "this driver has another offense with this ticket"
   occasion_on_two_days | "this driver has an offense with this occasion on another date"
   unknown_ticket       | "this driver has no offense with this ticket"
   convicted_twice      | "this ticket has another conviction"
   convicted_too_early  | "this conviction is dated before its offense"
+  dismissed_twice      | "this ticket has another dismissal"
+  dismissed_too_early  | "this dismissal is dated before its offense"
+  conviction_dismissed | "this ticket has a conviction, so it can't be dismissed"
   course_repeated      | "this driver has another course on this date"
 }
 
@@ -97,6 +100,7 @@ table reading_order(event: Event) -> Int {
   :licensed                             => 0
   :offense or :course or :reinstatement => 1
   :conviction                           => 2
+  :dismissal                            => 3
 }
 
 // Returns each row with its line number. Spreadsheets export rows of empty cells, which are
@@ -158,6 +162,7 @@ fn add_row(edit drafts: Map<Text, Draft>, rules: Policy, row: Row, done: ProofOn
     :licensed => {}
     :offense => draft.add_offense(rules, row, done)
     :conviction => draft.add_conviction(rules, row, done)
+    :dismissal => draft.add_dismissal(rules, row, done)
     :course => {
       if draft.driver.courses.has(row.date) { fail Problem.course_repeated }
       draft.driver.courses.push(row.date)
@@ -173,7 +178,9 @@ fn check_cells(row: Row) {
   if row.driver.is_empty() { fail Problem.no_driver }
   if row.event is :offense { return }
   if row.code is not none or row.occasion is not none { fail Problem.stray_offense_cell }
-  if row.event is not :conviction and row.ticket is not none { fail Problem.stray_ticket }
+  if row.event is not (:conviction | :dismissal) and row.ticket is not none {
+    fail Problem.stray_ticket
+  }
 }
 
 fn Draft.add_offense(edit self, rules: Policy, row: Row, done: ProofOnly<[Row]>) {
@@ -202,6 +209,12 @@ fn Draft.add_offense(edit self, rules: Policy, row: Row, done: ProofOnly<[Row]>)
   occasion.offenses.push(Offense { ticket, code, points })
 }
 
+// Returns the position of the offense that a decision is about.
+fn Draft.place_of(self, row: Row) -> (Size, Size) {
+  ticket = row.ticket else fail Problem.no_ticket
+  @tickets.get(ticket) else fail Problem.unknown_ticket
+}
+
 fn Draft.add_conviction(edit self, rules: Policy, row: Row, done: ProofOnly<[Row]>) {
   proved require is_draft_of(rules, done, self)
     and row.driver == @driver.name
@@ -210,12 +223,27 @@ fn Draft.add_conviction(edit self, rules: Policy, row: Row, done: ProofOnly<[Row
   claim @driver.name == old @driver.name
   claim if succeeds { is_draft_of(rules, done + [row], self) }
 
-  ticket = row.ticket else fail Problem.no_ticket
-  (occasion_at, offense_at) = @tickets.get(ticket) else fail Problem.unknown_ticket
+  (occasion_at, offense_at) = @place_of(row)
   edit occasion = @driver.occasions[occasion_at]
   if occasion.offenses[offense_at].convicted is not none { fail Problem.convicted_twice }
   if row.date < occasion.day { fail Problem.convicted_too_early }
   occasion.offenses[offense_at].convicted = row.date
+}
+
+fn Draft.add_dismissal(edit self, rules: Policy, row: Row, done: ProofOnly<[Row]>) {
+  proved require is_draft_of(rules, done, self)
+    and row.driver == @driver.name
+    and row.event is :dismissal
+
+  claim @driver.name == old @driver.name
+  claim if succeeds { is_draft_of(rules, done + [row], self) }
+
+  (occasion_at, offense_at) = @place_of(row)
+  edit occasion = @driver.occasions[occasion_at]
+  if occasion.offenses[offense_at].dismissed is not none { fail Problem.dismissed_twice }
+  if occasion.offenses[offense_at].convicted is not none { fail Problem.conviction_dismissed }
+  if row.date < occasion.day { fail Problem.dismissed_too_early }
+  occasion.offenses[offense_at].dismissed = row.date
 }
 
 // The driver has all that the rows say about them and nothing else, with each ticket in one place.
@@ -236,9 +264,9 @@ spec fn nothing_is_lost(rules: Policy, rows: [Row], driver: Driver) -> Bool {
         occasion.day == row.date
           and any offense in occasion.offenses { is_offense_of(rules, row, offense) }
       }
-      :conviction => any occasion in driver.occasions {
+      :conviction | :dismissal => any occasion in driver.occasions {
         any offense in occasion.offenses {
-          row.ticket == offense.ticket and offense.convicted == row.date
+          row.ticket == offense.ticket and is_decision_on(row, offense)
         }
       }
     }
@@ -249,6 +277,14 @@ spec fn is_offense_of(rules: Policy, row: Row, offense: Offense) -> Bool {
   row.ticket == offense.ticket
     and row.code == offense.code
     and rules.schedule.get(offense.code) == offense.points
+}
+
+spec fn is_decision_on(row: Row, offense: Offense) -> Bool {
+  match row.event {
+    :conviction => offense.convicted == row.date
+    :dismissal => offense.dismissed == row.date
+    else => false
+  }
 }
 
 spec fn nothing_is_invented(rows: [Row], driver: Driver) -> Bool {
@@ -262,6 +298,8 @@ spec fn nothing_is_invented(rows: [Row], driver: Driver) -> Bool {
         has_ticket(rows, driver.name, :offense, offense.ticket)
           and (offense.convicted is none
             or has_ticket(rows, driver.name, :conviction, offense.ticket))
+          and (offense.dismissed is none
+            or has_ticket(rows, driver.name, :dismissal, offense.ticket))
       }
     }
 }

@@ -66,12 +66,27 @@ test "a row that can't be right is refused, with its line" {
   for (rows, line, problem) in cases { expect refusal(rows) == "line {line}: {problem.message}" }
 }
 
+test "a dismissal that can't be right is refused, with its line" {
+  cases: List<(Str, Int, Problem)> = [
+    ("Ann,dismissal,2020-02-01,,,", 4, :no_ticket),
+    ("Ann,dismissal,2020-02-01,T2,,", 4, :unknown_ticket),
+    ("Ann,dismissal,2020-02-01,T1,speeding,", 4, :stray_offense_cell),
+    ("Ann,dismissal,2020-02-01,T1,,stop", 4, :stray_offense_cell),
+    ("Ann,dismissal,2020-03-01,T1,,\nAnn,dismissal,2020-02-01,T1,,", 5, :dismissed_twice),
+    ("Ann,dismissal,2019-12-31,T1,,", 4, :dismissed_too_early),
+    ("Ann,dismissal,2020-02-01,T1,,\nAnn,conviction,2020-03-01,T1,,", 4, :conviction_dismissed),
+    ("Ann,conviction,2020-02-01,T1,,\nAnn,dismissal,2020-03-01,T1,,", 5, :conviction_dismissed),
+  ]
+  for (rows, line, problem) in cases { expect refusal(rows) == "line {line}: {problem.message}" }
+  expect refusal("Ann,dismissal,2020-01-01,T1,,") == "accepted"
+}
+
 test "a cell that can't be read is refused, with its line" {
   expect refusal("Ann,course,2021-02-29,,,")
     == "date: must be a date, such as 2026-01-02, on line 4"
   expect refusal("Ann,pardon,2021-02-01,,,")
     == "event: must be one of the allowed values "
-      + "(licensed, offense, conviction, course, reinstatement), on line 4"
+      + "(licensed, offense, conviction, dismissal, course, reinstatement), on line 4"
   expect parse(sample_policy(), "{header}Ann,course") fails csv.ParseError {
     line: 2,
     kind: :wrong_cell_count,

@@ -50,6 +50,7 @@ pub fn statement(rules: Policy, driver: Driver, today: Date) -> Text {
 
   for balance in found.balances { lines += balance_section(driver, balance, today) }
   lines += pending_section(found)
+  lines += closed_section(found)
   for ban in found.bans { lines += ban_section(driver, ban) }
 
   // Names, tickets and codes come from the files.
@@ -85,6 +86,14 @@ fn pending_section(found: Standing) -> List<Text> {
   }
 
   lines
+}
+
+fn closed_section(found: Standing) -> List<Text> {
+  if found.closed.is_empty() { return [] }
+  heading: List<Text> = ["", "Closed cases"]
+  heading + found.closed.map(
+    ended => "  {ended.day}  {ended.ticket} {ended.code}, {ended.outcome.name} on {ended.decided}"
+  )
 }
 
 fn ban_section(driver: Driver, ban: Ban) -> List<Text> {

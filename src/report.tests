@@ -131,3 +131,33 @@ test "a ban or points that outlast the calendar are shown with no end" {
   expect text.starts_with("Ann on 9999-12-31: banned until after 9999\n")
   expect text.contains("Live points in 36 months: 3,") and not text.contains("expirations")
 }
+
+// Returns Ann's statement, given all of her rows but the first license.
+fn statement_from(rows: Str, day: Str) -> Text {
+  text = "driver,event,date,ticket,code,occasion\nAnn,licensed,2000-01-01,,,\n{rows}"
+  statement(sample_policy(), records.parse(sample_policy(), text)[0], date(day))
+}
+
+test "closed cases follow the pending ones, by the offense's day and then by ticket" {
+  rows = """
+    Ann,offense,2020-02-01,T2,phone,
+    Ann,offense,2020-02-01,T1,speeding,
+    Ann,offense,2020-01-01,T3,phone,
+    Ann,offense,2020-01-01,T4,parking,
+    Ann,dismissal,2020-03-01,T2,,
+    Ann,dismissal,2020-04-01,T1,,
+    Ann,dismissal,2020-05-01,T3,,
+    Ann,dismissal,2020-05-02,T4,,
+    """
+  ending = """
+    Pending cases
+      2020-01-01  T4 parking, 0 points
+
+    Closed cases
+      2020-01-01  T3 phone, dismissed on 2020-05-01
+      2020-02-01  T1 speeding, dismissed on 2020-04-01
+      2020-02-01  T2 phone, dismissed on 2020-03-01
+
+    """
+  expect statement_from(rows, "2020-05-01").ends_with(ending)
+}

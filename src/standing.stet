@@ -15,8 +15,13 @@ pub data Expiration { day: Date, points: Int }
 // The live points in one counting window, and how they'll fall if nothing else happens.
 pub data Balance { count: Count, expirations: List<Expiration> }
 
-// An offense that has happened, and hasn't been convicted yet.
+// An offense that has happened, and hasn't been convicted or dismissed yet.
 pub data Pending { day: Date, offense: Offense }
+
+pub type Outcome = dismissed
+
+// A case that has ended and counts for nothing. Its offense happened on `day`.
+pub data Closed { day: Date, ticket: Text, code: Text, outcome: Outcome, decided: Date }
 
 pub data Standing {
   license: License,
@@ -28,6 +33,7 @@ pub data Standing {
   pending_would_ban: Bool,       // Whether a ban follows if all of those are convicted.
   // Whether there are some, and convicting them all brings no ban, but one more ticket then would.
   pending_would_leave_one_ticket_away: Bool,
+  closed: List<Closed>,  // By the offense's day, and then by ticket.
   premature_reinstatements: List<Date>,
 }
 
@@ -150,6 +156,7 @@ pub fn assess(rules: Policy, driver: Driver, today: Date) -> Standing {
       and not would_ban
       and is_one_ticket_away(rules, if_convicted, started, today),
     pending: cases,
+    closed: closed(driver, today),
     premature_reinstatements: license.premature_reinstatements(driver, started, today),
     bans: started,
   }
@@ -245,7 +252,7 @@ fn expirations(rules: Policy, licensed: Date, live: Count) -> List<Expiration> {
 }
 
 fn is_pending(offense: Offense, happened: Date, today: Date) -> Bool {
-  happened <= today and not offense.is_convicted_by(today)
+  happened <= today and not offense.is_convicted_by(today) and not offense.is_dismissed_by(today)
 }
 
 fn pending(driver: Driver, today: Date) -> List<Pending> {
@@ -263,24 +270,46 @@ fn in_order(cases: [Pending]) -> List<Pending> {
   )
 }
 
-// A conviction that comes after today isn't known yet, so it's left off.
+// A decision that comes after today isn't known yet, so it's left off.
 fn pending_cases(occasion: Occasion, today: Date) -> List<Pending> {
   claim result == undecided_of(occasion.day, occasion.offenses, today)
 
   occasion.offenses
     .filter(offense => is_pending(offense, occasion.day, today))
-    .map(offense => Pending { day: occasion.day, offense: Offense { ..offense, convicted: none } })
+    .map(offense => Pending { day: occasion.day, offense: offense.as_charged() })
 }
 
-// The offenses that have happened by `today`, and haven't been convicted by then.
+fn closed(driver: Driver, today: Date) -> List<Closed> {
+  driver.occasions
+    .flat_map(
+      occasion => occasion.offenses.filter_map(offense => as_closed(offense, occasion.day, today))
+    )
+    .sorted_by(
+      ended => (ended.day, ended.ticket[..], ended.code[..], ended.decided, Int(ended.outcome))
+    )
+}
+
+fn as_closed(offense: Offense, day: Date, today: Date) -> Closed? {
+  decided = try offense.dismissed
+  if today < decided { return none }
+  Closed { day, ticket: offense.ticket, code: offense.code, outcome: :dismissed, decided }
+}
+
+// The offenses that have happened by `today`, and haven't been convicted or dismissed by then.
 spec fn undecided(occasions: [Occasion], today: Date) -> [Pending] {
   occasions.flat_map(occasion => undecided_of(occasion.day, occasion.offenses, today))
 }
 
 spec fn undecided_of(day: Date, offenses: [Offense], today: Date) -> [Pending] {
-  offenses
-    .filter(offense => day <= today and not offense.is_convicted_by(today))
-    .map(offense => Pending { day, offense: Offense { ..offense, convicted: none } })
+  offenses.filter(offense => day <= today and is_undecided(offense, today)).map(offense => Pending {
+    day,
+    offense: Offense { ticket: offense.ticket, code: offense.code, points: offense.points },
+  })
+}
+
+pub spec fn is_undecided(offense: Offense, today: Date) -> Bool {
+  not (offense.convicted is some(convicted) and convicted <= today)
+    and not (offense.dismissed is some(dismissed) and dismissed <= today)
 }
 
 // Every occasion keeps its position, since that's how a ban names those that it used.
@@ -289,16 +318,17 @@ fn with_pending_convicted(driver: Driver, today: Date) -> Driver {
 
   occasions = driver.occasions.map(occasion => Occasion {
     day: occasion.day,
-    offenses: occasion.offenses.map(offense => Offense {
-      ..offense,
-      convicted: if is_pending(offense, occasion.day, today) { today } else { offense.convicted },
+    offenses: occasion.offenses.map(offense => if is_pending(offense, occasion.day, today) {
+      Offense { ..offense.as_charged(), convicted: today }
+    } else {
+      offense
     }),
   })
 
   Driver { ..driver, occasions }
 }
 
-// `convicted` is the driver's history if every case that's pending is convicted today.
+// `convicted` is the driver's history if every case that's pending is convicted as charged today.
 pub spec fn is_all_convicted(driver: Driver, convicted: Driver, today: Date) -> Bool {
   convicted.licensed == driver.licensed
     and convicted.courses == driver.courses
@@ -309,9 +339,15 @@ pub spec fn is_all_convicted(driver: Driver, convicted: Driver, today: Date) -> 
       after.day == before.day
         and after.offenses.size == before.offenses.size
         and every i, offense in before.offenses {
-          is_open = before.day <= today and not offense.is_convicted_by(today)
-          after.offenses[i]
-            == if is_open { Offense { ..offense, convicted: today } } else { offense }
+          is_open = before.day <= today and is_undecided(offense, today)
+          as_charged = Offense {
+            ticket: offense.ticket,
+            code: offense.code,
+            points: offense.points,
+            convicted: today,
+          }
+
+          after.offenses[i] == if is_open { as_charged } else { offense }
         }
     }
 }

@@ -1,4 +1,4 @@
-import ./helpers { date, occasion, sample_policy, ticket, veteran }
+import ./helpers { date, dismissed, occasion, sample_policy, ticket, veteran }
 import ./policy { Window }
 
 fn standing_on(driver: Driver, day: Str) -> Standing { assess(sample_policy(), driver, date(day)) }
@@ -149,4 +149,24 @@ test "nobody is left one ticket away by a schedule that has none" {
   rules = Policy { ..sample_policy(), schedule: Map() }
   driver = veteran([ticket("2020-01-01", 11, "")])
   expect not assess(rules, driver, date("2020-03-01")).pending_would_leave_one_ticket_away
+}
+
+test "a case stops being pending on the day of its dismissal, which doesn't show before" {
+  open = ticket("2020-01-01", 12, "")
+  driver = veteran([dismissed(open, "2020-06-01")])
+  before = standing_on(driver, "2020-05-31")
+  expect before.pending_would_ban and before == standing_on(veteran([open]), "2020-05-31")
+
+  after = standing_on(driver, "2020-06-01")
+  expect after.pending.is_empty() and not after.pending_would_ban
+  expect after.closed.map(ended => (ended.outcome, ended.decided))
+    == [(:dismissed, date("2020-06-01"))]
+}
+
+test "a dismissed case adds nothing to the warnings about another" {
+  driver =
+    veteran([dismissed(ticket("2020-01-01", 9, ""), "2020-06-01"), ticket("2020-02-01", 3, "")])
+  standing = standing_on(driver, "2020-06-01")
+  expect standing.pending.size == 1
+  expect not standing.pending_would_ban and not standing.pending_would_leave_one_ticket_away
 }

@@ -39,12 +39,12 @@ spec fn is_entered(rules: Policy, row: Row, draft: Draft) -> Bool {
     :licensed => draft.driver.licensed == row.date
     :course => draft.driver.courses.has(row.date)
     :reinstatement => draft.driver.reinstatements.has(row.date)
-    :offense | :conviction => {
+    :offense | :conviction | :dismissal => {
       ticket = row.ticket else return false
       (i, j) = draft.tickets.get(ticket) else return false
       occasion = draft.driver.occasions.get(i) else return false
       offense = occasion.offenses.get(j) else return false
-      if row.event is :conviction { return offense.convicted == row.date }
+      if row.event is not :offense { return is_decision_on(row, offense) }
       occasion.day == row.date
         and is_offense_of(rules, row, offense)
         and if row.occasion is some(name) {
