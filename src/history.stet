@@ -2,14 +2,19 @@
 import time { Date }
 import ./policy { Points }
 
-// A case is pending until it's convicted or dismissed.
+pub data Charge { code: Text, points: Points }
+
+// A case is pending until it's convicted or dismissed. `code` and `points` are as it was charged.
 pub data Offense {
   ticket: Text,
   code: Text,
   points: Points,
   convicted: Date? = none,
+  convicted_of: Charge? = none,  // What the conviction was for, if it names a code.
   dismissed: Date? = none,
-} where convicted is none or dismissed is none, "a case can't be both convicted and dismissed"
+}
+  where convicted is none or dismissed is none, "a case can't be both convicted and dismissed",
+    convicted_of is none or convicted is not none, "a changed charge needs a conviction"
 
 // The offenses that were committed together, such as those of one traffic stop.
 pub data Occasion { day: Date, offenses: List<Offense> }
@@ -34,6 +39,12 @@ pub fn Offense.is_dismissed_by(self, day: Date) -> Bool {
   @dismissed is some(decided) and decided <= day
 }
 
+pub fn Offense.convicted_code(self) -> Str {
+  if @convicted_of is some(charge) { charge.code } else { @code }
+}
+
+pub fn Offense.convicted_points(self) -> Points { @convicted_of?.points else @points }
+
 // Returns the offense as it was before anything was decided.
 pub fn Offense.as_charged(self) -> Offense {
   Offense { ticket: @ticket, code: @code, points: @points }
@@ -42,14 +53,21 @@ pub fn Offense.as_charged(self) -> Offense {
 // Returns what the occasion counts for on `day`: its most serious offense that's been convicted.
 pub fn Occasion.points_on(self, day: Date) -> Points {
   claim every offense in @offenses {
-    if offense.convicted is some(decided) and decided <= day { offense.points <= result }
+    if offense.convicted is some(decided) and decided <= day {
+      (offense.convicted_of?.points else offense.points) <= result
+    }
   }
 
   claim result == 0 or any offense in @offenses {
-    offense.convicted is some(decided) and decided <= day and offense.points == result
+    offense.convicted is some(decided)
+      and decided <= day
+      and (offense.convicted_of?.points else offense.points) == result
   }
 
-  @offenses.filter(offense => offense.is_convicted_by(day)).map(offense => offense.points).max()
+  @offenses
+      .filter(offense => offense.is_convicted_by(day))
+      .map(offense => offense.convicted_points())
+      .max()
     else 0
 }
 
@@ -73,7 +91,7 @@ pub spec fn offenses_agree_until(a: [Offense], b: [Offense], day: Date) -> Bool 
     ours.ticket == theirs.ticket
       and ours.code == theirs.code
       and ours.points == theirs.points
-      and (ours.convicted == theirs.convicted
+      and ((ours.convicted == theirs.convicted and ours.convicted_of == theirs.convicted_of)
         or not (ours.is_convicted_by(day) or theirs.is_convicted_by(day)))
       and (ours.dismissed == theirs.dismissed
         or not (ours.is_dismissed_by(day) or theirs.is_dismissed_by(day)))

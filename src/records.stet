@@ -3,7 +3,7 @@ part lemmas/records
 
 import csv
 import time { Date }
-import ./history { Driver, Occasion, Offense }
+import ./history { Charge, Driver, Occasion, Offense }
 import ./labels
 import ./policy { Policy }
 
@@ -21,7 +21,7 @@ pub table Problem      | message: Str {
   licensed_twice       | "this driver has another `licensed` row (use `reinstatement` after a ban)"
   no_ticket            | "an offense, or a decision on one, needs a ticket"
   no_code              | "an offense needs a code"
-  stray_offense_cell   | "only an offense can have a code or an occasion"
+  stray_offense_cell   | "only an offense can have an occasion, and only it or a conviction a code"
   stray_ticket         | "only an offense, or a decision on one, can have a ticket"
   unknown_code         | "this code isn't in the policy's schedule"
   ticket_reused        | "this driver has another offense with this ticket"
@@ -173,11 +173,12 @@ fn add_row(edit drafts: Map<Text, Draft>, rules: Policy, row: Row, done: ProofOn
   prove is_draft_of(rules, done + [row], draft)
 }
 
-// A cell that would be ignored is refused. A code on a conviction, say, may be meant to change it.
+// A cell that would be ignored is refused. A dismissal with a code, say, may be meant as a plea.
 fn check_cells(row: Row) {
   if row.driver.is_empty() { fail Problem.no_driver }
   if row.event is :offense { return }
-  if row.code is not none or row.occasion is not none { fail Problem.stray_offense_cell }
+  if row.occasion is not none { fail Problem.stray_offense_cell }
+  if row.event is not :conviction and row.code is not none { fail Problem.stray_offense_cell }
   if row.event is not (:conviction | :dismissal) and row.ticket is not none {
     fail Problem.stray_ticket
   }
@@ -228,6 +229,10 @@ fn Draft.add_conviction(edit self, rules: Policy, row: Row, done: ProofOnly<[Row
   if occasion.offenses[offense_at].convicted is not none { fail Problem.convicted_twice }
   if row.date < occasion.day { fail Problem.convicted_too_early }
   occasion.offenses[offense_at].convicted = row.date
+  if row.code is some(code) {
+    points = rules.schedule.get(code) else fail Problem.unknown_code
+    occasion.offenses[offense_at].convicted_of = Charge { code, points }
+  }
 }
 
 fn Draft.add_dismissal(edit self, rules: Policy, row: Row, done: ProofOnly<[Row]>) {
@@ -266,7 +271,7 @@ spec fn nothing_is_lost(rules: Policy, rows: [Row], driver: Driver) -> Bool {
       }
       :conviction | :dismissal => any occasion in driver.occasions {
         any offense in occasion.offenses {
-          row.ticket == offense.ticket and is_decision_on(row, offense)
+          row.ticket == offense.ticket and is_decision_on(rules, row, offense)
         }
       }
     }
@@ -279,9 +284,14 @@ spec fn is_offense_of(rules: Policy, row: Row, offense: Offense) -> Bool {
     and rules.schedule.get(offense.code) == offense.points
 }
 
-spec fn is_decision_on(row: Row, offense: Offense) -> Bool {
+spec fn is_decision_on(rules: Policy, row: Row, offense: Offense) -> Bool {
   match row.event {
     :conviction => offense.convicted == row.date
+      and if offense.convicted_of is some(charge) {
+        row.code == charge.code and rules.schedule.get(charge.code) == charge.points
+      } else {
+        row.code is none
+      }
     :dismissal => offense.dismissed == row.date
     else => false
   }

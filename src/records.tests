@@ -52,7 +52,8 @@ test "a row that can't be right is refused, with its line" {
     ("Ann,offense,2020-01-01,,phone,", 4, :no_ticket),
     ("Ann,conviction,2020-01-01,,,", 4, :no_ticket),
     ("Ann,offense,2020-01-01,T2,,", 4, :no_code),
-    ("Ann,conviction,2020-02-01,T1,phone,", 4, :stray_offense_cell),
+    ("Ann,course,2020-02-01,,phone,", 4, :stray_offense_cell),
+    ("Ann,conviction,2020-02-01,T1,racing,", 4, :unknown_code),
     ("Ann,conviction,2020-02-01,T1,,stop", 4, :stray_offense_cell),
     ("Ann,course,2020-02-01,T1,,", 4, :stray_ticket),
     ("Ann,offense,2020-01-01,T2,racing,", 4, :unknown_code),

@@ -124,7 +124,8 @@ fn describe_occasion(driver: Driver, entry: Entry, known_by: Date) -> Text {
   :occasion(at) = entry.source else return ""
   occasion = driver.occasions[at]
   convicted = occasion.offenses.filter(offense => offense.is_convicted_by(known_by))
-  names = convicted.map(offense => "{offense.ticket} {offense.code}").sorted().join(", ")
+  names =
+    convicted.map(offense => "{offense.ticket} {offense.convicted_code()}").sorted().join(", ")
   used = occasion.points_on(known_by) - entry.points
   if used == 0 { names } else { "{names} ({used} already used)" }
 }

@@ -161,3 +161,9 @@ test "closed cases follow the pending ones, by the offense's day and then by tic
     """
   expect statement_from(rows, "2020-05-01").ends_with(ending)
 }
+
+test "an offense has its conviction's code from that day on" {
+  rows = "Ann,offense,2020-01-01,T1,phone,\nAnn,conviction,2020-03-01,T1,speeding,"
+  expect statement_from(rows, "2020-02-29").ends_with("\n  2020-01-01  T1 phone, 6 points\n")
+  expect statement_from(rows, "2020-03-01").contains("\n  2020-01-01  +3  T1 speeding\n")
+}

@@ -1,4 +1,5 @@
 import ./helpers { date, dismissed, occasion, sample_policy, ticket, veteran }
+import ./history { Charge }
 import ./policy { Window }
 
 fn standing_on(driver: Driver, day: Str) -> Standing { assess(sample_policy(), driver, date(day)) }
@@ -169,4 +170,13 @@ test "a dismissed case adds nothing to the warnings about another" {
   standing = standing_on(driver, "2020-06-01")
   expect standing.pending.size == 1
   expect not standing.pending_would_ban and not standing.pending_would_leave_one_ticket_away
+}
+
+test "a case counts as charged until its conviction, and then as convicted" {
+  points = Points(each(0, 3, 11))
+  var plea = ticket("2020-01-01", 6, "2020-06-01")
+  plea.offenses[0].convicted_of = Charge { code: "other", points }
+  expect standing_on(veteran([plea]), "2020-05-31")
+    == standing_on(veteran([ticket("2020-01-01", 6, "")]), "2020-05-31")
+  expect standing_on(veteran([plea]), "2020-06-01").live().count.points == points
 }

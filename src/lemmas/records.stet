@@ -44,7 +44,7 @@ spec fn is_entered(rules: Policy, row: Row, draft: Draft) -> Bool {
       (i, j) = draft.tickets.get(ticket) else return false
       occasion = draft.driver.occasions.get(i) else return false
       offense = occasion.offenses.get(j) else return false
-      if row.event is not :offense { return is_decision_on(row, offense) }
+      if row.event is not :offense { return is_decision_on(rules, row, offense) }
       occasion.day == row.date
         and is_offense_of(rules, row, offense)
         and if row.occasion is some(name) {
