@@ -1,5 +1,5 @@
-// Works out a driver's bans, by replaying the convictions in the order that they were decided.
-part lemmas/bans, lemmas/lengths, lemmas/same_bans, lemmas/used_points
+// Works out a driver's bans, by replaying the convictions and reversals in order of their days.
+part recounts, lemmas/bans, lemmas/lengths, lemmas/same_bans, lemmas/used_points
 
 import time { Date }
 import ./calendar { Months }
@@ -9,6 +9,14 @@ import ./policy { Points, Policy }
 
 // `count` is the one that reached the limit. The ban uses up all of its entries.
 pub data Ban { starts: Date, months: Months, count: Count }
+
+// A former ban, which a reversal on `decided` left short of its limit.
+pub data SetAside { starts: Date, decided: Date }
+
+pub data Ledger {
+  bans: List<Ban> = [],            // Those that stand, oldest first.
+  set_aside: List<SetAside> = [],  // In the order that they were set aside.
+}
 
 // Returns the first day on which the driver may be reinstated, or none if it's after the year 9999.
 pub fn Ban.ends(self) -> Date? {
@@ -22,62 +30,68 @@ pub spec fn Ban.is_served_by(self, day: Date) -> Bool {
   calendar.whole_months(@starts, day) >= @months
 }
 
-// Returns the bans that have started by `today`, oldest first.
-pub fn imposed(rules: Policy, driver: Driver, today: Date) -> List<Ban> {
-  // Nothing that one ban used counts toward another.
-  claim every at, ban in result {
-    every entry in ban.count.entries {
-      is_available(rules, driver, result[..at], ban.starts, entry)
+// Returns the bans that have started by `today`, as they are at the end of that day.
+pub fn imposed(rules: Policy, driver: Driver, today: Date) -> Ledger {
+  // Together they use no more than an occasion's worst standing conviction, or a course's credit.
+  claim every source: Source {
+    used_points(result.bans, source) <= worth(rules, driver, today, source)
+  }
+
+  // Until a reversal has it recounted, a ban has just the count that was due, given those before
+  // it, and so nothing that they used.
+  claim every at, ban in result.bans {
+    if history.no_reversal_between(driver, ban.starts, today) {
+      due(rules, driver, result.bans[..at], ban.starts) == ban.count
     }
   }
 
-  // Together they use no more than an occasion's most serious conviction, or a course's credit.
-  claim every source: Source {
-    used_points(result, source) <= worth(rules, driver, today, source)
+  claim every at, ban in result.bans {
+    if history.no_reversal_between(driver, ban.starts, today) {
+      every entry in ban.count.entries {
+        is_available(rules, driver, result.bans[..at], ban.starts, entry)
+      }
+    }
   }
 
-  // Each ban was due, given those before it, on the day of a conviction.
-  claim every at, ban in result { due(rules, driver, result[..at], ban.starts) == ban.count }
-  claim every ban in result { ban.starts <= today and was_convicted_on(driver, ban.starts) }
-  claim every at, ban in result {
-    ban.months == rules.ban_length(repeat_days(rules, result[..at], ban.starts))
+  claim every ban in result.bans { ban.starts <= today and is_decision_day(driver, ban.starts) }
+  claim every at, ban in result.bans {
+    ban.months == rules.ban_length(repeat_days(rules, result.bans[..at], ban.starts))
   }
 
-  claim every at, ban in result {
-    every earlier in result[..at] { earlier.starts <= ban.starts }
+  claim every at, ban in result.bans {
+    every earlier in result.bans[..at] { earlier.starts <= ban.starts }
   }
 
   // No ban is missed or late. Once a day's bans have started, no more are due.
   claim every day: Date {
-    if day <= today { is_settled(rules, driver, started_by(result, day), day) }
-  }
-
-  var bans = List<Ban>()
-  days = decision_days(driver, today)
-  for done, day in days {
-    // Several convictions on one day can hold enough points for more than one ban.
-    loop {
-      invariant every at, ban in bans { due(rules, driver, bans[..at], ban.starts) == ban.count }
-      invariant every ban in bans { days[..done + 1].has(ban.starts) }
-      invariant every past in days[..done] {
-        is_settled(rules, driver, started_by(bans, past), past)
-      }
-
-      // A ban takes only what's left, and an occasion's worth never falls as the days go by.
-      invariant every source: Source {
-        used_points(bans, source) <= worth(rules, driver, today, source)
-      }
-
-      count = due(rules, driver, bans, day) else break
-      months = rules.ban_length(recent_ban_days(rules, bans, day))
-      ban = Ban { starts: day, months, count }
-      proof a_ban_overdraws_nothing(rules, driver, bans, ban, today)
-      bans.push(ban)
+    if day <= today and history.no_reversal_between(driver, day, today) {
+      is_settled(rules, driver, started_by(result.bans, day), day)
     }
   }
 
-  proof no_day_is_missed(rules, driver, bans, days, today)
-  bans
+  var ledger = Ledger {}
+  for day in decision_days(driver, today) { ledger = after_day(rules, driver, ledger, day) }
+  ledger
+}
+
+// Takes all of a day's decisions together.
+fn after_day(rules: Policy, driver: Driver, take ledger: Ledger, day: Date) -> Ledger {
+  if driver.has_reversal_on(day) {
+    worst = driver.occasions.map(occasion => occasion.points_on(day))
+    ledger = recounted(rules, driver.licensed, worst, ledger, day)
+  }
+
+  Ledger { bans, set_aside } = take ledger
+  Ledger { bans: with_due_bans(rules, driver, bans, day), set_aside }
+}
+
+// One day's decisions can leave enough points for more than one ban.
+fn with_due_bans(rules: Policy, driver: Driver, take bans: List<Ban>, day: Date) -> List<Ban> {
+  loop {
+    count = due(rules, driver, bans, day) else return bans
+    months = rules.ban_length(recent_ban_days(rules, bans, day))
+    bans.push(Ban { starts: day, months, count })
+  }
 }
 
 // Returns the count that calls for a further ban on `day`, if there is one.
@@ -126,32 +140,35 @@ pub fn unused_entries(rules: Policy, driver: Driver, bans: [Ban], day: Date) -> 
 }
 
 // Adds up what the bans have used of each occasion and each course.
-fn used_by_source(bans: [Ban]) -> Map<Source, Int> {
+pub fn used_by_source(bans: [Ban]) -> Map<Source, Int> {
   claim every source: Source { (result.get(source) else 0) == used_points(bans, source) }
 
   var used = Map<Source, Int>()
-  for ban in bans {
-    for entry in ban.count.entries { used.get_or_insert(entry.source, 0) += entry.points }
-  }
-
+  for ban in bans { use_up(edit used, ban.count.entries) }
   used
 }
 
-// Returns the days up to `today` on which the driver was convicted, in order.
+fn use_up(edit used: Map<Source, Int>, entries: [Entry]) {
+  for entry in entries { used.get_or_insert(entry.source, 0) += entry.points }
+}
+
+// Returns the days up to `today` that have a conviction or a reversal, in order.
 fn decision_days(driver: Driver, today: Date) -> List<Date> {
   claim every day: Date {
-    result.has(day) == (day <= today and was_convicted_on(driver, day))
+    result.has(day) == (day <= today and is_decision_day(driver, day))
   }
 
   claim every i in 0..result.size {
     every j in 0..i { result[j] < result[i] }
   }
 
-  days = driver.occasions.flat_map(
+  convictions = driver.occasions.flat_map(
     occasion => occasion.offenses.filter_map(offense => offense.convicted)
   )
-  prove every day: Date { days.has(day) == was_convicted_on(driver, day) }
-  Set.of(days).keys().filter(day => day <= today).sorted()
+  reversals =
+    driver.occasions.flat_map(occasion => occasion.offenses.filter_map(offense => offense.reversed))
+  prove every day: Date { convictions.has(day) == was_convicted_on(driver, day) }
+  Set.of(convictions + reversals).keys().filter(day => day <= today).sorted()
 }
 
 // Returns the count at the earliest offense that reached a limit. If it reached the limits of
@@ -214,7 +231,7 @@ pub spec fn used_points(bans: [Ban], source: Source) -> Int {
   bans.sum(ban => counting.points_from(ban.count.entries, source))
 }
 
-// An occasion's most serious conviction by `day`, or all of a course's credit.
+// An occasion's most serious conviction that stands on `day`, or all of a course's credit.
 pub spec fn worth(rules: Policy, driver: Driver, day: Date, source: Source) -> Int {
   :occasion(at) = source else return rules.course_points
   if 0 <= at < driver.occasions.size { driver.occasions[at].points_on(day) } else { 0 }
@@ -254,10 +271,15 @@ pub spec fn was_convicted_on(driver: Driver, day: Date) -> Bool {
   }
 }
 
+// A dismissal's day isn't one, since it changes no points.
+pub spec fn is_decision_day(driver: Driver, day: Date) -> Bool {
+  was_convicted_on(driver, day) or driver.has_reversal_on(day)
+}
+
 pub spec fn started_by(bans: [Ban], day: Date) -> [Ban] { bans.filter(ban => ban.starts <= day) }
 
-// The entry is an occasion's most serious conviction by `day`, or a course's credit, less all that
-// the bans have used of it.
+// The entry is an occasion's most serious conviction that stands on `day`, or a course's credit,
+// less all that the bans have used of it.
 pub spec fn is_left(rules: Policy, driver: Driver, bans: [Ban], day: Date, entry: Entry) -> Bool {
   whole = entry.points + used_points(bans, entry.source)
   entry.points > 0 and match entry.source {

@@ -4,14 +4,14 @@ import ./worlds { World, random_world, random_world_of_courses }
 
 // Describes each ban that the driver ever gets.
 fn outcome(driver: Driver, rules: Policy = sample_policy()) -> List<Text> {
-  imposed(rules, driver, date("9999-12-31"))
+  imposed(rules, driver, date("9999-12-31")).bans
     .map(ban => "{ban.starts}: {ban.months} months for {ban.count.points}")
 }
 
 test "a ban starts with the conviction that reaches the limit, whichever offense came last" {
   driver = veteran([ticket("2020-01-01", 6, "2021-03-01"), ticket("2020-06-01", 6, "2020-07-01")])
   expect outcome(driver) == ["2021-03-01: 6 months for 12"]
-  expect imposed(sample_policy(), driver, date("2021-02-28")).is_empty()
+  expect imposed(sample_policy(), driver, date("2021-02-28")).bans.is_empty()
 }
 
 test "one point short, or a pending case, brings no ban" {
@@ -84,17 +84,18 @@ test "bans that start together count as one when a later ban is a repeat" {
   hearings = ["2020-09-01", "2020-09-01", "2020-09-01", "2020-09-02", "2020-09-02", "2021-01-01"]
   driver = veteran(List.filled_by(6, at => ticket("2020-0{at + 1}-01", 12, hearings[at])))
   rules = Policy { ..sample_policy(), ban_months: [1, 2, 3, 4], repeat_months: each(36, none) }
-  expect imposed(rules, driver, date("2022-01-01")).map(ban => ban.months) == [1, 1, 1, 2, 2, 3]
+  expect imposed(rules, driver, date("2022-01-01")).bans.map(ban => ban.months)
+    == [1, 1, 1, 2, 2, 3]
 }
 
 test "bans grow longer while the earlier ones are recent" {
   days = ["2010-01-01", "2011-01-01", "2012-12-31", "2014-01-01", "2017-01-01"]
   driver = veteran(days.map(day => ticket(day, 12, day)))
-  lengths = imposed(sample_policy(), driver, date("2020-01-01")).map(ban => ban.months)
+  lengths = imposed(sample_policy(), driver, date("2020-01-01")).bans.map(ban => ban.months)
   expect lengths == [6, 12, 24, 12, 6]
 
   unforgiving = Policy { ..sample_policy(), repeat_months: none }
-  expect imposed(unforgiving, driver, date("2020-01-01")).map(ban => ban.months)
+  expect imposed(unforgiving, driver, date("2020-01-01")).bans.map(ban => ban.months)
     == [6, 12, 24, 24, 24]
 }
 
@@ -164,7 +165,7 @@ fn check_what_a_ban_takes(world: World, started: [Ban], at: Size) {
 
 test "a ban takes just its own points out of a window, and adds to none" (seed: u64) {
   for world in [random_world(seed), random_world_of_courses(seed)] {
-    started = imposed(world.rules, world.driver(), world.date(world.timeline.last_tick))
+    started = imposed(world.rules, world.driver(), world.date(world.timeline.last_tick)).bans
     for at in 0..started.size { check_what_a_ban_takes(world, started, at) }
   }
 }

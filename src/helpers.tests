@@ -41,6 +41,12 @@ pub fn dismissed(take stop: Occasion, day: Str) -> Occasion {
   stop
 }
 
+// Reverses the conviction of the occasion's first offense.
+pub fn reversed(take stop: Occasion, day: Str) -> Occasion {
+  stop.offenses[0].reversed = date(day)
+  stop
+}
+
 // Makes a driver who has long since stopped being new.
 pub fn veteran(take occasions: List<Occasion>, courses: [Str] = []) -> Driver {
   Driver {

@@ -12,9 +12,12 @@ pub data Offense {
   convicted: Date? = none,
   convicted_of: Charge? = none,  // What the conviction was for, if it names a code.
   dismissed: Date? = none,
+  reversed: Date? = none,
 }
   where convicted is none or dismissed is none, "a case can't be both convicted and dismissed",
-    convicted_of is none or convicted is not none, "a changed charge needs a conviction"
+    convicted_of is none or convicted is not none, "a changed charge needs a conviction",
+    reversed is none or (convicted is some(decided) and decided <= (reversed else decided)),
+    "a reversal needs a conviction on or before its day"
 
 // The offenses that were committed together, such as those of one traffic stop.
 pub data Occasion { day: Date, offenses: List<Offense> }
@@ -39,6 +42,15 @@ pub fn Offense.is_dismissed_by(self, day: Date) -> Bool {
   @dismissed is some(decided) and decided <= day
 }
 
+pub fn Offense.is_reversed_by(self, day: Date) -> Bool {
+  @reversed is some(decided) and decided <= day
+}
+
+// Returns whether the offense has a conviction that stands at the end of `day`.
+pub fn Offense.stands_on(self, day: Date) -> Bool {
+  @is_convicted_by(day) and not @is_reversed_by(day)
+}
+
 pub fn Offense.convicted_code(self) -> Str {
   if @convicted_of is some(charge) { charge.code } else { @code }
 }
@@ -50,25 +62,31 @@ pub fn Offense.as_charged(self) -> Offense {
   Offense { ticket: @ticket, code: @code, points: @points }
 }
 
-// Returns what the occasion counts for on `day`: its most serious offense that's been convicted.
+// Returns what the occasion counts for on `day`: its most serious conviction that stands.
 pub fn Occasion.points_on(self, day: Date) -> Points {
-  claim every offense in @offenses {
-    if offense.convicted is some(decided) and decided <= day {
-      (offense.convicted_of?.points else offense.points) <= result
-    }
-  }
+  claim every offense in @offenses { counts_for(offense, day) <= result }
+  claim result == 0 or any offense in @offenses { counts_for(offense, day) == result }
 
-  claim result == 0 or any offense in @offenses {
-    offense.convicted is some(decided)
-      and decided <= day
-      and (offense.convicted_of?.points else offense.points) == result
-  }
+  convictions = @offenses.filter(offense => offense.stands_on(day))
+  convictions.map(offense => offense.convicted_points()).max() else 0
+}
 
-  @offenses
-      .filter(offense => offense.is_convicted_by(day))
-      .map(offense => offense.convicted_points())
-      .max()
-    else 0
+// An offense has its conviction's points from the day of that conviction, until any reversal.
+pub spec fn counts_for(offense: Offense, day: Date) -> Int {
+  convicted = offense.convicted else return 0
+  if day < convicted or (offense.reversed is some(reversed) and reversed <= day) { return 0 }
+  if offense.convicted_of is some(charge) { charge.points } else { offense.points }
+}
+
+pub fn Driver.has_reversal_on(self, day: Date) -> Bool {
+  @occasions.any(occasion => occasion.offenses.any(offense => offense.reversed == day))
+}
+
+// Nothing is reversed after `from`, up to and including `to`.
+pub spec fn no_reversal_between(driver: Driver, from: Date, to: Date) -> Bool {
+  every occasion in driver.occasions {
+    every offense in occasion.offenses { not (offense.reversed is some(day) and from < day <= to) }
+  }
 }
 
 // The two histories differ in nothing but the decisions that come after `day`.
@@ -95,5 +113,7 @@ pub spec fn offenses_agree_until(a: [Offense], b: [Offense], day: Date) -> Bool 
         or not (ours.is_convicted_by(day) or theirs.is_convicted_by(day)))
       and (ours.dismissed == theirs.dismissed
         or not (ours.is_dismissed_by(day) or theirs.is_dismissed_by(day)))
+      and (ours.reversed == theirs.reversed
+        or not (ours.is_reversed_by(day) or theirs.is_reversed_by(day)))
   }
 }

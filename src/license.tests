@@ -1,7 +1,7 @@
 import ./helpers { date, sample_policy, ticket, veteran }
 
 fn status_on(driver: Driver, day: Str) -> License {
-  status(driver, bans.imposed(sample_policy(), driver, date(day)), date(day))
+  status(driver, bans.imposed(sample_policy(), driver, date(day)).bans, date(day))
 }
 
 // Makes a driver who gets a ban on each of `ban_days`.
@@ -27,7 +27,7 @@ test "a reinstatement before a ban's end restores nothing" {
   driver = banned_driver(["2020-01-15"], ["2020-07-14", "2019-01-01"])
   today = date("2021-01-01")
   expect status_on(driver, "2021-01-01") == :awaiting_reinstatement(date("2020-07-15"))
-  expect premature_reinstatements(driver, bans.imposed(sample_policy(), driver, today), today)
+  expect premature_reinstatements(driver, bans.imposed(sample_policy(), driver, today).bans, today)
     == [date("2020-07-14")]
 }
 

@@ -2,7 +2,7 @@
 part lemmas/late_convictions, lemmas/margin
 
 import time { Date }
-import ./bans { Ban }
+import ./bans { Ban, Ledger, SetAside }
 import ./calendar
 import ./counting { Count, Entry }
 import ./history { Driver, Occasion, Offense }
@@ -18,14 +18,15 @@ pub data Balance { count: Count, expirations: List<Expiration> }
 // An offense that has happened, and hasn't been convicted or dismissed yet.
 pub data Pending { day: Date, offense: Offense }
 
-pub type Outcome = dismissed
+pub type Outcome = dismissed | reversed
 
 // A case that has ended and counts for nothing. Its offense happened on `day`.
 pub data Closed { day: Date, ticket: Text, code: Text, outcome: Outcome, decided: Date }
 
 pub data Standing {
   license: License,
-  bans: List<Ban>,               // Oldest first.
+  bans: List<Ban>,               // Those that stand, oldest first.
+  set_aside: List<SetAside>,     // By start, and then by the day set aside.
   balances: List<Balance>,       // One for each of the policy's windows, with the longest first.
   points_to_ban: Int,            // The fewest points with which an offense today would bring a ban.
   lightest_ban_ticket: Points?,  // The least in the schedule that would. None if nothing would.
@@ -42,7 +43,7 @@ pub fn Standing.live(self) -> read Balance { @balances[0] }
 
 // Works out where a driver stands at the end of `today`. Anything later is ignored.
 pub fn assess(rules: Policy, driver: Driver, today: Date) -> Standing {
-  claim result.bans == bans.imposed(rules, driver, today)
+  claim result.bans == bans.imposed(rules, driver, today).bans
   claim result.license == license.status(driver, result.bans, today)
 
   // Points that a ban has used are never shown as live.
@@ -119,7 +120,7 @@ pub fn assess(rules: Policy, driver: Driver, today: Date) -> Standing {
       and not result.pending_would_ban
       and is_one_ticket_away(rules, with_pending_convicted(driver, today), result.bans, today))
 
-  started = bans.imposed(rules, driver, today)
+  Ledger { bans: started, set_aside } = bans.imposed(rules, driver, today)
   record = bans.unused_entries(rules, driver, started, today)
   proof a_clear_record_has_room(rules, driver.licensed, record, today)
   balances = rules.windows.sorted_by(window => -window.months).map(window => {
@@ -159,6 +160,7 @@ pub fn assess(rules: Policy, driver: Driver, today: Date) -> Standing {
     closed: closed(driver, today),
     premature_reinstatements: license.premature_reinstatements(driver, started, today),
     bans: started,
+    set_aside: set_aside.sorted_by(former => (former.starts, former.decided)),
   }
 }
 
@@ -290,9 +292,10 @@ fn closed(driver: Driver, today: Date) -> List<Closed> {
 }
 
 fn as_closed(offense: Offense, day: Date, today: Date) -> Closed? {
-  decided = try offense.dismissed
+  decided = try (offense.dismissed else offense.reversed)
   if today < decided { return none }
-  Closed { day, ticket: offense.ticket, code: offense.code, outcome: :dismissed, decided }
+  outcome: Outcome = if offense.dismissed is none { :reversed } else { :dismissed }
+  Closed { day, ticket: offense.ticket, code: offense.convicted_code(), outcome, decided }
 }
 
 // The offenses that have happened by `today`, and haven't been convicted or dismissed by then.

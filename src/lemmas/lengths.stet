@@ -4,7 +4,7 @@ part of bans
 pub proof fn bans_of_one_day_never_lengthen_each_other(rules: Policy, driver: Driver, today: Date) {
   require imposed(rules, driver, today) returns _
 
-  spec started = imposed(rules, driver, today)
+  spec started = imposed(rules, driver, today).bans
 
   // Each is as long as the first of its day, which had none of the others before it.
   claim every later in 0..started.size {

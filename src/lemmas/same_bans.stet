@@ -2,15 +2,15 @@
 // nothing that's decided later.
 part of bans
 
-// A ban that has started stays as it was, whatever is decided afterward.
+// A ban that has started stays as it was, whatever is decided afterward, until a reversal.
 pub proof fn earlier_bans_stand(rules: Policy, a: Driver, b: Driver, day: Date, later: Date) {
-  require history.agree_until(a, b, day), day <= later
+  require history.agree_until(a, b, day), day <= later, history.no_reversal_between(b, day, later)
   require imposed(rules, a, day) returns _, imposed(rules, b, later) returns _
 
-  claim imposed(rules, a, day).is_prefix_of(imposed(rules, b, later))
+  claim imposed(rules, a, day).bans.is_prefix_of(imposed(rules, b, later).bans)
 
-  ours = imposed(rules, a, day)
-  bans_agree(rules, a, b, ours, imposed(rules, b, later), day, ours.size)
+  ours = imposed(rules, a, day).bans
+  bans_agree(rules, a, b, ours, imposed(rules, b, later).bans, day, ours.size)
 }
 
 pub proof fn settled_for_both(rules: Policy, a: Driver, b: Driver, bans: [Ban], day: Date) {
