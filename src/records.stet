@@ -7,7 +7,7 @@ import ./history { Charge, Driver, Occasion, Offense }
 import ./labels
 import ./policy { Policy }
 
-type Event = licensed | offense | conviction | dismissal | course | reinstatement
+type Event = licensed | offense | conviction | dismissal | reversal | course | reinstatement
 
 data Row { driver: Text, event: Event, date: Date, ticket: Text?, code: Text?, occasion: Text? }
 
@@ -32,6 +32,9 @@ pub table Problem      | message: Str {
   dismissed_twice      | "this ticket has another dismissal"
   dismissed_too_early  | "this dismissal is dated before its offense"
   conviction_dismissed | "this ticket has a conviction, so it can't be dismissed"
+  reversed_twice       | "this ticket has another reversal"
+  reversed_too_early   | "this reversal is dated before its conviction"
+  nothing_to_reverse   | "this ticket has no conviction to reverse"
   course_repeated      | "this driver has another course on this date"
 }
 
@@ -100,7 +103,7 @@ table reading_order(event: Event) -> Int {
   :licensed                             => 0
   :offense or :course or :reinstatement => 1
   :conviction                           => 2
-  :dismissal                            => 3
+  :dismissal or :reversal               => 3
 }
 
 // Returns each row with its line number. Spreadsheets export rows of empty cells, which are
@@ -163,6 +166,7 @@ fn add_row(edit drafts: Map<Text, Draft>, rules: Policy, row: Row, done: ProofOn
     :offense => draft.add_offense(rules, row, done)
     :conviction => draft.add_conviction(rules, row, done)
     :dismissal => draft.add_dismissal(rules, row, done)
+    :reversal => draft.add_reversal(rules, row, done)
     :course => {
       if draft.driver.courses.has(row.date) { fail Problem.course_repeated }
       draft.driver.courses.push(row.date)
@@ -179,7 +183,7 @@ fn check_cells(row: Row) {
   if row.event is :offense { return }
   if row.occasion is not none { fail Problem.stray_offense_cell }
   if row.event is not :conviction and row.code is not none { fail Problem.stray_offense_cell }
-  if row.event is not (:conviction | :dismissal) and row.ticket is not none {
+  if row.event is not (:conviction | :dismissal | :reversal) and row.ticket is not none {
     fail Problem.stray_ticket
   }
 }
@@ -251,6 +255,22 @@ fn Draft.add_dismissal(edit self, rules: Policy, row: Row, done: ProofOnly<[Row]
   occasion.offenses[offense_at].dismissed = row.date
 }
 
+fn Draft.add_reversal(edit self, rules: Policy, row: Row, done: ProofOnly<[Row]>) {
+  proved require is_draft_of(rules, done, self)
+    and row.driver == @driver.name
+    and row.event is :reversal
+
+  claim @driver.name == old @driver.name
+  claim if succeeds { is_draft_of(rules, done + [row], self) }
+
+  (occasion_at, offense_at) = @place_of(row)
+  edit offense = @driver.occasions[occasion_at].offenses[offense_at]
+  if offense.reversed is not none { fail Problem.reversed_twice }
+  convicted = offense.convicted else fail Problem.nothing_to_reverse
+  if row.date < convicted { fail Problem.reversed_too_early }
+  offense.reversed = row.date
+}
+
 // The driver has all that the rows say about them and nothing else, with each ticket in one place.
 spec fn is_true_to(rules: Policy, rows: [Row], driver: Driver) -> Bool {
   nothing_is_lost(rules, rows, driver)
@@ -269,7 +289,7 @@ spec fn nothing_is_lost(rules: Policy, rows: [Row], driver: Driver) -> Bool {
         occasion.day == row.date
           and any offense in occasion.offenses { is_offense_of(rules, row, offense) }
       }
-      :conviction | :dismissal => any occasion in driver.occasions {
+      :conviction | :dismissal | :reversal => any occasion in driver.occasions {
         any offense in occasion.offenses {
           row.ticket == offense.ticket and is_decision_on(rules, row, offense)
         }
@@ -293,6 +313,7 @@ spec fn is_decision_on(rules: Policy, row: Row, offense: Offense) -> Bool {
         row.code is none
       }
     :dismissal => offense.dismissed == row.date
+    :reversal => offense.reversed == row.date
     else => false
   }
 }
@@ -310,6 +331,7 @@ spec fn nothing_is_invented(rows: [Row], driver: Driver) -> Bool {
             or has_ticket(rows, driver.name, :conviction, offense.ticket))
           and (offense.dismissed is none
             or has_ticket(rows, driver.name, :dismissal, offense.ticket))
+          and (offense.reversed is none or has_ticket(rows, driver.name, :reversal, offense.ticket))
       }
     }
 }

@@ -82,12 +82,30 @@ test "a dismissal that can't be right is refused, with its line" {
   expect refusal("Ann,dismissal,2020-01-01,T1,,") == "accepted"
 }
 
+test "a reversal that can't be right is refused, with its line" {
+  cases: List<(Str, Int, Problem)> = [
+    ("Ann,reversal,2020-03-01,,,", 4, :no_ticket),
+    ("Ann,reversal,2020-03-01,T2,,", 4, :unknown_ticket),
+    ("Ann,reversal,2020-03-01,T1,speeding,", 4, :stray_offense_cell),
+    ("Ann,reversal,2020-03-01,T1,,stop", 4, :stray_offense_cell),
+    ("Ann,reversal,2020-04-01,T1,,\nAnn,reversal,2020-03-01,T1,,", 5, :reversed_twice),
+    ("Ann,reversal,2020-01-31,T1,,", 4, :reversed_too_early),
+    ("Ann,reversal,2020-03-01,T2,,\nAnn,offense,2020-01-01,T2,phone,", 4, :nothing_to_reverse),
+  ]
+  conviction = "Ann,conviction,2020-02-01,T1,,"
+  for (rows, line, problem) in cases {
+    expect refusal("{rows}\n{conviction}") == "line {line}: {problem.message}"
+  }
+
+  expect refusal("Ann,reversal,2020-02-01,T1,,\n{conviction}") == "accepted"
+}
+
 test "a cell that can't be read is refused, with its line" {
   expect refusal("Ann,course,2021-02-29,,,")
     == "date: must be a date, such as 2026-01-02, on line 4"
   expect refusal("Ann,pardon,2021-02-01,,,")
     == "event: must be one of the allowed values "
-      + "(licensed, offense, conviction, dismissal, course, reinstatement), on line 4"
+      + "(licensed, offense, conviction, dismissal, reversal, course, reinstatement), on line 4"
   expect parse(sample_policy(), "{header}Ann,course") fails csv.ParseError {
     line: 2,
     kind: :wrong_cell_count,

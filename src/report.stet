@@ -3,7 +3,7 @@ import printf
 import time { Date }
 import unicode
 import ./bans { Ban }
-import ./counting { Entry }
+import ./counting { Entry, Source }
 import ./history { Driver }
 import ./license { License }
 import ./policy { Policy }
@@ -48,22 +48,23 @@ pub fn statement(rules: Policy, driver: Driver, today: Date) -> Text {
     lines.push("The reinstatement on {day} fell during a ban, and has no effect.")
   }
 
-  for balance in found.balances { lines += balance_section(driver, balance, today) }
+  for balance in found.balances { lines += balance_section(driver, balance, found.bans, today) }
   lines += pending_section(found)
   lines += closed_section(found)
-  for ban in found.bans { lines += ban_section(driver, ban) }
+  for at, ban in found.bans { lines += ban_section(driver, ban, found.bans[..at], today) }
+  lines += set_aside_section(found)
 
   // Names, tickets and codes come from the files.
   lines.map(line => "{printf.replace_control_chars(line)}\n").join("")
 }
 
-fn balance_section(driver: Driver, balance: Balance, today: Date) -> List<Text> {
+fn balance_section(driver: Driver, balance: Balance, started: [Ban], today: Date) -> List<Text> {
   count = balance.count
   var lines: List<Text> = [
     "",
     "Live points in {describe_months(count.window.months)}: {count.points}, limit {count.limit}",
   ]
-  lines += entry_lines(driver, count.entries, today)
+  lines += entry_lines(driver, count.entries, started, today, today)
   if not balance.expirations.is_empty() { lines.push("Upcoming expirations") }
   lines + balance.expirations.map(next => "  {next.day}  -{next.points}")
 }
@@ -96,21 +97,34 @@ fn closed_section(found: Standing) -> List<Text> {
   )
 }
 
-fn ban_section(driver: Driver, ban: Ban) -> List<Text> {
+fn ban_section(driver: Driver, ban: Ban, earlier: [Ban], today: Date) -> List<Text> {
   count = ban.count
   heading: List<Text> = [
     "",
     "Banned from {ban.starts} until {describe_end(ban.ends())} ({describe_months(ban.months)})",
     "Points used in {describe_months(count.window.months)}: {count.points}, limit {count.limit}",
   ]
-  heading + entry_lines(driver, count.entries, ban.starts)
+  heading + entry_lines(driver, count.entries, earlier, ban.starts, today)
+}
+
+fn set_aside_section(found: Standing) -> List<Text> {
+  if found.set_aside.is_empty() { return [] }
+  heading: List<Text> = ["", "Bans set aside"]
+  heading + found.set_aside.map(former => "  from {former.starts}, set aside on {former.decided}")
 }
 
 // A count has one day's occasions in the order that they were entered, which mustn't show. So
 // they're listed by ticket, after any course.
-fn entry_lines(driver: Driver, entries: [Entry], known_by: Date) -> List<Text> {
+fn entry_lines(
+  driver: Driver,
+  entries: [Entry],
+  earlier: [Ban],
+  counted_on: Date,
+  today: Date,
+) -> List<Text> {
+  used = bans.used_by_source(earlier)
   entries
-    .map(entry => (entry, describe_occasion(driver, entry, known_by)))
+    .map(entry => (entry, describe_occasion(driver, entry, used, counted_on, today)))
     .sorted_by(((entry, names)) => (entry.day, names[..], entry.points))
     .map(((entry, names)) => match entry.source {
       :course(_) => "  {entry.day}  course, {entry.points} off"
@@ -118,16 +132,25 @@ fn entry_lines(driver: Driver, entries: [Entry], known_by: Date) -> List<Text> {
     })
 }
 
-// Names all of an occasion's offenses that had been convicted by `known_by`, and says what earlier
-// bans took from it, which is whatever the entry lacks. A course has no such words.
-fn describe_occasion(driver: Driver, entry: Entry, known_by: Date) -> Text {
+// Names an occasion's convictions that stood on `counted_on`, or those that stand today if one of
+// them has since been reversed, and says what earlier bans took from it. A course has no such
+// words.
+fn describe_occasion(
+  driver: Driver,
+  entry: Entry,
+  used: Map<Source, Int>,
+  counted_on: Date,
+  today: Date,
+) -> Text {
   :occasion(at) = entry.source else return ""
-  occasion = driver.occasions[at]
-  convicted = occasion.offenses.filter(offense => offense.is_convicted_by(known_by))
+  offenses = driver.occasions[at].offenses
+  has_lost_one =
+    offenses.any(offense => offense.stands_on(counted_on) and offense.is_reversed_by(today))
+  convicted =
+    offenses.filter(offense => offense.stands_on(if has_lost_one { today } else { counted_on }))
   names =
     convicted.map(offense => "{offense.ticket} {offense.convicted_code()}").sorted().join(", ")
-  used = occasion.points_on(known_by) - entry.points
-  if used == 0 { names } else { "{names} ({used} already used)" }
+  if used.get(entry.source) is some(points) { "{names} ({points} already used)" } else { names }
 }
 
 fn describe_months(months: Int) -> Text { months.with_noun("month", "months") }

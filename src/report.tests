@@ -167,3 +167,34 @@ test "an offense has its conviction's code from that day on" {
   expect statement_from(rows, "2020-02-29").ends_with("\n  2020-01-01  T1 phone, 6 points\n")
   expect statement_from(rows, "2020-03-01").contains("\n  2020-01-01  +3  T1 speeding\n")
 }
+
+test "a ban's line names today's convictions only once one that it named is reversed" {
+  rows = """
+    Ann,offense,2000-06-01,T1,phone,stop
+    Ann,offense,2000-06-01,T2,phone,stop
+    Ann,offense,2000-06-01,T3,speeding,stop
+    Ann,offense,2000-06-01,T4,speeding,stop
+    Ann,offense,2000-06-01,T5,speeding,stop
+    Ann,conviction,2000-06-15,T5,,
+    Ann,reversal,2000-07-01,T5,,
+    Ann,conviction,2000-07-01,T1,,
+    Ann,conviction,2000-08-01,T2,,
+    Ann,conviction,2000-08-01,T3,,
+    Ann,reversal,2000-09-01,T3,,
+    Ann,reversal,2000-10-01,T1,,
+    Ann,conviction,2000-11-01,T4,parking,
+    """
+  expect statement_from(rows, "2000-09-30").ends_with("  +6  T1 phone\n")
+  expect statement_from(rows, "2000-10-01").ends_with("  +6  T2 phone\n")
+  expect statement_from(rows, "2000-11-01").ends_with("  +6  T2 phone, T4 parking\n")
+}
+
+test "a reversed case is closed with its conviction's code" {
+  day = each("2020-03-01", "2020-04-01")
+  rows = """
+    Ann,offense,2020-01-01,T1,phone,
+    Ann,conviction,2020-03-01,T1,speeding,
+    Ann,reversal,{day},T1,,
+    """
+  expect statement_from(rows, day).ends_with("\n  2020-01-01  T1 speeding, reversed on {day}\n")
+}

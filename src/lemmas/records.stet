@@ -39,7 +39,7 @@ spec fn is_entered(rules: Policy, row: Row, draft: Draft) -> Bool {
     :licensed => draft.driver.licensed == row.date
     :course => draft.driver.courses.has(row.date)
     :reinstatement => draft.driver.reinstatements.has(row.date)
-    :offense | :conviction | :dismissal => {
+    :offense | :conviction | :dismissal | :reversal => {
       ticket = row.ticket else return false
       (i, j) = draft.tickets.get(ticket) else return false
       occasion = draft.driver.occasions.get(i) else return false
