@@ -16,7 +16,15 @@ fn rows_of(world: World, edit rng: Rng) -> List<Text> {
     occasion = if is_alone and rng.below(4) > 0 { "" } else { "T{ticket.stop}" }
     rows.push("{name},offense,{world.date(ticket.happened)},{ticket.name},{ticket.code},{occasion}")
     if ticket.convicted is some(tick) {
-      rows.push("{name},conviction,{world.date(tick)},{ticket.name},,")
+      rows.push("{name},conviction,{world.date(tick)},{ticket.name},{ticket.plea else ""},")
+    }
+
+    if ticket.dismissed is some(tick) {
+      rows.push("{name},dismissal,{world.date(tick)},{ticket.name},,")
+    }
+
+    if ticket.reversed is some(tick) {
+      rows.push("{name},reversal,{world.date(tick)},{ticket.name},,")
     }
   }
 
@@ -146,3 +154,21 @@ test "rows that are dated later change nothing that's printed for a day" (seed: 
     }
   }
 }
+
+test "every line of points names convictions that stand, and that cover it" (seed: u64) {
+  world = worlds.random_world_of_appeals(seed)
+  for now in 0..=world.timeline.last_tick by 5 {
+    for line in report.statement(world.rules, world.driver(), world.date(now)).lines() {
+      points = line.cut_text("  +").1 else continue
+      used = line.cut('(').1 else "0"
+      named = world.tickets.filter(ticket => line.contains(" {ticket.name} "))
+      expect named.all(ticket => ticket.stands(now))
+      expect named.any(
+        ticket => world.rules.schedule[ticket.plea else ticket.code]
+          >= first_number(points) + first_number(used)
+      )
+    }
+  }
+}
+
+fn first_number(words: Str) -> Int { words.cut(' ').0.to_int() else panic("it's a number") }

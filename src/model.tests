@@ -3,14 +3,23 @@
 import ./license { License }
 import ./policy { Window }
 import ./standing { Expiration, Standing }
-import ./worlds { Ticket, World, random_world, random_world_of_courses, random_world_of_hearings }
+import ./worlds {
+  Ticket, World, random_world, random_world_of_appeals, random_world_of_courses,
+  random_world_of_hearings,
+}
+
+// What a ban used of a stop, or of the course on `tick` if there's no stop.
+data Line { tick: Int, stop: Int?, points: Int }
+
+data ModelBan { starts: Int, ends: Int, limit: Int, lines: List<Line> }
 
 data Model {
   world: World,
   stops: Map<Int, (Int, Int)> = Map(),   // When each stop happened, and its unused points.
-  worst_tickets: Map<Int, Int> = Map(),  // The most points that each stop has been convicted for.
+  worst_tickets: Map<Int, Int> = Map(),  // The most points that each stop stands convicted for.
   used_credit: Map<Int, Int> = Map(),    // How much of each course the bans have used.
-  bans: List<(Int, Int)> = [],           // When each one starts and ends.
+  bans: List<ModelBan> = [],
+  set_aside: List<(Int, Int)> = [],  // When each one started, and was set aside.
   may_drive: Bool = false,
 }
 
@@ -55,15 +64,14 @@ fn Model.ban(edit self, now: Int) -> Bool {
       taken_off = @world.courses
         .filter(tick => first <= tick <= last)
         .map(tick => (tick, min(@credit(tick), @total(first, tick - 1))))
-      for (tick, points) in taken_off { @used_credit.get_or_insert(tick, 0) += points }
-      @stops.retain((_, stop) => not (first <= stop.0 <= last))
-      recent = List
-        .filled_by(now, tick => tick)
-        .count(
-          tick => @bans.any(ban => ban.0 == tick)
-            and not (@world.rules.repeat_months is some(months) and @after(tick, months) <= now)
-        )
-      @bans.push((now, @after(now, @world.rules.ban_months[min(recent, 2)])))
+      var lines = taken_off
+        .filter(course => course.1 > 0)
+        .map(((tick, points)) => Line { tick, stop: none, points })
+      for stop, (tick, points) in @stops {
+        if first <= tick <= last and points > 0 { lines.push(Line { tick, stop, points }) }
+      }
+
+      @add_ban(now, @limit(window, last), lines.sorted_by(line => line.tick))
       @may_drive = false
       return true
     }
@@ -72,23 +80,85 @@ fn Model.ban(edit self, now: Int) -> Bool {
   false
 }
 
-fn Model.live_through(edit self, now: Int) {
-  for ticket in copy @world.tickets {
-    rise = ticket.points - (@worst_tickets.get(ticket.stop) else 0)
-    if ticket.convicted == now and rise > 0 {
-      @worst_tickets[ticket.stop] = ticket.points
-      @stops.get_or_insert(ticket.stop, (ticket.happened, 0)).1 += rise
+fn Model.add_ban(edit self, starts: Int, limit: Int, take lines: List<Line>) {
+  for line in lines {
+    if line.stop is some(stop) {
+      @stops[stop].1 -= line.points
+    } else {
+      @used_credit.get_or_insert(line.tick, 0) += line.points
     }
   }
 
+  recent = List
+    .filled_by(starts, tick => tick)
+    .count(
+      tick => @bans.any(ban => ban.starts == tick)
+        and not (@world.rules.repeat_months is some(months) and @after(tick, months) <= starts)
+    )
+  ends = @after(starts, @world.rules.ban_months[min(recent, 2)])
+  @bans.push(ModelBan { starts, ends, limit, lines })
+}
+
+// Gives everything back, and lets each ban in turn take what it still can.
+fn Model.recount(edit self, now: Int) {
+  former = @bans
+  self = Model { world: @world, set_aside: @set_aside }
+  @add_convictions(now)
+  for ban in former {
+    var lines = List<Line>(), total = 0
+    for line in ban.lines {
+      most = if line.stop is some(stop) {
+        @stops.get(stop).map(left => left.1) else 0
+      } else {
+        total
+      }
+
+      points = min(line.points, most)
+      total += if line.stop is none { -points } else { points }
+      if points > 0 { lines.push(Line { ..line, points }) }
+    }
+
+    if total >= ban.limit {
+      @add_ban(ban.starts, ban.limit, lines)
+    } else {
+      @set_aside.push((ban.starts, now))
+    }
+  }
+
+  for tick in 0..now { @grant_license(tick) }
+}
+
+fn Model.add_convictions(edit self, now: Int) {
+  for ticket in @world.tickets.filter(ticket => ticket.stands(now)) {
+    points = if ticket.plea is some(code) {
+      Int(@world.rules.schedule[code])
+    } else {
+      ticket.points
+    }
+
+    rise = points - (@worst_tickets.get(ticket.stop) else 0)
+    if rise > 0 {
+      @worst_tickets[ticket.stop] = points
+      @stops.get_or_insert(ticket.stop, (ticket.happened, 0)).1 += rise
+    }
+  }
+}
+
+fn Model.grant_license(edit self, now: Int) {
   is_granted = now == @world.licensed or (now > @world.licensed and @world.reinstatements.has(now))
-  if is_granted and @bans.all(ban => ban.1 <= now) { @may_drive = true }
+  if is_granted and @bans.all(ban => ban.ends <= now) { @may_drive = true }
+}
+
+fn Model.live_through(edit self, now: Int) {
+  @add_convictions(now)
+  if @world.tickets.any(ticket => ticket.reversed == now) { @recount(now) }
+  @grant_license(now)
   while @ban(now) {}
 }
 
 fn Model.license(self, now: Int) -> License {
   if @may_drive { return :valid }
-  last_end = @bans.map(ban => ban.1).max() else return :not_yet_issued
+  last_end = @bans.map(ban => ban.ends).max() else return :not_yet_issued
   if now < last_end { return :banned(@world.date(last_end)) }
   if now < @world.licensed { return :not_yet_issued }
   :awaiting_reinstatement(@world.date(last_end))
@@ -118,7 +188,12 @@ fn compare_with_model(world: World) {
     model.live_through(now)
     found = standing_on(world, now)
     expect found.bans.map(ban => (ban.starts, ban.ends() else panic("it ends")))
-      == model.bans.map(ban => (world.date(ban.0), world.date(ban.1)))
+      == model.bans.map(ban => (world.date(ban.starts), world.date(ban.ends)))
+    expect found.bans.map(
+      ban => ban.count.entries.map(line => (line.day, Int(line.points))).sorted()
+    ) == model.bans.map(ban => ban.lines.map(line => (world.date(line.tick), line.points)).sorted())
+    expect found.set_aside.map(former => (former.starts, former.decided))
+      == model.set_aside.sorted().map(ticks => (world.date(ticks.0), world.date(ticks.1)))
     expect found.license == model.license(now)
     expect found.balances.map(balance => balance.count.window)
       == world.rules.windows.sorted_by(window => -window.months)
@@ -143,18 +218,39 @@ test "each day's standing matches the model's when cases are heard together" (se
   compare_with_model(random_world_of_hearings(seed))
 }
 
+test "each day's standing matches the model's when there are appeals" (seed: u64) {
+  compare_with_model(random_world_of_appeals(seed))
+}
+
+// Returns the tickets as they're known on `now`, without those that have been dismissed.
+fn known_tickets(world: World, now: Int) -> List<Ticket> {
+  world.tickets
+    .filter(ticket => ticket.happened <= now < (ticket.dismissed else now + 1))
+    .map(ticket => if ticket.stands(now) {
+      Ticket { ..ticket, reversed: none }
+    } else if now < (ticket.convicted else now + 1) {
+      Ticket { ..ticket, convicted: none, plea: none, dismissed: none, reversed: none }
+    } else {
+      ticket
+    })
+}
+
+fn with_and_without_appeals(seed: u64) -> List<World> {
+  [random_world(seed), random_world_of_appeals(seed)]
+}
+
 fn new_ticket(now: Int, points: Int) -> Ticket {
   Ticket { name: "New", stop: -1, happened: now, code: "new", points, convicted: now + 1 }
 }
 
 // Returns how many bans there are once a ticket from `now` is convicted, before any other is.
 fn bans_after_ticket(world: World, now: Int, points: Int) -> Int {
-  settled = world.tickets.filter(ticket => ticket.convicted is some(tick) and tick <= now)
+  settled = known_tickets(world, now).filter(ticket => ticket.convicted is not none)
   standing_on(World { ..world, tickets: settled + [new_ticket(now, points)] }, now + 1).bans.size
 }
 
 test "the margin is exactly what a new ticket needs to bring a ban" (seed: u64) {
-  world = random_world(seed)
+  world = each(with_and_without_appeals(seed))
   for now in 0..=world.timeline.last_tick {
     before = standing_on(world, now)
     expect before.points_to_ban >= 1
@@ -164,7 +260,7 @@ test "the margin is exactly what a new ticket needs to bring a ban" (seed: u64) 
 }
 
 test "one ticket away names the lightest in the schedule that does bring a ban" (seed: u64) {
-  world = random_world(seed)
+  world = each(with_and_without_appeals(seed))
   weights = Set.of(world.rules.schedule.values()).keys().sorted()
   for now in 0..=world.timeline.last_tick {
     before = standing_on(world, now)
@@ -175,14 +271,13 @@ test "one ticket away names the lightest in the schedule that does bring a ban" 
 
 // The cases that are pending on `now` are convicted on the next tick, and so is each of `added`.
 fn bans_after_hearing(world: World, now: Int, added: [Ticket]) -> Int {
-  tickets = world.tickets
-    .filter(ticket => ticket.happened <= now)
-    .map(ticket => Ticket { ..ticket, convicted: min(ticket.convicted else now + 1, now + 1) })
+  tickets = known_tickets(world, now)
+    .map(ticket => Ticket { ..ticket, convicted: ticket.convicted else now + 1 })
   standing_on(World { ..world, tickets: tickets + added }, now + 1).bans.size
 }
 
 test "the warning about pending cases comes true when they're convicted" (seed: u64) {
-  world = random_world(seed)
+  world = each(with_and_without_appeals(seed))
   for now in 0..=world.timeline.last_tick {
     before = standing_on(world, now)
     expect before.pending_would_ban == (bans_after_hearing(world, now, []) > before.bans.size)
@@ -192,13 +287,11 @@ test "the warning about pending cases comes true when they're convicted" (seed: 
 test "pending cases leave a driver one ticket away just when one more does bring a ban" (
   seed: u64,
 ) {
-  world = random_world(seed)
+  world = each(with_and_without_appeals(seed))
   weights = Set.of(world.rules.schedule.values()).keys()
   for now in 0..=world.timeline.last_tick {
     before = standing_on(world, now)
-    is_warned = world.tickets.any(
-      ticket => ticket.happened <= now < (ticket.convicted else now + 1)
-    )
+    is_warned = known_tickets(world, now).any(ticket => ticket.convicted is none)
       and bans_after_hearing(world, now, []) == before.bans.size
       and weights.any(
         points => bans_after_hearing(world, now, [new_ticket(now, points)]) > before.bans.size
@@ -252,4 +345,30 @@ test "the random worlds often meet a short month, a leap day and a driver one ti
   expect periods.any(((starts, _)) => starts.month == 2 and starts.day == 29)
   expect periods.any(((_, ends)) => ends.month == 2 and ends.day == 29)
   expect 20 <= standings.count(found => found.lightest_ban_ticket is not none) <= 80
+}
+
+test "the worlds of appeals often set a ban aside, cut one, shorten one and bring a new one" {
+  var seen = List<Text>()
+  for seed in 0..300 {
+    world = random_world_of_appeals(u64(seed))
+    for now in Set.of(world.tickets.filter_map(ticket => ticket.reversed)) {
+      if not (0 < now <= world.timeline.last_tick) { continue }
+      after = standing_on(world, now)
+      if after.set_aside.any(former => former.decided == world.date(now)) {
+        seen.push(
+          if after.bans.any(ban => ban.starts == world.date(now)) { "new" } else { "aside" }
+        )
+      }
+
+      for was in standing_on(world, now - 1).bans {
+        ban = after.bans.first_where(
+          ban => ban.starts == was.starts and ban.count.last_day == was.count.last_day
+        ) else continue
+        if ban.count != was.count { seen.push("cut") }
+        if ban.months < was.months { seen.push("shorter") }
+      }
+    }
+  }
+
+  for kind in ["aside", "cut", "shorter", "new"] { expect seen.count(one => one == kind) >= 15 }
 }

@@ -2,7 +2,7 @@
 // time in ticks, which are some of the days of each month, and use none of the library's calendar.
 import random { Rng }
 import time { Date }
-import ./history { Driver, Occasion, Offense }
+import ./history { Charge, Driver, Occasion, Offense }
 import ./policy { Limit, Points, Policy, Window }
 
 // Things happen up to `last_tick`. The days go on for longer, until every period has ended.
@@ -37,7 +37,21 @@ pub fn Timeline.after(self, start: Int, months: Int) -> Int {
   tick
 }
 
-pub data Ticket { name: Text, stop: Int, happened: Int, code: Text, points: Int, convicted: Int? }
+pub data Ticket {
+  name: Text,
+  stop: Int,
+  happened: Int,
+  code: Text,
+  points: Int,
+  convicted: Int?,
+  plea: Text? = none,  // The code on the conviction's row.
+  dismissed: Int? = none,
+  reversed: Int? = none,
+}
+
+pub fn Ticket.stands(self, now: Int) -> Bool {
+  (@convicted else now + 1) <= now < (@reversed else now + 1)
+}
 
 // One driver's history, with the policy that it's judged by.
 pub data World {
@@ -106,12 +120,55 @@ fn random_history(edit rng: Rng, name: Str, rules: Policy, timeline: Timeline) -
   }
 }
 
-// The drivers share a policy and a timeline, and are in order of their names.
+// Dismisses some of the cases, changes some charges, and reverses and retries some convictions.
+fn with_outcomes(edit rng: Rng, take world: World) -> World {
+  codes = world.rules.schedule.keys()
+  longest_delay = world.timeline.last_tick / 2
+  hearings = world.tickets.filter_map(ticket => ticket.convicted)
+  var retrials = List<Ticket>()
+  for edit ticket in world.tickets {
+    convicted = ticket.convicted else {
+      if rng.below(3) > 0 {
+        ticket.dismissed = ticket.happened + rng.below(longest_delay)
+      }
+
+      continue
+    }
+
+    if rng.below(4) == 0 { ticket.plea = codes[rng.below(codes.size)] }
+    if rng.below(3) > 0 { continue }
+
+    // Many reversals share their day with a conviction, which may be their own.
+    reversed = if rng.below(3) == 0 {
+      max(convicted, hearings[rng.below(hearings.size)])
+    } else {
+      convicted + rng.below(longest_delay)
+    }
+
+    if rng.below(3) == 0 {
+      retrials.push(Ticket {
+        ..ticket,
+        name: "R{retrials.size}",
+        convicted: reversed + rng.below(3),
+      })
+    }
+
+    ticket.reversed = reversed
+  }
+
+  world.tickets += retrials
+  world
+}
+
+// The drivers share a policy and a timeline, and are in order of their names. All but the first
+// have dismissals, changed charges and reversals.
 pub fn random_fleet(seed: u64) -> List<World> {
   var rng = random.new(seed)
   rules = random_policy(edit rng)
   timeline = random_timeline(edit rng)
-  ["Ann", "Bo", "ann"].map(name => random_history(edit rng, name, rules, timeline))
+  var fleet = ["Ann", "Bo", "ann"].map(name => random_history(edit rng, name, rules, timeline))
+  for at in 1..fleet.size { fleet[at] = with_outcomes(edit rng, fleet[at]) }
+  fleet
 }
 
 pub fn random_world(seed: u64) -> World { random_fleet(seed)[0] }
@@ -148,6 +205,18 @@ pub fn random_world_of_hearings(seed: u64) -> World {
   World { ..world, tickets }
 }
 
+// A world of any of those three kinds, with dismissals, changed charges and reversals.
+pub fn random_world_of_appeals(seed: u64) -> World {
+  var rng = random.new(~seed)
+  world = match rng.below(3) {
+    0 => random_world(seed)
+    1 => random_world_of_courses(seed)
+    else => random_world_of_hearings(seed)
+  }
+
+  with_outcomes(edit rng, world)
+}
+
 pub fn World.driver(self) -> Driver {
   occasions = @tickets.group_by(ticket => ticket.stop).map((_, tickets) => Occasion {
     day: @date(tickets[0].happened),
@@ -156,6 +225,9 @@ pub fn World.driver(self) -> Driver {
       code: ticket.code,
       points: Points(ticket.points),
       convicted: ticket.convicted.map(tick => @date(tick)),
+      convicted_of: ticket.plea.map(code => Charge { code, points: @rules.schedule[code] }),
+      dismissed: ticket.dismissed.map(tick => @date(tick)),
+      reversed: ticket.reversed.map(tick => @date(tick)),
     }),
   })
 
