@@ -67,8 +67,12 @@ pub fn Occasion.points_on(self, day: Date) -> Points {
   claim every offense in @offenses { counts_for(offense, day) <= result }
   claim result == 0 or any offense in @offenses { counts_for(offense, day) == result }
 
-  convictions = @offenses.filter(offense => offense.stands_on(day))
-  convictions.map(offense => offense.convicted_points()).max() else 0
+  var worst: Points = 0
+  for offense in @offenses {
+    if offense.stands_on(day) { worst = max(worst, offense.convicted_points()) }
+  }
+
+  worst
 }
 
 // An offense has its conviction's points from the day of that conviction, until any reversal.

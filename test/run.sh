@@ -55,3 +55,15 @@ grep -qx 'Licensed on 2027-01-06: 40000 of 50001' out
 test "$(grep -c 'banned until 2027-05-01' out)" = 10000
 test "$(grep -c 'yes, 3+ points' out)" = 10000
 grep -q '^Worst  *not reinstated since 2023-08-04 ' out
+
+# Each of the 10,000 who are banned wins an appeal, and the worst driver wins 2,000, one at a time.
+awk 'BEGIN {
+  for (driver = 4; driver < 50000; driver += 5) printf "D%d,reversal,2027-01-06,T1,,\n", driver
+  for (ticket = 0; ticket < 2000; ticket++) {
+    day = sprintf("%d-%02d-%02d", 2021 + int(ticket / 336), 1 + int(ticket / 28) % 12, 1 + ticket % 28)
+    printf "Worst,reversal,%s,T%d,,\n", day, ticket
+  }
+}' >> fleet.csv
+"$PROGRAM" policy.json fleet.csv --on 2027-01-06 > out
+grep -qx 'Licensed on 2027-01-06: 50001 of 50001' out
+test "$(grep -c 'yes, 3+ points' out)" = 20000
