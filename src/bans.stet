@@ -1,5 +1,6 @@
 // Works out a driver's bans, by replaying the convictions and reversals in order of their days.
-part recounts, lemmas/bans, lemmas/lengths, lemmas/same_bans, lemmas/used_points
+part recounts
+part lemmas/bans, lemmas/days, lemmas/lengths, lemmas/recounts, lemmas/same_bans, lemmas/used_points
 
 import time { Date }
 import ./calendar { Months }
@@ -32,7 +33,9 @@ pub spec fn Ban.is_served_by(self, day: Date) -> Bool {
 
 // Returns the bans that have started by `today`, as they are at the end of that day.
 pub fn imposed(rules: Policy, driver: Driver, today: Date) -> Ledger {
-  // Together they use no more than an occasion's worst standing conviction, or a course's credit.
+  // Each ban that stands reaches its limit, and together they use no more than an occasion's worst
+  // standing conviction, or a course's credit.
+  claim every ban in result.bans { is_founded(rules, driver, ban.count) }
   claim every source: Source {
     used_points(result.bans, source) <= worth(rules, driver, today, source)
   }
@@ -69,25 +72,62 @@ pub fn imposed(rules: Policy, driver: Driver, today: Date) -> Ledger {
     }
   }
 
+  // The lemmas that compare two days or two histories start from this.
+  claim decision_days(driver, today) returns _
+  claim replayed(rules, driver, decision_days(driver, today)) == result
+
   var ledger = Ledger {}
-  for day in decision_days(driver, today) { ledger = after_day(rules, driver, ledger, day) }
+  days = decision_days(driver, today)
+  for done, day in days {
+    invariant replayed(rules, driver, days[..done]) == ledger
+    invariant every ban in ledger.bans { days[..done].has(ban.starts) }
+    invariant are_sound(rules, driver, ledger.bans)
+    invariant are_as_due(rules, driver, ledger.bans, days[..done], today)
+    invariant if done == 0 {
+      ledger.bans.is_empty()
+    } else {
+      overdraw_nothing(rules, driver, ledger.bans, days[done - 1])
+    }
+
+    spec before = ledger
+    ledger = after_day(rules, driver, ledger, day)
+    proof {
+      a_day_invents_no_older_ban(rules, driver, before, ledger, day)
+      a_day_keeps_bans_sound(rules, driver, before, ledger, day)
+      a_day_keeps_bans_as_due(rules, driver, before, ledger, days, done, today)
+      a_day_overdraws_nothing(rules, driver, before, ledger, days[max(done - 1, 0)], day)
+    }
+  }
+
+  proof if days.last() is some(last) { only_a_reversal_lowers_worth(rules, driver, last, today) }
+  proof no_day_is_missed(rules, driver, ledger.bans, days, today)
   ledger
 }
 
 // Takes all of a day's decisions together.
 fn after_day(rules: Policy, driver: Driver, take ledger: Ledger, day: Date) -> Ledger {
-  if driver.has_reversal_on(day) {
-    worst = driver.occasions.map(occasion => occasion.points_on(day))
-    ledger = recounted(rules, driver.licensed, worst, ledger, day)
-  }
+  claim is_next(rules, driver, old ledger, result, day)
 
   Ledger { bans, set_aside } = take ledger
-  Ledger { bans: with_due_bans(rules, driver, bans, day), set_aside }
+  if not driver.has_reversal_on(day) {
+    return Ledger { bans: with_due_bans(rules, driver, bans, day), set_aside }
+  }
+
+  Ledger { bans: kept, set_aside: lost } = recounted(rules, driver, bans, day)
+  proof a_recount_invents_no_ban(rules, driver, bans, kept, lost, day)
+  Ledger { bans: with_due_bans(rules, driver, kept, day), set_aside: set_aside + lost }
 }
 
 // One day's decisions can leave enough points for more than one ban.
 fn with_due_bans(rules: Policy, driver: Driver, take bans: List<Ban>, day: Date) -> List<Ban> {
+  claim (old bans).is_prefix_of(result)
+    and are_due_from(rules, driver, result, (old bans).size, day)
+  claim is_settled(rules, driver, result, day)
+
   loop {
+    invariant (old bans).is_prefix_of(bans)
+    invariant are_due_from(rules, driver, bans, (old bans).size, day)
+
     count = due(rules, driver, bans, day) else return bans
     months = rules.ban_length(recent_ban_days(rules, bans, day))
     bans.push(Ban { starts: day, months, count })
@@ -101,6 +141,7 @@ pub fn due(rules: Policy, driver: Driver, bans: [Ban], day: Date) -> Count? {
   }
 
   claim if result is some(count) { are_covered(rules, driver, bans, day, count.entries) }
+  claim if result is some(count) { is_founded(rules, driver, count) }
   claim (result is none) == is_settled(rules, driver, bans, day)
   claim (result is none)
     == is_clear(rules, driver.licensed, unused_entries(rules, driver, bans, day))
@@ -108,7 +149,10 @@ pub fn due(rules: Policy, driver: Driver, bans: [Ban], day: Date) -> Count? {
     is_breach(rules, driver.licensed, unused_entries(rules, driver, bans, day), count)
   }
 
-  first_breach(rules, driver.licensed, unused_entries(rules, driver, bans, day))
+  record = unused_entries(rules, driver, bans, day)
+  breach = first_breach(rules, driver.licensed, record)
+  proof if breach is some(count) { a_breach_is_founded(rules, driver, bans, day, record, count) }
+  breach
 }
 
 // Returns the entries as they're known on `day`, without what `bans` have used up. An occasion
@@ -149,6 +193,11 @@ pub fn used_by_source(bans: [Ban]) -> Map<Source, Int> {
 }
 
 fn use_up(edit used: Map<Source, Int>, entries: [Entry]) {
+  claim every source: Source {
+    (used.get(source) else 0)
+      == ((old used).get(source) else 0) + counting.points_from(entries, source)
+  }
+
   for entry in entries { used.get_or_insert(entry.source, 0) += entry.points }
 }
 
@@ -168,6 +217,7 @@ fn decision_days(driver: Driver, today: Date) -> List<Date> {
   reversals =
     driver.occasions.flat_map(occasion => occasion.offenses.filter_map(offense => offense.reversed))
   prove every day: Date { convictions.has(day) == was_convicted_on(driver, day) }
+  prove every day: Date { reversals.has(day) == driver.has_reversal_on(day) }
   Set.of(convictions + reversals).keys().filter(day => day <= today).sorted()
 }
 
@@ -176,6 +226,9 @@ fn decision_days(driver: Driver, today: Date) -> List<Date> {
 fn first_breach(rules: Policy, licensed: Date, record: [Entry]) -> Count? {
   claim (result is none) == is_clear(rules, licensed, record)
   claim if result is some(count) { is_breach(rules, licensed, record, count) }
+  claim if result is some(count) and record.strictly_sorted(counting.comes_before) {
+    count.entries.strictly_sorted(counting.comes_before)
+  }
 
   for entry in record {
     if entry.source is :course(_) { continue }
@@ -206,6 +259,11 @@ fn recent_ban_days(rules: Policy, bans: [Ban], day: Date) -> Size {
   days.size
 }
 
+// The length of a ban that starts on `day`, after these.
+spec fn length_after(rules: Policy, bans: [Ban], day: Date) -> Int {
+  rules.ban_months[min(repeat_days(rules, bans, day), rules.ban_months.size - 1)]
+}
+
 // On how many days before `day`, and within `repeat_months` of it, one of the bans started.
 spec fn repeat_days(rules: Policy, bans: [Ban], day: Date) -> Int {
   claim 0 <= result <= bans.size
@@ -234,7 +292,92 @@ pub spec fn used_points(bans: [Ban], source: Source) -> Int {
 // An occasion's most serious conviction that stands on `day`, or all of a course's credit.
 pub spec fn worth(rules: Policy, driver: Driver, day: Date, source: Source) -> Int {
   :occasion(at) = source else return rules.course_points
+  worst_conviction(driver, day, at)
+}
+
+pub spec fn worst_conviction(driver: Driver, day: Date, at: Int) -> Int {
   if 0 <= at < driver.occasions.size { driver.occasions[at].points_on(day) } else { 0 }
+}
+
+// The count's lines reach the limit that applied on its last day. Each is for a different one of
+// the driver's occasions or courses, which happened within its window.
+pub spec fn is_founded(rules: Policy, driver: Driver, count: Count) -> Bool {
+  opaque
+
+  rules.windows.has(count.window)
+    and count.limit == rules.limit(count.window, driver.licensed, count.last_day)
+    and count.points == counting.net(count.entries)
+    and count.points >= count.limit
+    and has_distinct_sources(count.entries)
+    and every line in count.entries {
+      day_of(driver, line.source) == line.day
+        and counting.is_within(line.day, count.window.months, count.last_day)
+    }
+}
+
+pub spec fn has_distinct_sources(lines: [Entry]) -> Bool {
+  every j in 0..lines.size {
+    every i in 0..j { lines[i].source != lines[j].source }
+  }
+}
+
+pub spec fn day_of(driver: Driver, source: Source) -> Date? {
+  match source {
+    :occasion(at) => driver.occasions.get(at)?.day
+    :course(at) => driver.courses.get(at)
+  }
+}
+
+// Each ban reaches its limit, starts no sooner than those before it, and takes its length from
+// them.
+spec fn are_sound(rules: Policy, driver: Driver, bans: [Ban]) -> Bool {
+  every at, ban in bans {
+    is_founded(rules, driver, ban.count)
+      and ban.months == length_after(rules, bans[..at], ban.starts)
+      and every earlier in bans[..at] { earlier.starts <= ban.starts }
+  }
+}
+
+// `after` has the bans of `before`, recounted if `day` has a reversal, and then those that fall
+// due.
+pub spec fn is_next(
+  rules: Policy,
+  driver: Driver,
+  before: Ledger,
+  after: Ledger,
+  day: Date,
+) -> Bool {
+  opaque
+
+  kept = kept_count(before, after)
+  before.set_aside.is_prefix_of(after.set_aside)
+    and are_due_from(rules, driver, after.bans, kept, day)
+    and is_settled(rules, driver, after.bans, day)
+    and if driver.has_reversal_on(day) {
+      is_recount(
+        rules,
+        driver,
+        before.bans,
+        after.bans[..kept],
+        after.set_aside[before.set_aside.size..],
+        day,
+      )
+    } else {
+      after.bans[..kept] == before.bans
+    }
+}
+
+pub spec fn kept_count(before: Ledger, after: Ledger) -> Int {
+  before.bans.size - (after.set_aside.size - before.set_aside.size)
+}
+
+// From the position `from` on, each ban starts on `day`, and was due given those before it.
+pub spec fn are_due_from(rules: Policy, driver: Driver, bans: [Ban], from: Int, day: Date) -> Bool {
+  0 <= from <= bans.size and every at in from..bans.size {
+    bans[at].starts == day
+      and due(rules, driver, bans[..at], day) == bans[at].count
+      and bans[at].months == length_after(rules, bans[..at], day)
+  }
 }
 
 // Between them, the entries have no more of an occasion or a course than the bans have left of it.

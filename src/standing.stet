@@ -44,6 +44,8 @@ pub fn Standing.live(self) -> read Balance { @balances[0] }
 // Works out where a driver stands at the end of `today`. Anything later is ignored.
 pub fn assess(rules: Policy, driver: Driver, today: Date) -> Standing {
   claim result.bans == bans.imposed(rules, driver, today).bans
+  claim is_permutation(result.set_aside, bans.imposed(rules, driver, today).set_aside)
+  claim is_permutation(result.closed, ended(driver.occasions, today))
   claim result.license == license.status(driver, result.bans, today)
 
   // Points that a ban has used are never shown as live.
@@ -282,16 +284,44 @@ fn pending_cases(occasion: Occasion, today: Date) -> List<Pending> {
 }
 
 fn closed(driver: Driver, today: Date) -> List<Closed> {
-  driver.occasions
-    .flat_map(
-      occasion => occasion.offenses.filter_map(offense => as_closed(offense, occasion.day, today))
-    )
-    .sorted_by(
-      ended => (ended.day, ended.ticket[..], ended.code[..], ended.decided, Int(ended.outcome))
-    )
+  claim result == closed_in_order(ended(driver.occasions, today))
+  claim is_permutation(result, ended(driver.occasions, today))
+
+  closed_in_order(driver.occasions.flat_map(occasion => closed_cases(occasion, today)))
+}
+
+fn closed_in_order(cases: [Closed]) -> List<Closed> {
+  claim is_permutation(result, cases)
+
+  cases.sorted_by(one => (one.day, one.ticket[..], one.code[..], one.decided, Int(one.outcome)))
+}
+
+fn closed_cases(occasion: Occasion, today: Date) -> List<Closed> {
+  claim result == ended_of(occasion.day, occasion.offenses, today)
+
+  occasion.offenses.filter_map(offense => as_closed(offense, occasion.day, today))
+}
+
+// The offenses that have been dismissed or reversed by `today`.
+spec fn ended(occasions: [Occasion], today: Date) -> [Closed] {
+  occasions.flat_map(occasion => ended_of(occasion.day, occasion.offenses, today))
+}
+
+spec fn ended_of(day: Date, offenses: [Offense], today: Date) -> [Closed] {
+  offenses.filter_map(offense => as_closed(offense, day, today))
 }
 
 fn as_closed(offense: Offense, day: Date, today: Date) -> Closed? {
+  claim (result is not none) == (offense.is_dismissed_by(today) or offense.is_reversed_by(today))
+  claim if result is some(one) {
+    one.day == day
+      and one.ticket == offense.ticket
+      and one.code
+        == (if offense.convicted_of is some(charge) { charge.code } else { offense.code })
+      and one.decided
+        == if one.outcome is :dismissed { offense.dismissed } else { offense.reversed }
+  }
+
   decided = try (offense.dismissed else offense.reversed)
   if today < decided { return none }
   outcome: Outcome = if offense.dismissed is none { :reversed } else { :dismissed }

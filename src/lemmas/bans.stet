@@ -1,5 +1,5 @@
-// `imposed` only looks at the days of convictions. These lemmas show that it misses no ban on any
-// other day.
+// `imposed` only looks at the days of convictions and reversals. These lemmas show that it misses
+// no ban on any other day.
 part of bans
 
 // A driver has just one record on a day, so that's the only one that has to be clear.
@@ -36,7 +36,7 @@ proof fn nothing_is_due_before_a_conviction(
   prove every occasion in driver.occasions { occasion.points_on(today) == 0 }
 }
 
-proof fn nothing_falls_due_between_convictions(
+proof fn nothing_falls_due_between_decisions(
   rules: Policy,
   driver: Driver,
   bans: [Ban],
@@ -45,7 +45,7 @@ proof fn nothing_falls_due_between_convictions(
 ) {
   require from <= to
   require every day: Date {
-    if from < day <= to { not was_convicted_on(driver, day) }
+    if from < day <= to { not is_decision_day(driver, day) }
   }
 
   claim is_settled(rules, driver, bans, to) == is_settled(rules, driver, bans, from)
@@ -55,18 +55,25 @@ proof fn nothing_falls_due_between_convictions(
 
 proof fn no_day_is_missed(rules: Policy, driver: Driver, bans: [Ban], days: [Date], today: Date) {
   require every day: Date {
-    days.has(day) == (day <= today and was_convicted_on(driver, day))
+    days.has(day) == (day <= today and is_decision_day(driver, day))
   }
 
   require every ban in bans { days.has(ban.starts) }
-  require every day in days { is_settled(rules, driver, started_by(bans, day), day) }
+  require every day in days {
+    if history.no_reversal_between(driver, day, today) {
+      is_settled(rules, driver, started_by(bans, day), day)
+    }
+  }
 
   claim every day: Date {
-    if day <= today { is_settled(rules, driver, started_by(bans, day), day) }
+    if day <= today and history.no_reversal_between(driver, day, today) {
+      is_settled(rules, driver, started_by(bans, day), day)
+    }
   } by {
     if latest_by(days, day) is some(last) {
+      prove history.no_reversal_between(driver, last, today)
       filter_same(bans, ban => ban.starts <= last, ban => ban.starts <= day)
-      nothing_falls_due_between_convictions(rules, driver, started_by(bans, day), last, day)
+      nothing_falls_due_between_decisions(rules, driver, started_by(bans, day), last, day)
     } else {
       nothing_is_due_before_a_conviction(rules, driver, started_by(bans, day), day)
     }

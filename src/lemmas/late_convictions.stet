@@ -1,4 +1,4 @@
-// A conviction changes nothing about the days before it.
+// A conviction, a dismissal or a reversal changes nothing about the days before it.
 part of standing
 
 pub proof fn a_late_conviction_changes_no_earlier_answer(
@@ -14,8 +14,8 @@ pub proof fn a_late_conviction_changes_no_earlier_answer(
 
   ours = assess(rules, a, today)
   theirs = assess(rules, b, today)
-  bans.earlier_bans_stand(rules, a, b, today, today)
-  bans.earlier_bans_stand(rules, b, a, today, today)
+  bans.same_bans_are_imposed(rules, a, b, today)
+  prove ours.set_aside == theirs.set_aside
   prove ours.bans == theirs.bans
   started = ours.bans
 
@@ -27,6 +27,7 @@ pub proof fn a_late_conviction_changes_no_earlier_answer(
   prove ours.lightest_ban_ticket == theirs.lightest_ban_ticket
   same_cases(a.occasions, b.occasions, today)
   prove ours.pending == theirs.pending
+  prove ours.closed == theirs.closed
 
   ours_convicted = with_pending_convicted(a, today)
   theirs_convicted = with_pending_convicted(b, today)
@@ -41,6 +42,7 @@ proof fn same_cases(a: [Occasion], b: [Occasion], today: Date) {
   require history.occasions_agree_until(a, b, today)
 
   claim undecided(a, today) == undecided(b, today)
+  claim ended(a, today) == ended(b, today)
 
   if a.size > 0 {
     last = a.size - 1
@@ -53,6 +55,7 @@ proof fn same_cases_of(day: Date, a: [Offense], b: [Offense], today: Date) {
   require history.offenses_agree_until(a, b, today)
 
   claim undecided_of(day, a, today) == undecided_of(day, b, today)
+  claim ended_of(day, a, today) == ended_of(day, b, today)
 
   if a.size > 0 { same_cases_of(day, a[..a.size - 1], b[..a.size - 1], today) }
 }

@@ -22,6 +22,7 @@ pub proof fn one_ticket_brings_a_ban_at_the_margin(
   require ticketed.licensed == driver.licensed and ticketed.courses == driver.courses
   require ticketed.occasions == driver.occasions + [ticket] and ticket.day == today
   require assess(rules, driver, today) returns _
+  require bans.due(rules, ticketed, assess(rules, driver, today).bans, today) returns _
 
   spec found = assess(rules, driver, today)
   claim (bans.due(rules, ticketed, found.bans, today) is not none)
@@ -45,6 +46,7 @@ pub proof fn one_ticket_brings_a_ban_after_a_warning(
   require ticketed.occasions == with_pending_convicted(driver, today).occasions + [ticket]
   require ticket.day == today and rules.schedule.values().max() == ticket.points_on(today)
   require assess(rules, driver, today) returns _
+  require bans.due(rules, ticketed, assess(rules, driver, today).bans, today) returns _
 
   spec found = assess(rules, driver, today)
   claim if not found.pending.is_empty() and not found.pending_would_ban {

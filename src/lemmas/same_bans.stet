@@ -1,6 +1,17 @@
-// What `imposed` claims leaves room for just one list of bans. So the bans up to a day depend on
+// What `after_day` claims leaves room for just one ledger. So the bans up to a day depend on
 // nothing that's decided later.
 part of bans
+
+pub proof fn same_bans_are_imposed(rules: Policy, a: Driver, b: Driver, day: Date) {
+  require history.agree_until(a, b, day)
+  require imposed(rules, a, day) returns _, imposed(rules, b, day) returns _
+
+  claim imposed(rules, a, day) == imposed(rules, b, day)
+
+  earlier_days_come_first(a, b, decision_days(a, day), decision_days(b, day), day, day)
+  earlier_days_come_first(b, a, decision_days(b, day), decision_days(a, day), day, day)
+  same_replay(rules, a, b, decision_days(a, day), day)
+}
 
 // A ban that has started stays as it was, whatever is decided afterward, until a reversal.
 pub proof fn earlier_bans_stand(rules: Policy, a: Driver, b: Driver, day: Date, later: Date) {
@@ -9,8 +20,78 @@ pub proof fn earlier_bans_stand(rules: Policy, a: Driver, b: Driver, day: Date, 
 
   claim imposed(rules, a, day).bans.is_prefix_of(imposed(rules, b, later).bans)
 
-  ours = imposed(rules, a, day).bans
-  bans_agree(rules, a, b, ours, imposed(rules, b, later).bans, day, ours.size)
+  first = decision_days(a, day)
+  days = decision_days(b, later)
+  earlier_days_come_first(a, b, first, days, day, later)
+  same_replay(rules, a, b, first, day)
+  bans_are_only_added(rules, b, days, first.size, imposed(rules, b, later))
+}
+
+proof fn bans_are_only_added(
+  rules: Policy,
+  driver: Driver,
+  days: [Date],
+  from: Int,
+  after: Ledger,
+) {
+  require 0 <= from <= days.size, replayed(rules, driver, days) == after
+  require every at in from..days.size { not driver.has_reversal_on(days[at]) }
+
+  claim replayed(rules, driver, days[..from]) is some(first) and first.bans.is_prefix_of(after.bans)
+
+  if from < days.size and replayed(rules, driver, days[..days.size - 1]) is some(before) {
+    bans_are_only_added(rules, driver, days[..days.size - 1], from, before)
+    prove is_next(rules, driver, before, after, days[days.size - 1])
+    prove before.bans.is_prefix_of(after.bans)
+  }
+}
+
+spec fn are_decision_days(driver: Driver, days: [Date], today: Date) -> Bool {
+  days.strictly_sorted((a, b) => a < b) and every day: Date {
+    days.has(day) == (day <= today and is_decision_day(driver, day))
+  }
+}
+
+proof fn earlier_days_come_first(
+  a: Driver,
+  b: Driver,
+  first: [Date],
+  days: [Date],
+  day: Date,
+  later: Date,
+) {
+  require history.agree_until(a, b, day), day <= later
+  require are_decision_days(a, first, day), are_decision_days(b, days, later)
+
+  claim first.size <= days.size and days[..first.size] == first
+  claim every at in first.size..days.size { day < days[at] }
+
+  prove every past: Date {
+    if past <= day { is_decision_day(a, past) == is_decision_day(b, past) }
+  } by {
+    same_decisions(a, b, past, day)
+  }
+
+  size = days.find_where(next => day < next) else days.size
+  same_members_sorted(first, days[..size], (x, y) => x < y)
+}
+
+proof fn same_decisions(a: Driver, b: Driver, day: Date, today: Date) {
+  require history.agree_until(a, b, today), day <= today
+
+  claim history.agree_until(a, b, day)
+  claim was_convicted_on(a, day) == was_convicted_on(b, day)
+  claim a.has_reversal_on(day) == b.has_reversal_on(day)
+}
+
+proof fn same_points(a: Driver, b: Driver, day: Date) {
+  require history.agree_until(a, b, day)
+
+  claim every at, ours in a.occasions { ours.points_on(day) == b.occasions[at].points_on(day) } by {
+    prove every i, offense in ours.offenses {
+      history.counts_for(offense, day) == history.counts_for(b.occasions[at].offenses[i], day)
+    }
+  }
 }
 
 pub proof fn settled_for_both(rules: Policy, a: Driver, b: Driver, bans: [Ban], day: Date) {
@@ -27,6 +108,8 @@ proof fn same_records(rules: Policy, a: Driver, b: Driver, bans: [Ban], day: Dat
   claim every record: List<Entry> {
     is_record(rules, a, bans, day, record) == is_record(rules, b, bans, day, record)
   }
+
+  same_points(a, b, day)
 }
 
 pub proof fn same_unused_entries(rules: Policy, a: Driver, b: Driver, bans: [Ban], day: Date) {
@@ -61,70 +144,126 @@ proof fn same_count_is_due(
   same_unused_entries(rules, a, b, bans, day)
 }
 
-// What `imposed` claims, of the days up to `today`.
-spec fn follow_the_rules(rules: Policy, driver: Driver, bans: [Ban], today: Date) -> Bool {
-  every at, ban in bans {
-    due(rules, driver, bans[..at], ban.starts) == ban.count
-      and ban.months == rules.ban_length(repeat_days(rules, bans[..at], ban.starts))
-      and every earlier in bans[..at] { earlier.starts <= ban.starts }
-  }
-    and every day: Date {
-      if day <= today { is_settled(rules, driver, started_by(bans, day), day) }
-    }
+proof fn same_cut(a: Driver, b: Driver, earlier: [Ban], lines: [Entry], day: Date) {
+  require history.agree_until(a, b, day)
+
+  claim cut_lines(a, earlier, lines, day) == cut_lines(b, earlier, lines, day)
+
+  same_points(a, b, day)
+  if lines.size > 0 { same_cut(a, b, earlier, lines[..lines.size - 1], day) }
 }
 
-// If one driver has a further ban, the other has one by the same day.
-proof fn no_ban_comes_later(
+proof fn same_recount(
+  rules: Policy,
+  a: Driver,
+  b: Driver,
+  before: [Ban],
+  ours: [Ban],
+  our_lost: [SetAside],
+  theirs: [Ban],
+  their_lost: [SetAside],
+  day: Date,
+) {
+  require history.agree_until(a, b, day)
+  require is_recount(rules, a, before, ours, our_lost, day)
+  require is_recount(rules, b, before, theirs, their_lost, day)
+
+  claim ours == theirs and our_lost == their_lost
+
+  if before.last() is some(ban) {
+    we_keep = if keeps_the_last(rules, a, before, ours, our_lost, day) { 1 } else { 0 }
+    they_keep = if keeps_the_last(rules, b, before, theirs, their_lost, day) { 1 } else { 0 }
+    earlier = ours[..ours.size - we_keep]
+    same_recount(
+      rules,
+      a,
+      b,
+      before[..before.size - 1],
+      earlier,
+      our_lost[..our_lost.size - 1 + we_keep],
+      theirs[..theirs.size - they_keep],
+      their_lost[..their_lost.size - 1 + they_keep],
+      day,
+    )
+    same_cut(a, b, earlier, ban.count.entries, day)
+    prove we_keep == they_keep
+  }
+}
+
+proof fn same_new_bans(
   rules: Policy,
   a: Driver,
   b: Driver,
   ours: [Ban],
   theirs: [Ban],
-  today: Date,
-  at: Int,
+  from: Int,
+  day: Date,
 ) {
-  require history.agree_until(a, b, today)
-  require follow_the_rules(rules, a, ours, today), follow_the_rules(rules, b, theirs, today)
-  require 0 <= at < ours.size,
-    at <= theirs.size,
-    ours[..at] == theirs[..at],
-    ours[at].starts <= today
+  require history.agree_until(a, b, day)
+  require are_due_from(rules, a, ours, from, day), is_settled(rules, a, ours, day)
+  require are_due_from(rules, b, theirs, from, day), is_settled(rules, b, theirs, day)
+  require ours[..from] == theirs[..from]
 
-  claim at < theirs.size and theirs[at].starts <= ours[at].starts
+  claim ours == theirs
 
-  day = ours[at].starts
+  decreases ours.size - from
 
-  // The ban was due on that day, so the other driver can't have ended the day without one.
-  prove not is_settled(rules, a, ours[..at], day)
-  settled_for_both(rules, a, b, ours[..at], day)
-  if at == theirs.size or day < theirs[at].starts {
-    filter_none(theirs[at..], ban => ban.starts <= day)
-    filter_join(theirs[..at], theirs[at..], ban => ban.starts <= day)
+  settled_for_both(rules, a, b, ours[..from], day)
+  prove (from == ours.size) == is_settled(rules, a, ours[..from], day)
+  prove (from == theirs.size) == is_settled(rules, b, theirs[..from], day)
+  if from < ours.size {
+    same_count_is_due(rules, a, b, ours[..from], day, ours[from].count, theirs[from].count)
+    same_new_bans(rules, a, b, ours, theirs, from + 1, day)
   }
 }
 
-proof fn bans_agree(
+proof fn same_next(
   rules: Policy,
   a: Driver,
   b: Driver,
-  ours: [Ban],
-  theirs: [Ban],
-  today: Date,
-  size: Int,
+  before: Ledger,
+  ours: Ledger,
+  theirs: Ledger,
+  day: Date,
 ) {
-  require history.agree_until(a, b, today)
-  require follow_the_rules(rules, a, ours, today), follow_the_rules(rules, b, theirs, today)
-  require 0 <= size <= ours.size, every ban in ours { ban.starts <= today }
+  require history.agree_until(a, b, day)
+  require is_next(rules, a, before, ours, day), is_next(rules, b, before, theirs, day)
 
-  claim size <= theirs.size and ours[..size] == theirs[..size]
+  claim ours == theirs
 
-  decreases size
+  same_decisions(a, b, day, day)
+  kept = kept_count(before, ours)
+  if a.has_reversal_on(day) {
+    same_recount(
+      rules,
+      a,
+      b,
+      before.bans,
+      ours.bans[..kept],
+      ours.set_aside[before.set_aside.size..],
+      theirs.bans[..kept_count(before, theirs)],
+      theirs.set_aside[before.set_aside.size..],
+      day,
+    )
+  }
 
-  if size > 0 {
-    at = size - 1
-    bans_agree(rules, a, b, ours, theirs, today, at)
-    no_ban_comes_later(rules, a, b, ours, theirs, today, at)
-    no_ban_comes_later(rules, b, a, theirs, ours, today, at)
-    same_count_is_due(rules, a, b, ours[..at], ours[at].starts, ours[at].count, theirs[at].count)
+  prove ours.set_aside == theirs.set_aside
+  same_new_bans(rules, a, b, ours.bans, theirs.bans, kept, day)
+}
+
+proof fn same_replay(rules: Policy, a: Driver, b: Driver, days: [Date], today: Date) {
+  require history.agree_until(a, b, today), every day in days { day <= today }
+
+  claim if replayed(rules, a, days) is some(ours) and replayed(rules, b, days) is some(theirs) {
+    ours == theirs
+  }
+
+  if days.last() is some(day)
+      and replayed(rules, a, days[..days.size - 1]) is some(before)
+      and replayed(rules, a, days) is some(ours)
+      and replayed(rules, b, days) is some(theirs) {
+    same_replay(rules, a, b, days[..days.size - 1], today)
+    same_decisions(a, b, day, today)
+    same_next(rules, a, b, before, ours, theirs, day)
   }
 }

@@ -18,19 +18,71 @@ proof fn a_record_is_covered(
   }
 }
 
-proof fn a_ban_overdraws_nothing(
+proof fn a_breach_is_founded(
   rules: Policy,
   driver: Driver,
   bans: [Ban],
-  ban: Ban,
-  today: Date,
+  day: Date,
+  record: [Entry],
+  count: Count,
 ) {
-  require ban.starts <= today, are_covered(rules, driver, bans, ban.starts, ban.count.entries)
-  require every source: Source {
-    used_points(bans, source) <= worth(rules, driver, today, source)
+  require is_record(rules, driver, bans, day, record),
+    is_breach(rules, driver.licensed, record, count)
+  require count.entries.strictly_sorted(counting.comes_before)
+
+  claim is_founded(rules, driver, count)
+
+  prove every entry in record { is_left(rules, driver, bans, day, entry) }
+  prove every line in count.entries { day_of(driver, line.source) == line.day }
+  prove has_distinct_sources(count.entries)
+}
+
+spec fn overdraw_nothing(rules: Policy, driver: Driver, bans: [Ban], day: Date) -> Bool {
+  every source: Source {
+    used_points(bans, source) <= worth(rules, driver, day, source)
   }
+}
+
+proof fn the_last_ban_adds_its_lines(bans: [Ban], source: Source) {
+  require bans.size > 0
+
+  spec added = counting.points_from(bans[bans.size - 1].count.entries, source)
+  claim added >= 0
+    and used_points(bans, source) == used_points(bans[..bans.size - 1], source) + added
+}
+
+proof fn new_bans_overdraw_nothing(
+  rules: Policy,
+  driver: Driver,
+  bans: [Ban],
+  from: Int,
+  to: Int,
+  day: Date,
+) {
+  require are_due_from(rules, driver, bans, from, day), from <= to <= bans.size
+  require overdraw_nothing(rules, driver, bans[..from], day)
+
+  claim overdraw_nothing(rules, driver, bans[..to], day)
+
+  decreases to
+
+  if from < to {
+    new_bans_overdraw_nothing(rules, driver, bans, from, to - 1, day)
+    prove are_covered(rules, driver, bans[..to - 1], day, bans[to - 1].count.entries)
+    prove every source: Source {
+      used_points(bans[..to], source) <= worth(rules, driver, day, source)
+    } by {
+      the_last_ban_adds_its_lines(bans[..to], source)
+    }
+  }
+}
+
+proof fn only_a_reversal_lowers_worth(rules: Policy, driver: Driver, from: Date, to: Date) {
+  require from <= to, history.no_reversal_between(driver, from, to)
 
   claim every source: Source {
-    used_points(bans + [ban], source) <= worth(rules, driver, today, source)
+    worth(rules, driver, from, source) <= worth(rules, driver, to, source)
   }
+
+  prove every occasion in driver.occasions { occasion.points_on(from) <= occasion.points_on(to) }
 }
