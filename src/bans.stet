@@ -1,6 +1,7 @@
 // Works out a driver's bans, by replaying the convictions and reversals in order of their days.
 part recounts
-part lemmas/bans, lemmas/days, lemmas/lengths, lemmas/recounts, lemmas/same_bans, lemmas/used_points
+part lemmas/bans, lemmas/days, lemmas/lengths, lemmas/recounts, lemmas/reversals
+part lemmas/same_bans, lemmas/used_points
 
 import time { Date }
 import ./calendar { Months }
