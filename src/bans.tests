@@ -1,6 +1,6 @@
 import ./helpers { date, occasion, sample_policy, ticket, veteran }
 import ./policy { Points, Window }
-import ./worlds { World, random_world, random_world_of_courses }
+import ./worlds { World, random_world, random_world_of_appeals, random_world_of_courses }
 
 // Describes each ban that the driver ever gets.
 fn outcome(driver: Driver, rules: Policy = sample_policy()) -> List<Text> {
@@ -167,5 +167,15 @@ test "a ban takes just its own points out of a window, and adds to none" (seed: 
   for world in [random_world(seed), random_world_of_courses(seed)] {
     started = imposed(world.rules, world.driver(), world.date(world.timeline.last_tick)).bans
     for at in 0..started.size { check_what_a_ban_takes(world, started, at) }
+  }
+}
+
+test "a ban that starts amid appeals also takes just its own points" (seed: u64) {
+  world = random_world_of_appeals(seed)
+  for day in world.timeline.days[..world.timeline.last_tick + 1] {
+    started = imposed(world.rules, world.driver(), day).bans
+    for at, ban in started {
+      if ban.starts == day { check_what_a_ban_takes(world, started, at) }
+    }
   }
 }
