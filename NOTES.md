@@ -72,7 +72,9 @@ A ban that has been set aside is no longer a ban, in these rules or those below.
 - A conviction may have any code from the schedule. From its day the offense has that code and its
   points. A closed case shows that code, even if the conviction was reversed on its own day.
 - From its reversal, a conviction counts for nothing and isn't pending. If both are on one day, it
-  never counts. A retrial takes a new ticket on the same occasion.
+  never counts.
+- A retrial takes a new ticket on the same occasion. Like any offense, it shows as pending from the
+  occasion's day, even in reports for days before the reversal.
 - On a reversal's day, with all of that day's decisions taken together, each ban is recounted, oldest
   first. An occasion's line is cut to what its worst standing conviction leaves after the earlier
   bans, even if that conviction came after the ban started. A course takes off no more than the total

@@ -2,8 +2,9 @@
 
 A library, with a small command, that tells a fleet manager which drivers are licensed today and
 which are one ticket from a ban. Points are counted by when the offenses happened, and a ban starts
-on the day of the conviction that brought it, however late that arrives. NOTES.md has the rules, and
-the choices that were made where SPEC.md is silent.
+on the day of the conviction that brought it, however late that arrives. Dismissals, changed charges
+and reversals count from their dates too. NOTES.md has the rules, and the choices that were made where
+SPEC.md is silent.
 
 ## The command
 
@@ -21,12 +22,12 @@ Build it with `stet build`, which writes tmp/main.
 
 Those who can't drive come first, and then those nearest to a ban. "One ticket away" gives the
 lightest ticket in the schedule that would bring a ban if it happened today. "Pending" counts the
-offenses that haven't been convicted. It adds "would ban" if convicting them all today would bring
-one, or else "then one ticket away" if one more ticket after that would. The other columns and the
-order go by convictions alone.
+offenses that haven't been convicted or dismissed. It adds "would ban" if convicting them all as
+charged today would bring one, or else "then one ticket away" if one more ticket after that would. The
+other columns and the order go by the convictions that stand.
 
-`--driver NAME` shows one driver's live points, upcoming expirations, and each ban with its dates and
-the points that it used:
+`--driver NAME` shows one driver's live points, upcoming expirations, pending and closed cases, each
+ban with its dates and the points that it used, and any bans that were set aside:
 
     $ tmp/main example/policy.json example/records.csv --on 2027-01-06 --driver Carla
 
@@ -59,9 +60,15 @@ The rows may be in any order, so a late conviction just goes at the end.
 |-|-|-|
 | `licensed` | The first license. Each driver has one such row. | |
 | `offense` | When it happened. | A `ticket` that names it, and a `code` from the schedule. Give offenses that were committed together the same `occasion`. |
-| `conviction` | When it was decided. | The offense's `ticket`. |
+| `conviction` | When it was decided. | The offense's `ticket`, and a `code` from the schedule if the charge was changed. |
+| `dismissal` | When the case was dropped. | The `ticket` of an offense that has no conviction. |
+| `reversal` | When the appeal was won. | The `ticket` of an offense that was convicted by then. |
 | `course` | When it was completed. | |
 | `reinstatement` | When the license was given back. | |
+
+A reversal has the driver's bans recounted. One that no longer reaches its limit is set aside, and
+the points that this frees may bring a new ban that day. For a retrial, add an offense with a new
+ticket, and give it and the old offense the same date and `occasion`.
 
 Labels and dates are taken as written, so take care:
 - `Stop` and `stop` are two occasions.
@@ -74,8 +81,10 @@ Labels and dates are taken as written, so take care:
 The library is all of src/ but main.stet, and uses no files and no clock. Its main call is
 `standing.assess`, which returns the license's state, the bans, the live points and their
 expirations, and the pending cases with their two warnings, `pending_would_ban` and
-`pending_would_leave_one_ticket_away`. Build the `Policy` and each `history.Driver` yourself, or read
-them from text:
+`pending_would_leave_one_ticket_away`. Its `closed` has the cases that were dismissed or reversed, and
+its `set_aside` has the former bans. An `Offense` takes its outcome as `convicted`, `convicted_of`,
+`dismissed` and `reversed`. Build the `Policy` and each `history.Driver` yourself, or read them from
+text:
 
 ```stet
 import time { Date }
@@ -96,17 +105,23 @@ The time for one driver grows with the cube of the offenses that no ban has used
 
 ## What's proved, and what's tested
 
-Proved, for any policy and history on which the calculation finishes:
+Proved, for any policy and history on which the calculation finishes. Here a ban is one that hasn't
+been set aside, and points are those of convictions that stand:
 - A ban follows exactly when convicted offenses within one window, less any courses and whatever
   earlier bans used, reach the limit that applied on the day of the last of those offenses. It
-  starts on the day of the conviction that made it due.
-- A ban uses all the points that the occasions in its window carry. No point that it used counts
-  toward another ban, or is listed among the live entries.
+  starts on the day of the conviction or the reversal that made it due.
+- When it starts, a ban uses all the points that the occasions in its window carry.
+- On every day, each ban reaches its limit. No point that it uses counts toward another ban, or is
+  listed among the live entries.
+- On a reversal's day, the bans' lines are cut as NOTES.md says, oldest first, and a ban is set aside
+  exactly when its total then falls short of its limit. One that's set aside stays so.
+- From one day to any later one, no ban gets longer or has its start moved, and none appears on a past
+  day. A new ban from freed points is a ban of its own, and may end later than the one set aside.
 - A ban's points are those of its occasions, less the credit that it uses up from courses. The rest
   of a course's credit stays on the record.
-- An occasion carries the points of its most serious conviction so far, less all that bans have used
-  from it, on the day that it happened. It never counts for more than that conviction, in bans and
-  a window's live points together.
+- An occasion carries the points of its most serious conviction that stands, less all that bans have
+  used from it, on the day that it happened. It never counts for more than that conviction, in bans
+  and a window's live points together.
 - A course never raises a count or takes it below zero, and comes before the offenses of its day.
 - A ban's length goes by the number of earlier days, within `repeat_months`, on which a ban started,
   and more of those never make it shorter. Bans that start together have one length, which for a
@@ -121,15 +136,17 @@ Proved, for any policy and history on which the calculation finishes:
 - The margin to a ban is at least 1. One more occasion today, once convicted, makes a further ban due
   exactly when its points reach that margin. "One ticket away" is the lightest ticket in the schedule
   that reaches it, and "no" means that none does. Neither allows for pending cases.
-- The pending cases are just the offenses that have happened and haven't been convicted. They have the
-  warning "would ban" exactly when convicting them all today would make a further ban due. Otherwise,
-  if there are any, they have "then one ticket away" exactly when the schedule's heaviest ticket, on a
-  new occasion today, would then make one due.
-- Adding, moving or removing a conviction changes no part of the standing on a day before it, and a
-  ban that has started stays as it was.
+- The pending cases are just the offenses that have happened and haven't been convicted or dismissed.
+  They have the warning "would ban" exactly when convicting them all as charged today would make a
+  further ban due. Otherwise, if there are any, they have "then one ticket away" exactly when the
+  schedule's heaviest ticket, on a new occasion today, would then make one due.
+- The closed cases are just those that have been dismissed or reversed.
+- Adding, moving or removing a conviction, a dismissal or a reversal, or changing a conviction's code,
+  changes no part of the standing on a day before it. A ban that has started stays as it was until
+  the driver's next reversal.
 - If the rows are accepted, each driver has just what the rows with that name say. Each offense is
-  there once, with its row's date, its code's points and its conviction's date, and two offenses
-  share an occasion exactly when their rows name the same one.
+  there once, with its row's date, its code's points, the dates of its decisions and any changed
+  charge, and two offenses share an occasion exactly when their rows name the same one.
 
 The proofs begin with rows that have been split into cells and trimmed, and end with a `Standing`.
 They don't show that the calculation finishes. The longer ones are in src/lemmas/.
@@ -137,14 +154,16 @@ They don't show that the calculation finishes. The longer ones are in src/lemmas
 Only tested:
 - Which count a ban uses when several reach a limit, and how it divides the credit among several
   courses. Each day's standing is compared with a model, on random histories that meet month ends
-  and leap days.
-- That a ban adds points to no window, on random histories with many courses.
+  and leap days, with and without appeals.
+- That a ban adds points to no window when it starts, on random histories with many courses.
+- That each line of points names only convictions that stand, on random histories with appeals.
 - That the order of the rows shows in no table or statement, and that offenses, courses and
   reinstatements that are dated later change nothing that's printed. These use random fleets.
 - That good rows are accepted, and that spaces around their cells are ignored, by random fleets.
   What's said of bad rows is mostly tested by examples.
-- Reading JSON and CSV, printing the reports, the figure in "already used", and the note on a
-  reinstatement during a ban. These use examples, and damaged records.
+- Reading JSON and CSV, printing the reports, the order of closed cases and of bans set aside, the
+  figure in "already used", and the note on a reinstatement during a ban. These use examples, and
+  damaged records.
 
-The policy's limits and lengths, and that no conviction comes before its offense, are checked at run
-time.
+The policy's limits and lengths, and that an offense's decisions fit together and come in order, are
+checked at run time.
