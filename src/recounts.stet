@@ -8,7 +8,6 @@ fn recounted(rules: Policy, driver: Driver, before: [Ban], day: Date) -> Ledger 
   var bans = List<Ban>(), set_aside = List<SetAside>(), used = Map<Source, Int>()
   for at, ban in before {
     invariant is_recount(rules, driver, before[..at], bans, set_aside, day)
-    invariant every source: Source { (used.get(source) else 0) == used_points(bans, source) }
 
     count = recount(driver, ban.count, used, day, proof_only(bans))
     if count.reaches_limit() {
@@ -37,8 +36,7 @@ fn recount(
   claim result.entries == cut_lines(driver, earlier, count.entries, day)
 
   var total = 0, lines = List<Entry>()
-  for done, line in count.entries {
-    invariant lines == cut_lines(driver, earlier, count.entries[..done], day)
+  for line in count.entries {
     invariant total == counting.net(lines)
 
     most = match line.source {

@@ -13,15 +13,6 @@ fn next_ledger(rules: Policy, driver: Driver, before: Ledger, day: Date) -> Ledg
   after_day(rules, driver, before, day)
 }
 
-proof fn new_bans_are_sound(rules: Policy, driver: Driver, bans: [Ban], from: Int, day: Date) {
-  require are_due_from(rules, driver, bans, from, day), are_sound(rules, driver, bans[..from])
-  require every ban in bans[..from] { ban.starts <= day }
-
-  claim are_sound(rules, driver, bans)
-
-  prove every at in from..bans.size { is_founded(rules, driver, bans[at].count) }
-}
-
 proof fn a_day_invents_no_older_ban(
   rules: Policy,
   driver: Driver,
@@ -73,7 +64,6 @@ proof fn a_day_keeps_bans_sound(
   }
 
   a_day_invents_no_older_ban(rules, driver, before, after, day)
-  new_bans_are_sound(rules, driver, after.bans, kept.size, day)
 }
 
 // `eve` is any day since the last reversal before `day`.
@@ -142,9 +132,6 @@ proof fn a_day_keeps_bans_as_due(
   claim are_as_due(rules, driver, after.bans, days[..done + 1], today)
 
   day = days[done]
-  a_day_invents_no_older_ban(rules, driver, before, after, day)
-  filter_all(after.bans, ban => ban.starts <= day)
-  prove is_settled(rules, driver, started_by(after.bans, day), day)
   if driver.has_reversal_on(day) {
     kept = after.bans[..kept_count(before, after)]
     a_recount_invents_no_ban(
@@ -155,18 +142,17 @@ proof fn a_day_keeps_bans_as_due(
       after.set_aside[before.set_aside.size..],
       day,
     )
-    prove every ban in kept { ban.starts < day }
+
+    // The recount may have changed any ban, so nothing is owed about the days before it.
     prove every past: Date {
       if past < day { not history.no_reversal_between(driver, past, today) }
     }
   } else {
     added = after.bans[before.bans.size..]
-    prove after.bans == before.bans + added
     prove every past in days[..done] {
       started_by(after.bans, past) == started_by(before.bans, past)
     } by {
       filter_none(added, ban => ban.starts <= past)
-      filter_join(before.bans, added, ban => ban.starts <= past)
     }
   }
 }

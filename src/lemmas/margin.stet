@@ -91,12 +91,6 @@ proof fn a_ticket_breaches_at_the_margin(
     points: ticket.points_on(today),
   }
 
-  prove every entry: Entry {
-    bans.is_left(rules, ticketed, started, today, entry)
-      == (bans.is_left(rules, driver, started, today, entry)
-        or (entry == added and added.points > 0))
-  }
-
   if added.points == 0 {
     same_members_sorted(before, after, counting.comes_before)
     a_clear_record_has_room(rules, driver.licensed, before, today)

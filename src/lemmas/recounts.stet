@@ -28,8 +28,6 @@ proof fn cut_lines_overdraw_nothing(driver: Driver, earlier: [Ban], lines: [Entr
     rest = lines[..lines.size - 1]
     cut_lines_overdraw_nothing(driver, earlier, rest, day)
     no_line_grows(driver, earlier, rest, day)
-    prove every line in cut_lines(driver, earlier, rest, day) { line.source != last.source }
-    prove counting.points_from(cut_lines(driver, earlier, rest, day), last.source) == 0
   }
 }
 
@@ -67,13 +65,11 @@ proof fn a_recount_overdraws_nothing(
 
   if before.last() is some(ban) {
     older = before[..before.size - 1]
-    the_last_ban_adds_its_lines(before, source)
     if keeps_the_last(rules, driver, before, kept, lost, day) {
       earlier = kept[..kept.size - 1]
       a_recount_overdraws_nothing(rules, driver, older, earlier, lost, day, source)
       no_line_grows(driver, earlier, ban.count.entries, day)
       cut_lines_overdraw_nothing(driver, earlier, ban.count.entries, day)
-      the_last_ban_adds_its_lines(kept, source)
     } else {
       a_recount_overdraws_nothing(rules, driver, older, kept, lost[..lost.size - 1], day, source)
     }
@@ -140,7 +136,6 @@ proof fn a_recount_keeps_bans_sound(
       a_recount_keeps_bans_sound(rules, driver, older, earlier, lost, day)
       a_recount_invents_no_ban(rules, driver, older, earlier, lost, day)
       a_ban_that_stands_is_founded(rules, driver, earlier, ban, kept[kept.size - 1], day)
-      prove every other in earlier { other.starts <= ban.starts }
     } else {
       a_recount_keeps_bans_sound(rules, driver, older, kept, lost[..lost.size - 1], day)
     }

@@ -83,7 +83,6 @@ proof fn a_replay_descends(
   if from < days.size and replayed(rules, driver, days[..days.size - 1]) is some(before) {
     last = days[days.size - 1]
     a_replay_descends(rules, driver, days[..days.size - 1], from, first, before, day)
-    prove is_next(rules, driver, before, after, last)
     a_day_invents_no_older_ban(rules, driver, before, after, last)
     a_day_mislays_no_ban(rules, driver, before, after, last)
   }

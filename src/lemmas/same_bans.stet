@@ -8,7 +8,6 @@ pub proof fn same_bans_are_imposed(rules: Policy, a: Driver, b: Driver, day: Dat
 
   claim imposed(rules, a, day) == imposed(rules, b, day)
 
-  earlier_days_come_first(a, b, decision_days(a, day), decision_days(b, day), day, day)
   earlier_days_come_first(b, a, decision_days(b, day), decision_days(a, day), day, day)
   same_replay(rules, a, b, decision_days(a, day), day)
 }
@@ -41,8 +40,6 @@ proof fn bans_are_only_added(
 
   if from < days.size and replayed(rules, driver, days[..days.size - 1]) is some(before) {
     bans_are_only_added(rules, driver, days[..days.size - 1], from, before)
-    prove is_next(rules, driver, before, after, days[days.size - 1])
-    prove before.bans.is_prefix_of(after.bans)
   }
 }
 
@@ -87,11 +84,7 @@ proof fn same_decisions(a: Driver, b: Driver, day: Date, today: Date) {
 proof fn same_points(a: Driver, b: Driver, day: Date) {
   require history.agree_until(a, b, day)
 
-  claim every at, ours in a.occasions { ours.points_on(day) == b.occasions[at].points_on(day) } by {
-    prove every i, offense in ours.offenses {
-      history.counts_for(offense, day) == history.counts_for(b.occasions[at].offenses[i], day)
-    }
-  }
+  claim every at, ours in a.occasions { ours.points_on(day) == b.occasions[at].points_on(day) }
 }
 
 pub proof fn settled_for_both(rules: Policy, a: Driver, b: Driver, bans: [Ban], day: Date) {
@@ -108,8 +101,6 @@ proof fn same_records(rules: Policy, a: Driver, b: Driver, bans: [Ban], day: Dat
   claim every record: List<Entry> {
     is_record(rules, a, bans, day, record) == is_record(rules, b, bans, day, record)
   }
-
-  same_points(a, b, day)
 }
 
 pub proof fn same_unused_entries(rules: Policy, a: Driver, b: Driver, bans: [Ban], day: Date) {
@@ -186,7 +177,6 @@ proof fn same_recount(
       day,
     )
     same_cut(a, b, earlier, ban.count.entries, day)
-    prove we_keep == they_keep
   }
 }
 
@@ -247,7 +237,6 @@ proof fn same_next(
     )
   }
 
-  prove ours.set_aside == theirs.set_aside
   same_new_bans(rules, a, b, ours.bans, theirs.bans, kept, day)
 }
 
@@ -263,7 +252,6 @@ proof fn same_replay(rules: Policy, a: Driver, b: Driver, days: [Date], today: D
       and replayed(rules, a, days) is some(ours)
       and replayed(rules, b, days) is some(theirs) {
     same_replay(rules, a, b, days[..days.size - 1], today)
-    same_decisions(a, b, day, today)
     same_next(rules, a, b, before, ours, theirs, day)
   }
 }

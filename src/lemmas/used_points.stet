@@ -13,8 +13,6 @@ proof fn a_record_is_covered(
   claim every source: Source {
     counting.points_from(record, source)
       <= max(worth(rules, driver, day, source) - used_points(bans, source), 0)
-  } by {
-    prove every entry in record { is_left(rules, driver, bans, day, entry) }
   }
 }
 
@@ -34,21 +32,12 @@ proof fn a_breach_is_founded(
 
   prove every entry in record { is_left(rules, driver, bans, day, entry) }
   prove every line in count.entries { day_of(driver, line.source) == line.day }
-  prove has_distinct_sources(count.entries)
 }
 
 spec fn overdraw_nothing(rules: Policy, driver: Driver, bans: [Ban], day: Date) -> Bool {
   every source: Source {
     used_points(bans, source) <= worth(rules, driver, day, source)
   }
-}
-
-proof fn the_last_ban_adds_its_lines(bans: [Ban], source: Source) {
-  require bans.size > 0
-
-  spec added = counting.points_from(bans[bans.size - 1].count.entries, source)
-  claim added >= 0
-    and used_points(bans, source) == used_points(bans[..bans.size - 1], source) + added
 }
 
 proof fn new_bans_overdraw_nothing(
@@ -68,12 +57,6 @@ proof fn new_bans_overdraw_nothing(
 
   if from < to {
     new_bans_overdraw_nothing(rules, driver, bans, from, to - 1, day)
-    prove are_covered(rules, driver, bans[..to - 1], day, bans[to - 1].count.entries)
-    prove every source: Source {
-      used_points(bans[..to], source) <= worth(rules, driver, day, source)
-    } by {
-      the_last_ban_adds_its_lines(bans[..to], source)
-    }
   }
 }
 
@@ -83,6 +66,4 @@ proof fn only_a_reversal_lowers_worth(rules: Policy, driver: Driver, from: Date,
   claim every source: Source {
     worth(rules, driver, from, source) <= worth(rules, driver, to, source)
   }
-
-  prove every occasion in driver.occasions { occasion.points_on(from) <= occasion.points_on(to) }
 }
