@@ -1,9 +1,7 @@
 # Notes
 
 ## Open questions
-1. Should time served under a ban that's set aside count toward a new ban from its freed points?
-   The ticket gives no credit, so none is given. A driver who has served a whole ban and been
-   reinstated can thus win an appeal, and be banned again in full that day.
+None.
 
 ## Rules that must always hold
 1. A ban follows exactly when the unused convicted points within one counting window reach the limit
@@ -15,13 +13,15 @@
 4. An occasion never counts for more than its most serious conviction that stands, in bans and live
    points together.
 5. Nobody is shown as licensed during a ban, or after it until they're reinstated.
-6. A repeat ban is never shorter than a first, and a new driver's limit is never looser.
+6. A repeat ban never has fewer months than a first, and a new driver's limit is never looser.
 7. The order in which records are entered makes no difference.
 8. A ban never brings back points that a course took off.
 9. Bans that start on one day never lengthen each other.
 10. A reversal never lengthens a ban or moves its start.
+11. Only a ban that replaces another gets time off, and never more than was served.
+12. No ban ends before it starts.
 
-A ban that has been set aside is no longer a ban, in these rules or those below.
+A ban that has been set aside is no longer a ban, in these rules or those below, unless they name it.
 
 ## Other rules
 - An occasion carries the points of its most serious conviction that stands, less all that bans have
@@ -35,7 +35,8 @@ A ban that has been set aside is no longer a ban, in these rules or those below.
   offenses stay live, and may bring another ban on the same day, with its own points and its own
   section on the statement.
 - A ban's length goes by the number of earlier days, within `repeat_months`, on which a ban started,
-  even if it's for older offenses. So bans that start together have one length, and count as one.
+  even if it's for older offenses. So bans that start together have the same months, and count as
+  one. Time off may give them different ends.
 - Bans that overlap run together. Once they've ended, the license takes a reinstatement.
 - If convicting all the pending cases today would bring no ban, but one more ticket on a new occasion
   today then would, they have the warning "then one ticket away". That holds even for a driver who is
@@ -85,6 +86,20 @@ A ban that has been set aside is no longer a ban, in these rules or those below.
   Reinstatements, even earlier ones, are judged against these dates.
 - Freed points and credit belong to their original days. If unused points then reach a limit, a new
   ban starts on the reversal's day.
+- A ban replaces one that was set aside if it starts on or after that day, all of its offenses happened
+  before that day, and it has a line for an occasion that the old one had just before. Sharing a course
+  isn't enough. Several that start on one day may all replace it, but none that starts later, even if
+  those are set aside in turn.
+- The days served under a ban that's set aside run from its start to that day, or to its end as shown
+  the day before if that's sooner, plus any days already served that it had itself. They count even
+  if another ban ran at the same time. Days spent waiting for a reinstatement don't.
+- A ban that replaces others keeps its start and its months, and ends sooner by the largest of their
+  figures, but never before its start. That end applies everywhere. Its heading gives the whole
+  figure, written as its months are: "1 day", "91 days" or "1,096 days already served".
+- A ban's time off is settled on the day that it starts. It keeps it if a later recount lowers its
+  months, or takes away the line that it shared with the old ban, since a reversal never lengthens it.
+- A ban with nothing left to serve still uses its points, makes later ones repeats, counts as a ban in
+  the warnings, and needs a reinstatement on or after its end.
 - A ban's line names the occasion's convictions that stood when the ban started. Once one of those is
   reversed, it names those that stand on the report's day.
 - Each ban that's set aside has a line on the statement, even if another has the same two dates.
