@@ -10,7 +10,12 @@ import ./history { Driver }
 import ./policy { Points, Policy }
 
 // `count` is the one that reached the limit. The ban uses up all of its entries.
-pub data Ban { starts: Date, months: Months, count: Count }
+pub data Ban {
+  starts: Date,
+  months: Months,
+  count: Count,
+  already_served: Size = 0,  // The days that come off its end. There may be more than it has.
+}
 
 // A former ban, which a reversal on `decided` left short of its limit.
 pub data SetAside { starts: Date, decided: Date }
@@ -23,13 +28,22 @@ pub data Ledger {
 // Returns the first day on which the driver may be reinstated, or none if it's after the year 9999.
 pub fn Ban.ends(self) -> Date? {
   claim every day: Date { (result is some(end) and end <= day) == @is_served_by(day) }
-  claim if result is some(end) { @starts < end }
+  claim if result is some(end) { @starts <= end }
 
-  calendar.period_end(@starts, @months)
+  // With no time off, it runs for all of its months.
+  claim if @already_served == 0 {
+    result != @starts and every day: Date {
+      @is_served_by(day) == (calendar.whole_months(@starts, day) >= @months)
+    }
+  }
+
+  calendar.shortened_end(@starts, @months, @already_served)
 }
 
+pub fn Ban.has_ended(self, day: Date) -> Bool { @ends() is some(end) and end <= day }
+
 pub spec fn Ban.is_served_by(self, day: Date) -> Bool {
-  calendar.whole_months(@starts, day) >= @months
+  calendar.is_over(@starts, @months, @already_served, day)
 }
 
 // Returns the bans that have started by `today`, as they are at the end of that day.

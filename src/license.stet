@@ -1,7 +1,6 @@
 // Whether a driver may drive on a given day.
 import time { Date }
 import ./bans { Ban }
-import ./calendar
 import ./history { Driver }
 
 pub type License =
@@ -15,13 +14,13 @@ pub fn status(driver: Driver, started: [Ban], today: Date) -> License {
   claim (result is :valid)
     == (driver.licensed <= today and every ban in started {
       any day in driver.reinstatements + [driver.licensed] {
-        calendar.whole_months(ban.starts, day) >= ban.months and day <= today
+        ban.is_served_by(day) and day <= today
       }
     })
 
   // Nobody is licensed during a ban.
   claim every ban in started {
-    if calendar.whole_months(ban.starts, today) < ban.months { result is :banned(_) }
+    if not ban.is_served_by(today) { result is :banned(_) }
   }
 
   // The day that's shown is the first on which every ban has been served.
@@ -50,16 +49,14 @@ pub fn status(driver: Driver, started: [Ban], today: Date) -> License {
 
 // A first license also lifts a ban, for someone who was banned before they ever had one.
 fn is_lifted(ban: Ban, driver: Driver, today: Date) -> Bool {
-  (driver.reinstatements + [driver.licensed]).any(
-    day => calendar.has_ended(ban.starts, ban.months, day) and day <= today
-  )
+  (driver.reinstatements + [driver.licensed]).any(day => ban.has_ended(day) and day <= today)
 }
 
 // Returns the reinstatements up to `today` that fell during a ban, and so restored nothing.
 pub fn premature_reinstatements(driver: Driver, started: [Ban], today: Date) -> List<Date> {
   driver.reinstatements
     .filter(
-      day => day <= today and started.any(ban => calendar.covers(ban.starts, ban.months, day))
+      day => day <= today and started.any(ban => ban.starts <= day and not ban.has_ended(day))
     )
     .sorted()
 }

@@ -45,3 +45,24 @@ test "a first license lifts a ban that has been served" {
 }
 
 expect status_on(banned_driver(["9999-12-01"], ["9999-12-31"]), "9999-12-31") == :banned(none)
+
+// Returns the state on 2021-01-01 and how many reinstatements were premature, after a ban for the
+// 182 days from 2020-01-15.
+fn after_time_off(already_served: Size, reinstated: Str) -> (License, Int) {
+  driver = banned_driver(["2020-01-15"], [reinstated])
+  today = date("2021-01-01")
+  started =
+    bans.imposed(sample_policy(), driver, today).bans.map(ban => Ban { ..ban, already_served })
+  (status(driver, started, today), premature_reinstatements(driver, started, today).size)
+}
+
+test "a reinstatement is judged by the end that time off leaves" {
+  expect after_time_off(14, "2020-06-30") == (:awaiting_reinstatement(date("2020-07-01")), 1)
+  expect after_time_off(14, "2020-07-01") == (:valid, 0)
+}
+
+test "a ban with nothing left to serve needs a reinstatement on or after its day" {
+  days = each(182, 400)
+  expect after_time_off(days, "2020-01-14") == (:awaiting_reinstatement(date("2020-01-15")), 0)
+  expect after_time_off(days, "2020-01-15") == (:valid, 0)
+}
