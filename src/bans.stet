@@ -1,5 +1,5 @@
 // Works out a driver's bans, by replaying the convictions and reversals in order of their days.
-part recounts
+part recounts, replacements
 part lemmas/bans, lemmas/days, lemmas/lengths, lemmas/recounts, lemmas/reversals
 part lemmas/same_bans, lemmas/used_points
 
@@ -18,11 +18,17 @@ pub data Ban {
 }
 
 // A former ban, which a reversal on `decided` left short of its limit.
-pub data SetAside { starts: Date, decided: Date }
+pub data SetAside {
+  starts: Date,
+  decided: Date,
+  lines: List<Entry>,  // As they were just before that day's recount.
+  days_served: Size,   // What comes off a ban that replaces it.
+}
 
 pub data Ledger {
-  bans: List<Ban> = [],            // Those that stand, oldest first.
-  set_aside: List<SetAside> = [],  // In the order that they were set aside.
+  bans: List<Ban> = [],             // Those that stand, oldest first.
+  set_aside: List<SetAside> = [],   // In the order that they were set aside.
+  unreplaced: List<SetAside> = [],  // Those of them that no ban has replaced yet.
 }
 
 // Returns the first day on which the driver may be reinstated, or none if it's after the year 9999.
@@ -123,30 +129,44 @@ pub fn imposed(rules: Policy, driver: Driver, today: Date) -> Ledger {
 fn after_day(rules: Policy, driver: Driver, take ledger: Ledger, day: Date) -> Ledger {
   claim is_next(rules, driver, old ledger, result, day)
 
-  Ledger { bans, set_aside } = take ledger
+  Ledger { bans, set_aside, unreplaced } = take ledger
   if not driver.has_reversal_on(day) {
-    return Ledger { bans: with_due_bans(rules, driver, bans, day), set_aside }
+    return with_due_bans(rules, driver, bans, set_aside, unreplaced, day)
   }
 
-  Ledger { bans: kept, set_aside: lost } = recounted(rules, driver, bans, day)
+  (kept, lost) = recounted(rules, driver, bans, day)
   proof a_recount_invents_no_ban(rules, driver, bans, kept, lost, day)
-  Ledger { bans: with_due_bans(rules, driver, kept, day), set_aside: set_aside + lost }
+  with_due_bans(rules, driver, kept, set_aside + lost, unreplaced + lost, day)
 }
 
 // One day's decisions can leave enough points for more than one ban.
-fn with_due_bans(rules: Policy, driver: Driver, take bans: List<Ban>, day: Date) -> List<Ban> {
-  claim (old bans).is_prefix_of(result)
-    and are_due_from(rules, driver, result, (old bans).size, day)
-  claim is_settled(rules, driver, result, day)
+fn with_due_bans(
+  rules: Policy,
+  driver: Driver,
+  take bans: List<Ban>,
+  take set_aside: List<SetAside>,
+  take unreplaced: List<SetAside>,
+  day: Date,
+) -> Ledger {
+  claim (old bans).is_prefix_of(result.bans)
+    and are_due_from(rules, driver, result.bans, (old bans).size, day)
+  claim is_settled(rules, driver, result.bans, day)
+  claim result.set_aside == old set_aside
 
+  first_new = bans.size
   loop {
     invariant (old bans).is_prefix_of(bans)
-    invariant are_due_from(rules, driver, bans, (old bans).size, day)
+    invariant are_due_from(rules, driver, bans, first_new, day)
 
-    count = due(rules, driver, bans, day) else return bans
+    count = due(rules, driver, bans, day) else break
     months = rules.ban_length(recent_ban_days(rules, bans, day))
-    bans.push(Ban { starts: day, months, count })
+    already_served = time_off(unreplaced, day, count)
+    bans.push(Ban { starts: day, months, count, already_served })
   }
+
+  // This comes last, since several bans of one day may all replace the same one.
+  unreplaced.retain(former => not bans[first_new..].any(ban => replaces(day, ban.count, former)))
+  Ledger { bans, set_aside, unreplaced }
 }
 
 // Returns the count that calls for a further ban on `day`, if there is one.

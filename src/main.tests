@@ -525,7 +525,7 @@ test "freed points bring a new ban on the day of the reversal" with scenarios {
 
     """
   expected = """
-    Sam on 2027-01-06: banned until 2027-04-05
+    Sam on 2027-01-06: banned until 2027-02-01
     Points to a ban: 12. One ticket away: yes, 12+ points.
 
     Live points in 36 months: 0, limit 12
@@ -533,7 +533,7 @@ test "freed points bring a new ban on the day of the reversal" with scenarios {
     Closed cases
       2025-01-13  S1 phone, reversed on 2026-10-05
 
-    Banned from 2026-10-05 until 2027-04-05 (6 months)
+    Banned from 2026-10-05 until 2027-02-01 (6 months, 63 days already served)
     Points used in 36 months: 12, limit 12
       2026-02-02  +6  S2 phone
       2026-05-04  +6  S3 phone

@@ -1,5 +1,6 @@
 // Compares the library with a slow model that lives through each tick of a random world in turn.
 // The model calls none of the library's code.
+import time { Date }
 import ./license { License }
 import ./policy { Window }
 import ./standing { Expiration, Standing }
@@ -11,7 +12,10 @@ import ./worlds {
 // What a ban used of a stop, or of the course on `tick` if there's no stop.
 data Line { tick: Int, stop: Int?, points: Int }
 
-data ModelBan { starts: Int, ends: Int, limit: Int, lines: List<Line> }
+// Time off may put the end on a day that isn't a tick.
+data ModelBan { starts: Int, ends: Date, time_off: Int, limit: Int, lines: List<Line> }
+
+data FormerBan { ban: ModelBan, set_aside: Int, replaced: Int? = none }
 
 data Model {
   world: World,
@@ -19,7 +23,7 @@ data Model {
   worst_tickets: Map<Int, Int> = Map(),  // The most points that each stop stands convicted for.
   used_credit: Map<Int, Int> = Map(),    // How much of each course the bans have used.
   bans: List<ModelBan> = [],
-  set_aside: List<(Int, Int)> = [],  // When each one started, and was set aside.
+  set_aside: List<FormerBan> = [],
   may_drive: Bool = false,
 }
 
@@ -71,7 +75,8 @@ fn Model.ban(edit self, now: Int) -> Bool {
         if first <= tick <= last and points > 0 { lines.push(Line { tick, stop, points }) }
       }
 
-      @add_ban(now, @limit(window, last), lines.sorted_by(line => line.tick))
+      time_off = @replace_former_bans(now, lines)
+      @add_ban(now, time_off, @limit(window, last), lines.sorted_by(line => line.tick))
       @may_drive = false
       return true
     }
@@ -80,7 +85,25 @@ fn Model.ban(edit self, now: Int) -> Bool {
   false
 }
 
-fn Model.add_ban(edit self, starts: Int, limit: Int, take lines: List<Line>) {
+// Marks the former bans that a new one replaces, and returns the most days served under any.
+fn Model.replace_former_bans(edit self, now: Int, lines: [Line]) -> Int {
+  offenses = lines.filter(line => line.stop is not none)
+  var most = 0
+  for edit former in @set_aside {
+    if (former.replaced else now) < now { continue }
+    if offenses.any(line => line.tick >= former.set_aside) { continue }
+    if not offenses.any(line => former.ban.lines.any(had => had.stop == line.stop)) { continue }
+
+    former.replaced = now
+    days = @world.date(former.ban.starts).through(@world.date(former.set_aside))
+    served = days.count(day => day < former.ban.ends and day < @world.date(former.set_aside))
+    most = max(most, served + former.ban.time_off)
+  }
+
+  most
+}
+
+fn Model.add_ban(edit self, starts: Int, time_off: Int, limit: Int, take lines: List<Line>) {
   for line in lines {
     if line.stop is some(stop) {
       @stops[stop].1 -= line.points
@@ -95,8 +118,9 @@ fn Model.add_ban(edit self, starts: Int, limit: Int, take lines: List<Line>) {
       tick => @bans.any(ban => ban.starts == tick)
         and not (@world.rules.repeat_months is some(months) and @after(tick, months) <= starts)
     )
-  ends = @after(starts, @world.rules.ban_months[min(recent, 2)])
-  @bans.push(ModelBan { starts, ends, limit, lines })
+  full_end = @world.date(@after(starts, @world.rules.ban_months[min(recent, 2)]))
+  ends = max(full_end.plus_days(-time_off) else panic("it's a date"), @world.date(starts))
+  @bans.push(ModelBan { starts, ends, time_off, limit, lines })
 }
 
 // Gives everything back, and lets each ban in turn take what it still can.
@@ -119,9 +143,9 @@ fn Model.recount(edit self, now: Int) {
     }
 
     if total >= ban.limit {
-      @add_ban(ban.starts, ban.limit, lines)
+      @add_ban(ban.starts, ban.time_off, ban.limit, lines)
     } else {
-      @set_aside.push((ban.starts, now))
+      @set_aside.push(FormerBan { ban, set_aside: now })
     }
   }
 
@@ -146,22 +170,22 @@ fn Model.add_convictions(edit self, now: Int) {
 
 fn Model.grant_license(edit self, now: Int) {
   is_granted = now == @world.licensed or (now > @world.licensed and @world.reinstatements.has(now))
-  if is_granted and @bans.all(ban => ban.ends <= now) { @may_drive = true }
+  if is_granted and @bans.all(ban => ban.ends <= @world.date(now)) { @may_drive = true }
 }
 
 fn Model.live_through(edit self, now: Int) {
   @add_convictions(now)
   if @world.tickets.any(ticket => ticket.reversed == now) { @recount(now) }
-  @grant_license(now)
   while @ban(now) {}
+  @grant_license(now)
 }
 
 fn Model.license(self, now: Int) -> License {
   if @may_drive { return :valid }
   last_end = @bans.map(ban => ban.ends).max() else return :not_yet_issued
-  if now < last_end { return :banned(@world.date(last_end)) }
+  if @world.date(now) < last_end { return :banned(last_end) }
   if now < @world.licensed { return :not_yet_issued }
-  :awaiting_reinstatement(@world.date(last_end))
+  :awaiting_reinstatement(last_end)
 }
 
 fn Model.expirations(self, window: Window, now: Int) -> List<Expiration> {
@@ -188,12 +212,15 @@ fn compare_with_model(world: World) {
     model.live_through(now)
     found = standing_on(world, now)
     expect found.bans.map(ban => (ban.starts, ban.ends() else panic("it ends")))
-      == model.bans.map(ban => (world.date(ban.starts), world.date(ban.ends)))
+      == model.bans.map(ban => (world.date(ban.starts), ban.ends))
+    expect found.bans.map(ban => Int(ban.already_served)) == model.bans.map(ban => ban.time_off)
     expect found.bans.map(
       ban => ban.count.entries.map(line => (line.day, Int(line.points))).sorted()
     ) == model.bans.map(ban => ban.lines.map(line => (world.date(line.tick), line.points)).sorted())
     expect found.set_aside.map(former => (former.starts, former.decided))
-      == model.set_aside.sorted().map(ticks => (world.date(ticks.0), world.date(ticks.1)))
+      == model.set_aside
+        .map(former => (world.date(former.ban.starts), world.date(former.set_aside)))
+        .sorted()
     expect found.license == model.license(now)
     expect found.balances.map(balance => balance.count.window)
       == world.rules.windows.sorted_by(window => -window.months)

@@ -1,9 +1,15 @@
 // What a reversal does to the bans that have already started.
 part of bans
 
-// Recounts each ban, oldest first, on the convictions that stand at the end of `day`.
-fn recounted(rules: Policy, driver: Driver, before: [Ban], day: Date) -> Ledger {
-  claim is_recount(rules, driver, before, result.bans, result.set_aside, day)
+// Recounts each ban, oldest first, on the convictions that stand at the end of `day`. Returns
+// those that stand, and those that are set aside.
+fn recounted(
+  rules: Policy,
+  driver: Driver,
+  before: [Ban],
+  day: Date,
+) -> (List<Ban>, List<SetAside>) {
+  claim is_recount(rules, driver, before, result.0, result.1, day)
 
   var bans = List<Ban>(), set_aside = List<SetAside>(), used = Map<Source, Int>()
   for at, ban in before {
@@ -13,13 +19,13 @@ fn recounted(rules: Policy, driver: Driver, before: [Ban], day: Date) -> Ledger 
     if count.reaches_limit() {
       months = rules.ban_length(recent_ban_days(rules, bans, ban.starts))
       use_up(edit used, count.entries)
-      bans.push(Ban { starts: ban.starts, months, count })
+      bans.push(Ban { starts: ban.starts, months, count, already_served: ban.already_served })
     } else {
-      set_aside.push(SetAside { starts: ban.starts, decided: day })
+      set_aside.push(ban.set_aside_on(day))
     }
   }
 
-  Ledger { bans, set_aside }
+  (bans, set_aside)
 }
 
 // Cuts a ban's lines. `used` is what the `earlier` bans that stand have used.
@@ -59,7 +65,7 @@ pub spec fn is_same_window(a: Count, b: Count) -> Bool {
 }
 
 pub spec fn is_same_ban(a: Ban, b: Ban) -> Bool {
-  a.starts == b.starts and is_same_window(a.count, b.count)
+  a.starts == b.starts and a.already_served == b.already_served and is_same_window(a.count, b.count)
 }
 
 // An occasion's line is cut to what its worst standing conviction leaves after the earlier bans,
@@ -90,13 +96,15 @@ pub spec fn is_recount(
   is_kept = kept.last() is some(after)
     and stands_as(rules, driver, kept[..kept.size - 1], ban, after, day)
     and is_recount(rules, driver, older, kept[..kept.size - 1], lost, day)
-  is_lost = lost.last() == SetAside { starts: ban.starts, decided: day }
+  is_lost = lost.last() is some(former)
+    and is_set_aside_as(ban, former, day)
     and counting.net(cut_lines(driver, kept, ban.count.entries, day)) < ban.count.limit
     and is_recount(rules, driver, older, kept, lost[..lost.size - 1], day)
   is_kept or is_lost
 }
 
-// The ban keeps its start and its limit, and takes its length from the earlier bans that stand.
+// The ban keeps its start, its limit and its time off, and takes its months from the earlier bans
+// that stand.
 pub spec fn stands_as(
   rules: Policy,
   driver: Driver,
@@ -106,6 +114,7 @@ pub spec fn stands_as(
   day: Date,
 ) -> Bool {
   after.starts == ban.starts
+    and after.already_served == ban.already_served
     and after.months == length_after(rules, earlier, ban.starts)
     and is_same_window(after.count, ban.count)
     and after.count.entries == cut_lines(driver, earlier, ban.count.entries, day)

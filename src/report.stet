@@ -101,7 +101,7 @@ fn ban_section(driver: Driver, ban: Ban, earlier: [Ban], today: Date) -> List<Te
   count = ban.count
   heading: List<Text> = [
     "",
-    "Banned from {ban.starts} until {describe_end(ban.ends())} ({describe_months(ban.months)})",
+    "Banned from {ban.starts} until {describe_end(ban.ends())} ({describe_length(ban)})",
     "Points used in {describe_months(count.window.months)}: {count.points}, limit {count.limit}",
   ]
   heading + entry_lines(driver, count.entries, earlier, ban.starts, today)
@@ -154,6 +154,12 @@ fn describe_occasion(
 }
 
 fn describe_months(months: Int) -> Text { months.with_noun("month", "months") }
+
+fn describe_length(ban: Ban) -> Text {
+  months = describe_months(ban.months)
+  if ban.already_served == 0 { return months }
+  "{months}, {ban.already_served.with_noun("day", "days")} already served"
+}
 
 fn describe_license(state: License) -> Text {
   match state {

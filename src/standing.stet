@@ -122,7 +122,7 @@ pub fn assess(rules: Policy, driver: Driver, today: Date) -> Standing {
       and not result.pending_would_ban
       and is_one_ticket_away(rules, with_pending_convicted(driver, today), result.bans, today))
 
-  Ledger { bans: started, set_aside } = bans.imposed(rules, driver, today)
+  Ledger { bans: started, set_aside, .. } = bans.imposed(rules, driver, today)
   record = bans.unused_entries(rules, driver, started, today)
   proof a_clear_record_has_room(rules, driver.licensed, record, today)
   balances = rules.windows.sorted_by(window => -window.months).map(window => {
