@@ -6,7 +6,7 @@ import ./policy { Window }
 import ./standing { Expiration, Standing }
 import ./worlds {
   Ticket, World, random_world, random_world_of_appeals, random_world_of_courses,
-  random_world_of_hearings,
+  random_world_of_hearings, random_world_of_retrials,
 }
 
 // What a ban used of a stop, or of the course on `tick` if there's no stop.
@@ -247,6 +247,10 @@ test "each day's standing matches the model's when cases are heard together" (se
 
 test "each day's standing matches the model's when there are appeals" (seed: u64) {
   compare_with_model(random_world_of_appeals(seed))
+}
+
+test "each day's standing matches the model's when there are many retrials" (seed: u64) {
+  compare_with_model(random_world_of_retrials(seed))
 }
 
 // Returns the tickets as they're known on `now`, without those that have been dismissed.

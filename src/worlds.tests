@@ -217,6 +217,28 @@ pub fn random_world_of_appeals(seed: u64) -> World {
   with_outcomes(edit rng, world)
 }
 
+// Half of the convictions are soon reversed and retried, often more than once, so that bans which
+// replace others are set aside in turn. The worlds of appeals seldom get there.
+pub fn random_world_of_retrials(seed: u64) -> World {
+  var rng = random.new(~seed)
+  var world = if rng.below(2) == 0 { random_world(seed) } else { random_world_of_hearings(seed) }
+  var at = 0
+  while at < world.tickets.size {
+    ticket = world.tickets[at]
+    if ticket.convicted is some(convicted)
+        and convicted <= world.timeline.last_tick
+        and rng.below(2) == 0 {
+      reversed = convicted + rng.below(world.timeline.last_tick / 5)
+      world.tickets[at].reversed = reversed
+      world.tickets.push(Ticket { ..ticket, name: "R{at}", convicted: reversed + rng.below(3) })
+    }
+
+    at += 1
+  }
+
+  world
+}
+
 pub fn World.driver(self) -> Driver {
   occasions = @tickets.group_by(ticket => ticket.stop).map((_, tickets) => Occasion {
     day: @date(tickets[0].happened),
