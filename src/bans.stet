@@ -152,20 +152,21 @@ fn with_due_bans(
     and are_due_from(rules, driver, result.bans, (old bans).size, day)
   claim is_settled(rules, driver, result.bans, day)
   claim result.set_aside == old set_aside
+  claim get_time_off(result.bans[(old bans).size..], old unreplaced, result.unreplaced)
 
   first_new = bans.size
   loop {
     invariant (old bans).is_prefix_of(bans)
     invariant are_due_from(rules, driver, bans, first_new, day)
+    invariant every ban in bans[first_new..] { has_time_off(ban, unreplaced) }
 
     count = due(rules, driver, bans, day) else break
     months = rules.ban_length(recent_ban_days(rules, bans, day))
-    already_served = time_off(unreplaced, day, count)
-    bans.push(Ban { starts: day, months, count, already_served })
+    bans.push(with_time_off(Ban { starts: day, months, count }, unreplaced))
   }
 
   // This comes last, since several bans of one day may all replace the same one.
-  unreplaced.retain(former => not bans[first_new..].any(ban => replaces(day, ban.count, former)))
+  retire_replaced(edit unreplaced, bans[first_new..])
   Ledger { bans, set_aside, unreplaced }
 }
 
@@ -374,7 +375,7 @@ spec fn are_sound(rules: Policy, driver: Driver, bans: [Ban]) -> Bool {
 }
 
 // `after` has the bans of `before`, recounted if `day` has a reversal, and then those that fall
-// due.
+// due, which take their time off from the former bans that are yet to be replaced.
 pub spec fn is_next(
   rules: Policy,
   driver: Driver,
@@ -388,6 +389,11 @@ pub spec fn is_next(
   before.set_aside.is_prefix_of(after.set_aside)
     and are_due_from(rules, driver, after.bans, kept, day)
     and is_settled(rules, driver, after.bans, day)
+    and get_time_off(
+      after.bans[kept..],
+      before.unreplaced + after.set_aside[before.set_aside.size..],
+      after.unreplaced,
+    )
     and if driver.has_reversal_on(day) {
       is_recount(
         rules,

@@ -1,4 +1,6 @@
 // Periods of calendar months, which measure counting windows, bans and the time as a new driver.
+part lemmas/calendar
+
 import time { Date }
 
 pub type Months = Int where it >= 1
@@ -36,6 +38,7 @@ fn length_in_days(start: Date, months: Months) -> i128 {
   cycle_months = cycle_years * 12
   like_start = Date { ..start, year: start.year % cycle_years }
   like_end = like_start.plus_months(months % cycle_months) else panic("it's within two cycles")
+  proof whole_cycles_are_alike(start, like_start, like_end, months)
   i128(months / cycle_months) * cycle_days + time.days_between(like_start, like_end)
 }
 

@@ -14,19 +14,56 @@ fn Ban.set_aside_on(self, day: Date) -> SetAside {
   }
 }
 
-// Returns the days that come off a ban for `count` that starts on `day`.
-fn time_off(unreplaced: [SetAside], day: Date, count: Count) -> Size {
-  replaced = unreplaced.filter(former => replaces(day, count, former))
-  replaced.map(former => former.days_served).max() else 0
+fn with_time_off(take ban: Ban, unreplaced: [SetAside]) -> Ban {
+  claim has_time_off(result, unreplaced)
+  claim result == Ban { ..old ban, already_served: result.already_served }
+
+  figures = unreplaced.filter(former => ban.replaces(former)).map(former => former.days_served)
+  Ban { ..ban, already_served: figures.max() else 0 }
 }
 
-// Returns whether a ban for `count` that starts on `day` replaces `former`, if none has before.
-// A count's last day is that of its last offense.
-fn replaces(day: Date, count: Count, former: SetAside) -> Bool {
-  count.last_day < former.decided <= day
-    and count.entries.any(
+fn retire_replaced(edit unreplaced: List<SetAside>, added: [Ban]) {
+  claim unreplaced == left_by(added, old unreplaced)
+
+  unreplaced.retain(former => not added.any(ban => ban.replaces(former)))
+}
+
+// Returns whether a new ban replaces `former`, if none has on an earlier day. A count's last day is
+// that of its last offense.
+fn Ban.replaces(self, former: SetAside) -> Bool {
+  claim result == is_replacement(self, former)
+
+  @count.last_day < former.decided <= @starts
+    and @count.entries.any(
       line => line.source is :occasion(_) and former.lines.any(had => had.source == line.source)
     )
+}
+
+pub spec fn is_replacement(ban: Ban, former: SetAside) -> Bool {
+  former.decided <= ban.starts
+    and ban.count.last_day < former.decided
+    and any line in ban.count.entries {
+      any had in former.lines { line.source is :occasion(_) and line.source == had.source }
+    }
+}
+
+// The ban has the largest figure of those that it replaces, and nothing if there are none.
+pub spec fn has_time_off(ban: Ban, unreplaced: [SetAside]) -> Bool {
+  every former in unreplaced {
+    if is_replacement(ban, former) { former.days_served <= ban.already_served }
+  }
+    and (ban.already_served == 0 or any former in unreplaced {
+      is_replacement(ban, former) and former.days_served == ban.already_served
+    })
+}
+
+// Each of one day's new bans draws on all of `before`. Just those that none replaces are left.
+pub spec fn get_time_off(added: [Ban], before: [SetAside], after: [SetAside]) -> Bool {
+  every ban in added { has_time_off(ban, before) } and after == left_by(added, before)
+}
+
+pub spec fn left_by(added: [Ban], formers: [SetAside]) -> [SetAside] {
+  formers.filter(former => not any ban in added { is_replacement(ban, former) })
 }
 
 pub spec fn is_set_aside_as(ban: Ban, former: SetAside, day: Date) -> Bool {

@@ -186,12 +186,15 @@ proof fn same_new_bans(
   b: Driver,
   ours: [Ban],
   theirs: [Ban],
+  unreplaced: [SetAside],
   from: Int,
   day: Date,
 ) {
   require history.agree_until(a, b, day)
   require are_due_from(rules, a, ours, from, day), is_settled(rules, a, ours, day)
   require are_due_from(rules, b, theirs, from, day), is_settled(rules, b, theirs, day)
+  require every at in from..ours.size { has_time_off(ours[at], unreplaced) }
+  require every at in from..theirs.size { has_time_off(theirs[at], unreplaced) }
   require ours[..from] == theirs[..from]
 
   claim ours == theirs
@@ -203,8 +206,17 @@ proof fn same_new_bans(
   prove (from == theirs.size) == is_settled(rules, b, theirs[..from], day)
   if from < ours.size {
     same_count_is_due(rules, a, b, ours[..from], day, ours[from].count, theirs[from].count)
-    same_new_bans(rules, a, b, ours, theirs, from + 1, day)
+    same_time_off(ours[from], theirs[from], unreplaced)
+    prove ours[from] == theirs[from]
+    same_new_bans(rules, a, b, ours, theirs, unreplaced, from + 1, day)
   }
+}
+
+proof fn same_time_off(ours: Ban, theirs: Ban, unreplaced: [SetAside]) {
+  require ours.starts == theirs.starts and ours.count == theirs.count
+  require has_time_off(ours, unreplaced), has_time_off(theirs, unreplaced)
+
+  claim ours.already_served == theirs.already_served
 }
 
 proof fn same_next(
@@ -237,7 +249,8 @@ proof fn same_next(
     )
   }
 
-  same_new_bans(rules, a, b, ours.bans, theirs.bans, kept, day)
+  unreplaced = before.unreplaced + ours.set_aside[before.set_aside.size..]
+  same_new_bans(rules, a, b, ours.bans, theirs.bans, unreplaced, kept, day)
 }
 
 proof fn same_replay(rules: Policy, a: Driver, b: Driver, days: [Date], today: Date) {

@@ -1,0 +1,26 @@
+// How many days a period has, even one that outlasts the year 9999.
+part of calendar
+
+proof fn whole_cycles_are_alike(start: Date, like_start: Date, like_end: Date, months: Months) {
+  require like_start == Date { ..start, year: start.year % 400 }
+  require like_start.plus_months(months % 4800) == like_end
+
+  claim period_days(start, months)
+    == months / 4800 * 146_097 + time.days_between(like_start, like_end)
+
+  cycles = start.year / 400 + months / 4800
+  last = start.year * 12 + start.month - 1 + months
+  prove last.floor_div(12) == like_end.year + 400 * cycles
+    and last.floor_mod(12) + 1 == like_end.month
+  the_calendar_repeats(like_start, start.year / 400)
+  the_calendar_repeats(like_end, cycles)
+}
+
+proof fn the_calendar_repeats(day: Date, cycles: Int) {
+  require cycles >= 0
+
+  spec year = day.year + 400 * cycles
+  claim time.month_length(year, day.month) == time.month_length(day.year, day.month)
+  claim time.day_number(year, day.month, day.day)
+    == time.day_number(day.year, day.month, day.day) + 146_097 * cycles
+}
