@@ -1,7 +1,7 @@
 // Works out a driver's bans, by replaying the convictions and reversals in order of their days.
 part recounts, replacements
 part lemmas/bans, lemmas/days, lemmas/lengths, lemmas/recounts, lemmas/reversals
-part lemmas/same_bans, lemmas/used_points
+part lemmas/same_bans, lemmas/time_off, lemmas/used_points
 
 import time { Date }
 import ./calendar { Months }
@@ -86,6 +86,12 @@ pub fn imposed(rules: Policy, driver: Driver, today: Date) -> Ledger {
     every earlier in result.bans[..at] { earlier.starts <= ban.starts }
   }
 
+  // Only a ban that replaces another gets time off, and it gets just what was served under that
+  // one.
+  claim every ban in result.bans {
+    has_earned_its_time_off(driver, ban, result.set_aside, today)
+  }
+
   // No ban is missed or late. Once a day's bans have started, no more are due.
   claim every day: Date {
     if day <= today and history.no_reversal_between(driver, day, today) {
@@ -104,6 +110,7 @@ pub fn imposed(rules: Policy, driver: Driver, today: Date) -> Ledger {
     invariant every ban in ledger.bans { days[..done].has(ban.starts) }
     invariant are_sound(rules, driver, ledger.bans)
     invariant are_as_due(rules, driver, ledger.bans, days[..done], today)
+    invariant is_time_off_earned(driver, ledger, today)
     invariant if done == 0 {
       ledger.bans.is_empty()
     } else {
@@ -116,6 +123,7 @@ pub fn imposed(rules: Policy, driver: Driver, today: Date) -> Ledger {
       a_day_invents_no_older_ban(rules, driver, before, ledger, day)
       a_day_keeps_bans_sound(rules, driver, before, ledger, day)
       a_day_keeps_bans_as_due(rules, driver, before, ledger, days, done, today)
+      a_day_gives_only_earned_time_off(rules, driver, before, ledger, day, today)
       a_day_overdraws_nothing(rules, driver, before, ledger, days[max(done - 1, 0)], day)
     }
   }

@@ -24,3 +24,18 @@ proof fn the_calendar_repeats(day: Date, cycles: Int) {
   claim time.day_number(year, day.month, day.day)
     == time.day_number(day.year, day.month, day.day) + 146_097 * cycles
 }
+
+pub proof fn more_months_are_no_fewer_days(start: Date, fewer: Int, more: Int) {
+  require 0 <= fewer <= more
+
+  claim period_days(start, fewer) <= period_days(start, more)
+
+  decreases more - fewer
+
+  if fewer < more {
+    more_months_are_no_fewer_days(start, fewer, more - 1)
+    prove period_days(start, more - 1) <= period_days(start, more) by {
+      cases (start.year * 12 + start.month - 1 + more).floor_mod(12)
+    }
+  }
+}

@@ -23,10 +23,28 @@ pub proof fn a_reversal_never_lengthens_a_ban_or_moves_its_start(
     }
   }
 
+  // It keeps its time off too, so it never ends later.
+  claim every i, was in before.bans {
+    every j, ban in after.bans {
+      if is_same_ban(was, ban) { ends_no_later(ban, was) }
+    }
+  } by {
+    if is_same_ban(was, ban) {
+      fewer_bans_are_no_longer(rules, before.bans, after.bans, i, j)
+      calendar.more_months_are_no_fewer_days(ban.starts, ban.months, was.months)
+    }
+  }
+
   first = decision_days(driver, day)
   days = decision_days(driver, later)
   earlier_days_come_first(driver, driver, first, days, day, later)
   a_replay_descends(rules, driver, days, first.size, before, after, day)
+}
+
+pub spec fn ends_no_later(ban: Ban, other: Ban) -> Bool {
+  every day: Date {
+    if other.is_served_by(day) { ban.is_served_by(day) }
+  }
 }
 
 // No ban appears on a past day. Each that there was keeps its start, or is set aside for good.
