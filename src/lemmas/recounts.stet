@@ -117,6 +117,30 @@ proof fn a_recount_invents_no_ban(
   }
 }
 
+proof fn a_recount_invents_no_former_ban(
+  rules: Policy,
+  driver: Driver,
+  before: [Ban],
+  kept: [Ban],
+  lost: [SetAside],
+  day: Date,
+) {
+  require is_recount(rules, driver, before, kept, lost, day)
+
+  claim every former in lost {
+    any ban in before { is_set_aside_as(ban, former, day) }
+  }
+
+  if before.size > 0 {
+    older = before[..before.size - 1]
+    if keeps_the_last(rules, driver, before, kept, lost, day) {
+      a_recount_invents_no_former_ban(rules, driver, older, kept[..kept.size - 1], lost, day)
+    } else {
+      a_recount_invents_no_former_ban(rules, driver, older, kept, lost[..lost.size - 1], day)
+    }
+  }
+}
+
 proof fn a_recount_keeps_bans_sound(
   rules: Policy,
   driver: Driver,

@@ -51,3 +51,112 @@ proof fn a_day_gives_only_earned_time_off(
 
   prove every ban in kept { has_earned_its_time_off(driver, ban, after.set_aside, today) }
 }
+
+// However many appeals there are, no ban has more time off than the days before it on which the
+// driver was banned, as things stood on each of those days.
+pub proof fn time_off_was_really_served(rules: Policy, driver: Driver, today: Date) {
+  require every day: Date {
+    if day <= today { imposed(rules, driver, day) returns _ }
+  }
+
+  require imposed(rules, driver, today) returns _
+
+  claim every ban in imposed(rules, driver, today).bans {
+    ban.already_served <= days_banned(rules, driver, ban.starts)
+  }
+
+  no_day_is_invented(rules, driver, today)
+}
+
+// On how many days before `day` the driver had a ban that hadn't ended.
+pub spec fn days_banned(rules: Policy, driver: Driver, day: Date) -> Int {
+  claim result >= 0
+
+  decreases time.epoch_day(day) + 719_528
+
+  eve = day.plus_days(-1) else return 0
+  was_banned = ledger_on(rules, driver, eve) is some(ledger)
+    and any ban in ledger.bans { not ban.is_served_by(eve) }
+  days_banned(rules, driver, eve) + if was_banned { 1 } else { 0 }
+}
+
+// To a proof, an optional result is none if the call doesn't return.
+fn ledger_on(rules: Policy, driver: Driver, day: Date) -> Ledger? { imposed(rules, driver, day) }
+
+// Nothing that the ledger could pass on to a new ban on `day` is more than `most`.
+spec fn passes_on_at_most(ledger: Ledger, day: Date, most: Int) -> Bool {
+  every ban in ledger.bans { served_before(ban, day) <= most }
+    and every former in ledger.unreplaced { former.days_served <= most }
+}
+
+proof fn no_day_is_invented(rules: Policy, driver: Driver, today: Date) {
+  require every day: Date {
+    if day <= today { imposed(rules, driver, day) returns _ }
+  }
+
+  require imposed(rules, driver, today) returns _
+
+  spec after = imposed(rules, driver, today)
+  claim passes_on_at_most(after, today, days_banned(rules, driver, today))
+  claim every ban in after.bans { ban.already_served <= days_banned(rules, driver, ban.starts) }
+
+  decreases time.epoch_day(today) + 719_528
+
+  most = days_banned(rules, driver, today)
+  if today.plus_days(-1) is some(eve) {
+    prove time.days_between(eve, today) == 1 and eve < today
+    before = imposed(rules, driver, eve)
+    no_day_is_invented(rules, driver, eve)
+    prove passes_on_at_most(before, today, most)
+    each_day_follows_from_its_eve(rules, driver, eve, today)
+    if is_decision_day(driver, today) {
+      a_reversal_never_lengthens_a_ban_or_moves_its_start(rules, driver, eve, today)
+      a_day_passes_on_no_more(rules, driver, before, after, today, most)
+      a_day_invents_no_older_ban(rules, driver, before, after, today)
+    }
+  } else if is_decision_day(driver, today) {
+    prove decision_days(driver, today) == [today]
+    a_day_passes_on_no_more(rules, driver, Ledger {}, after, today, most)
+  } else {
+    prove decision_days(driver, today).is_empty()
+  }
+}
+
+proof fn a_day_passes_on_no_more(
+  rules: Policy,
+  driver: Driver,
+  before: Ledger,
+  after: Ledger,
+  day: Date,
+  most: Int,
+) {
+  require is_next(rules, driver, before, after, day),
+    passes_on_at_most(before, day, most),
+    most >= 0
+  require every was in before.bans {
+    every ban in after.bans {
+      if ban.starts == was.starts { ban.months <= was.months }
+    }
+  }
+
+  claim passes_on_at_most(after, day, most)
+
+  kept = after.bans[..kept_count(before, after)]
+  lost = after.set_aside[before.set_aside.size..]
+  if driver.has_reversal_on(day) {
+    a_recount_invents_no_ban(rules, driver, before.bans, kept, lost, day)
+    a_recount_invents_no_former_ban(rules, driver, before.bans, kept, lost, day)
+    prove every was in before.bans {
+      every ban in kept {
+        if is_same_ban(was, ban) { served_before(ban, day) <= most }
+      }
+    } by {
+      if is_same_ban(was, ban) {
+        calendar.more_months_are_no_fewer_days(ban.starts, ban.months, was.months)
+      }
+    }
+  }
+
+  prove every former in before.unreplaced + lost { former.days_served <= most }
+  prove every ban in after.bans[kept.size..] { served_before(ban, day) <= most }
+}
