@@ -67,3 +67,20 @@ awk 'BEGIN {
 "$PROGRAM" policy.json fleet.csv --on 2027-01-06 > out
 grep -qx 'Licensed on 2027-01-06: 50001 of 50001' out
 test "$(grep -c 'yes, 3+ points' out)" = 20000
+
+# One stop is convicted each month and reversed the next day, 2,000 times. Each ban replaces the one
+# before, so their single days add up until there's nothing left to serve.
+awk -v header="$header" 'BEGIN {
+  print header
+  print "Retried,licensed,1800-01-01,,,"
+  for (trial = 0; trial <= 2000; trial++) {
+    month = sprintf("%d-%02d", 1860 + int(trial / 12), 1 + trial % 12)
+    printf "Retried,offense,1860-01-01,T%d,drink,stop\n", trial
+    printf "Retried,conviction,%s-01,T%d,,\n", month, trial
+    if (trial < 2000) printf "Retried,reversal,%s-02,T%d,,\n", month, trial
+  }
+}' > retrials.csv
+sed 's/"speeding": 3/"drink": 12/' policy.json > drink.json
+"$PROGRAM" drink.json retrials.csv --on 2027-01-06 --driver Retried > out
+grep -qx 'Banned from 2026-09-01 until 2026-09-01 (6 months, 184 days already served)' out
+test "$(grep -c 'set aside on' out)" = 2000
