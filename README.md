@@ -70,6 +70,13 @@ A reversal has the driver's bans recounted. One that no longer reaches its limit
 the points that this frees may bring a new ban that day. For a retrial, add an offense with a new
 ticket, and give it and the old offense the same date and `occasion`.
 
+A new ban replaces one that was set aside if they share an occasion, and all of its offenses happened
+before the old one was set aside. It then ends sooner by the days that were served:
+
+    Banned from 2026-09-07 until 2026-12-06 (6 months, 91 days already served)
+
+Even a ban with nothing left to serve needs a reinstatement, on or after its end.
+
 Labels and dates are taken as written, so take care:
 - `Stop` and `stop` are two occasions.
 - `-` names an occasion, and so joins the offenses that have it. For none, leave the cell empty.
@@ -82,9 +89,10 @@ The library is all of src/ but main.stet, and uses no files and no clock. Its ma
 `standing.assess`, which returns the license's state, the bans, the live points and their
 expirations, and the pending cases with their two warnings, `pending_would_ban` and
 `pending_would_leave_one_ticket_away`. Its `closed` has the cases that were dismissed or reversed, and
-its `set_aside` has the former bans. An `Offense` takes its outcome as `convicted`, `convicted_of`,
-`dismissed` and `reversed`. Build the `Policy` and each `history.Driver` yourself, or read them from
-text:
+its `set_aside` has the former bans, each with its `days_served`. A ban's time off is in
+`already_served`, so take its end from `ends()` and not from its `months`. An `Offense` takes its
+outcome as `convicted`, `convicted_of`, `dismissed` and `reversed`. Build the `Policy` and each
+`history.Driver` yourself, or read them from text:
 
 ```stet
 import time { Date }
@@ -115,22 +123,29 @@ been set aside, and points are those of convictions that stand:
   listed among the live entries.
 - On a reversal's day, the bans' lines are cut as NOTES.md says, oldest first, and a ban is set aside
   exactly when its total then falls short of its limit. One that's set aside stays so.
-- From one day to any later one, no ban gets longer or has its start moved, and none appears on a past
-  day. A new ban from freed points is a ban of its own, and may end later than the one set aside.
+- From one day to any later one, no ban gets more months, ends later, or has its start or its time
+  off changed, and none appears on a past day. A new ban from freed points is a ban of its own, and
+  may end later than the one set aside.
+- A new ban's time off is the largest figure of days served among the bans that it replaces, as
+  NOTES.md defines those, and nothing if it replaces none. A ban that has been replaced gives nothing
+  to one that starts on a later day.
+- However many appeals there are, a ban's time off is never more than the days before it on which
+  the driver was banned, as things stood on each of those days.
 - A ban's points are those of its occasions, less the credit that it uses up from courses. The rest
   of a course's credit stays on the record.
 - An occasion carries the points of its most serious conviction that stands, less all that bans have
   used from it, on the day that it happened. It never counts for more than that conviction, in bans
   and a window's live points together.
 - A course never raises a count or takes it below zero, and comes before the offenses of its day.
-- A ban's length goes by the number of earlier days, within `repeat_months`, on which a ban started,
-  and more of those never make it shorter. Bans that start together have one length, which for a
-  driver who was never banned before is that of a first ban.
+- A ban's months go by the number of earlier days, within `repeat_months`, on which a ban started,
+  and more of those never make them fewer. Bans that start together have the same months, which for a
+  driver who was never banned before are those of a first ban.
 - A new driver's limit is never looser.
 - A license is valid exactly when it has been issued, and every ban has ended and been followed by a
   reinstatement or the first license.
-- A ban's end is the first day on which its months have been served. The day in "banned until" and
-  "not reinstated since" is the first on which all of the driver's bans have been.
+- A ban's end is the first day on which its months have been served, counting its time off, and is
+  never before its start. The day in "banned until" and "not reinstated since" is the first on which
+  all of the driver's bans have ended.
 - A window's live points are the unused convicted points within it, less any courses. If nothing
   else happens, they fall on the days of the expirations, by those amounts, and on no other day.
 - The margin to a ban is at least 1. One more occasion today, once convicted, makes a further ban due
@@ -154,7 +169,7 @@ They don't show that the calculation finishes. The longer ones are in src/lemmas
 Only tested:
 - Which count a ban uses when several reach a limit, and how it divides the credit among several
   courses. Each day's standing is compared with a model, on random histories that meet month ends
-  and leap days, with and without appeals.
+  and leap days, with and without appeals and retrials.
 - That a ban adds points to no window when it starts, on random histories with many courses.
 - That each line of points names only convictions that stand, on random histories with appeals.
 - That the order of the rows shows in no table or statement, and that offenses, courses and
