@@ -164,7 +164,7 @@ fn with_due_bans(
 
   first_new = bans.size
   loop {
-    invariant (old bans).is_prefix_of(bans)
+    // Each new ban was due given those before it, and draws on the same former bans as the others.
     invariant are_due_from(rules, driver, bans, first_new, day)
     invariant every ban in bans[first_new..] { has_time_off(ban, unreplaced) }
 

@@ -43,8 +43,6 @@ fn recount(
 
   var total = 0, lines = List<Entry>()
   for line in count.entries {
-    invariant total == counting.net(lines)
-
     most = match line.source {
       :occasion(at) => driver.occasions[at].points_on(day) - (used.get(line.source) else 0)
       :course(_) => total

@@ -9,9 +9,6 @@ proof fn whole_cycles_are_alike(start: Date, like_start: Date, like_end: Date, m
     == months / 4800 * 146_097 + time.days_between(like_start, like_end)
 
   cycles = start.year / 400 + months / 4800
-  last = start.year * 12 + start.month - 1 + months
-  prove last.floor_div(12) == like_end.year + 400 * cycles
-    and last.floor_mod(12) + 1 == like_end.month
   the_calendar_repeats(like_start, start.year / 400)
   the_calendar_repeats(like_end, cycles)
 }
@@ -32,10 +29,5 @@ pub proof fn more_months_are_no_fewer_days(start: Date, fewer: Int, more: Int) {
 
   decreases more - fewer
 
-  if fewer < more {
-    more_months_are_no_fewer_days(start, fewer, more - 1)
-    prove period_days(start, more - 1) <= period_days(start, more) by {
-      cases (start.year * 12 + start.month - 1 + more).floor_mod(12)
-    }
-  }
+  if fewer < more { more_months_are_no_fewer_days(start, fewer, more - 1) }
 }

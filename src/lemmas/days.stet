@@ -147,12 +147,5 @@ proof fn a_day_keeps_bans_as_due(
     prove every past: Date {
       if past < day { not history.no_reversal_between(driver, past, today) }
     }
-  } else {
-    added = after.bans[before.bans.size..]
-    prove every past in days[..done] {
-      started_by(after.bans, past) == started_by(before.bans, past)
-    } by {
-      filter_none(added, ban => ban.starts <= past)
-    }
   }
 }

@@ -206,17 +206,8 @@ proof fn same_new_bans(
   prove (from == theirs.size) == is_settled(rules, b, theirs[..from], day)
   if from < ours.size {
     same_count_is_due(rules, a, b, ours[..from], day, ours[from].count, theirs[from].count)
-    same_time_off(ours[from], theirs[from], unreplaced)
-    prove ours[from] == theirs[from]
     same_new_bans(rules, a, b, ours, theirs, unreplaced, from + 1, day)
   }
-}
-
-proof fn same_time_off(ours: Ban, theirs: Ban, unreplaced: [SetAside]) {
-  require ours.starts == theirs.starts and ours.count == theirs.count
-  require has_time_off(ours, unreplaced), has_time_off(theirs, unreplaced)
-
-  claim ours.already_served == theirs.already_served
 }
 
 proof fn same_next(

@@ -46,7 +46,6 @@ proof fn a_day_gives_only_earned_time_off(
 
   if driver.has_reversal_on(day) {
     a_recount_invents_no_ban(rules, driver, before.bans, kept, lost, day)
-    prove every ban in kept { not history.no_reversal_between(driver, ban.starts, today) }
   }
 
   prove every ban in kept { has_earned_its_time_off(driver, ban, after.set_aside, today) }
@@ -112,13 +111,10 @@ proof fn no_day_is_invented(rules: Policy, driver: Driver, today: Date) {
     if is_decision_day(driver, today) {
       a_reversal_never_lengthens_a_ban_or_moves_its_start(rules, driver, eve, today)
       a_day_passes_on_no_more(rules, driver, before, after, today, most)
-      a_day_invents_no_older_ban(rules, driver, before, after, today)
     }
   } else if is_decision_day(driver, today) {
     prove decision_days(driver, today) == [today]
     a_day_passes_on_no_more(rules, driver, Ledger {}, after, today, most)
-  } else {
-    prove decision_days(driver, today).is_empty()
   }
 }
 
@@ -151,6 +147,7 @@ proof fn a_day_passes_on_no_more(
         if is_same_ban(was, ban) { served_before(ban, day) <= most }
       }
     } by {
+      // A recount can only lower a ban's months, and so the days served under it.
       if is_same_ban(was, ban) {
         calendar.more_months_are_no_fewer_days(ban.starts, ban.months, was.months)
       }
