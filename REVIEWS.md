@@ -1,0 +1,54 @@
+# Reviews
+
+## 2027-01-07, of f8bdcec
+
+**No bug found.** There are five gaps below for the owner to decide.
+
+What I tried, with the built command unless it says otherwise:
+- 48,000 statements for 16,000 random histories, against a model of NOTES.md written for this review.
+  They had shuffled rows, up to three windows, month ends, courses, changed charges, appeals and
+  retrials, and about 5,600 had time off. Every one matched, line for line.
+- About 80 odd files and options: byte order marks, line ends, quotes, repeated headers, rows, columns
+  and JSON names, control characters, the years 0 and 9999, the largest numbers, links and pipes. Each
+  was read rightly or refused, apart from gaps 3 and 5. None panicked.
+- 50,000 drivers with 10 tickets each took 1.3 s, and one driver with 9,000 tickets took 3.9 s.
+- README.md's library example, from a test of my own.
+
+### For the owner to decide
+
+Each follows the rules as they're written, but could hurt someone. The policy is example/policy.json
+with `"drink": 12` added, and the driver was first licensed on 2010-01-01. "Phone 2024-01-08/02-05"
+gives the day of an offense and then of its conviction.
+
+1. **Winning an appeal can ban a driver who had served everything.** Phone 2024-01-08/02-05 and phone
+   2024-01-15/02-05 bring 6 months, and drink 2024-09-02/10-07 brings 12. He serves both, and is
+   reinstated on 2024-08-05 and 2025-10-07. With phone 2025-11-03/12-01 he's still licensed. Reverse
+   the first phone on 2026-03-02, and he's "banned until 2026-09-01 (12 months, 182 days already
+   served)". The drink ban is cut to 6 months, and the other 6 that he served count for nothing. So he
+   serves 24 months for two bans that total 18. Should days served beyond a shortened ban's end come
+   off too? They're also lost if that ban is set aside a day after it was shortened: a retrial then
+   gets 182 days off, where two reversals on one day give it 365.
+2. **A ban can stand only because a reversed conviction had used up a course.** There's a course on
+   2026-02-02, with phone 2026-01-12/02-09, drink 2026-03-02/04-06, phone 2026-01-19/09-07 and phone
+   2026-03-16/09-07, and a reinstatement on 2026-10-06. Reverse the first phone on 2026-11-02. On
+   2027-01-06 he's "banned until 2027-09-07" for the other two phones, and the course is nowhere on his
+   statement. Without the first phone's rows he's licensed, with 10 points. Should a recount give
+   freed credit to the bans that stand?
+3. **Two ditto marks hide rows, with no warning.** This shows a licensed driver with no points and no
+   pending case. The marks quote all that's between them, so the offense is part of the course's note.
+   It's valid CSV, and happens in the `occasion` column too. Should a cell that holds a line break, and
+   what looks like a row, be refused?
+
+       driver,event,date,ticket,code,occasion,notes
+       A,licensed,2010-01-01,,,,from HR
+       A,course,2020-01-06,,,,"
+       A,offense,2026-09-01,T1,drink,,"
+
+4. **A retrial that's entered without an `occasion` is served twice.** Drink 2025-06-02/08-04 is served
+   in full, and reversed on 2026-03-02. A new ticket for the same day and code is convicted on
+   2026-09-07, and he's "banned until 2027-03-07", with nothing off. README.md says to give both rows
+   one occasion, but that means going back to edit the old row. Should such a pair bring a warning?
+5. **The slips that README.md warns of do change who may drive.** A banned driver shows as licensed if
+   the file ends just before his conviction, if his offense and conviction are dated 2062, or if two
+   separate offenses of one day both have the occasion `-`. `Stop` and `stop` ban one who should be
+   licensed. The owner has accepted these already.
