@@ -113,72 +113,85 @@ The time for one driver grows with the cube of the offenses that no ban has used
 
 ## What's proved, and what's tested
 
-Proved, for any policy and history on which the calculation finishes. Here a ban is one that hasn't
-been set aside, and points are those of convictions that stand:
-- A ban follows exactly when convicted offenses within one window, less any courses and whatever
-  earlier bans used, reach the limit that applied on the day of the last of those offenses. It
-  starts on the day of the conviction or the reversal that made it due.
-- When it starts, a ban uses all the points that the occasions in its window carry.
-- On every day, each ban reaches its limit. No point that it uses counts toward another ban, or is
-  listed among the live entries.
-- On a reversal's day, the bans' lines are cut as NOTES.md says, oldest first, and a ban is set aside
-  exactly when its total then falls short of its limit. One that's set aside stays so.
-- From one day to any later one, no ban gets more months, ends later, or has its start or its time
-  off changed, and none appears on a past day. A new ban from freed points is a ban of its own, and
-  may end later than the one set aside.
-- A new ban's time off is the largest figure of days served among the bans that it replaces, as
-  NOTES.md defines those, and nothing if it replaces none. A ban that has been replaced gives nothing
-  to one that starts on a later day.
-- However many appeals there are, a ban's time off is never more than the days before it on which
-  the driver was banned, as things stood on each of those days.
-- A ban's points are those of its occasions, less the credit that it uses up from courses. The rest
-  of a course's credit stays on the record.
-- An occasion carries the points of its most serious conviction that stands, less all that bans have
-  used from it, on the day that it happened. It never counts for more than that conviction, in bans
-  and a window's live points together.
+The proofs hold for any policy and history on which the calculation finishes, but don't show that it
+does. They begin with rows that have been split into cells, and end with a `Standing`, so reading the
+files and printing the reports are only tested. The longer proofs are in src/lemmas/.
+
+Here a ban is one that hasn't been set aside, and points are those of convictions that stand.
+
+### Proved
+
+Points:
+- An occasion carries the points of its most serious conviction, less what bans have used from it.
+  They belong to the day that it happened. It never counts for more than that conviction, in bans and
+  a window's live points together.
+- A window's live points are the unused points within it, less any courses. If nothing else happens,
+  they fall just as the upcoming expirations say.
 - A course never raises a count or takes it below zero, and comes before the offenses of its day.
-- A ban's months go by the number of earlier days, within `repeat_months`, on which a ban started,
-  and more of those never make them fewer. Bans that start together have the same months, which for a
-  driver who was never banned before are those of a first ban.
+
+Bans:
+- A ban starts exactly when the unused points within one window, less unused course credit, reach the
+  limit that applied on the day of the last of those offenses. It starts on the day of the conviction
+  or the reversal that brought that about.
 - A new driver's limit is never looser.
+- When it starts, a ban uses all the points left in its window, and the course credit that lowered
+  its total. Any other credit stays on the record.
+- A ban's own lines always reach its limit. No point that it uses counts toward another ban, or is
+  listed as live.
+- A ban's months go by the number of earlier days, within `repeat_months`, on which a ban started.
+  More such days never mean fewer months. Bans that start together have the same months, which are
+  those of a first ban if the driver had none before.
+- A ban ends on the first day on which its months have been served, counting its time off. It never
+  ends before it starts.
 - A license is valid exactly when it has been issued, and every ban has ended and been followed by a
-  reinstatement or the first license.
-- A ban's end is the first day on which its months have been served, counting its time off, and is
-  never before its start. The day in "banned until" and "not reinstated since" is the first on which
-  all of the driver's bans have ended.
-- A window's live points are the unused convicted points within it, less any courses. If nothing
-  else happens, they fall on the days of the expirations, by those amounts, and on no other day.
-- The margin to a ban is at least 1. One more occasion today, once convicted, makes a further ban due
-  exactly when its points reach that margin. "One ticket away" is the lightest ticket in the schedule
-  that reaches it, and "no" means that none does. Neither allows for pending cases.
+  reinstatement or the first license. The day in "banned until" and "not reinstated since" is the
+  first on which all of the driver's bans have ended.
+
+Appeals and late decisions:
+- A conviction, a dismissal or a reversal changes no part of the standing on a day before it. A ban
+  that has started stays as it was until the driver's next reversal.
+- On a reversal's day, the bans are recounted as NOTES.md says, oldest first. A ban is set aside, for
+  good, exactly when what's left of its own lines falls short of its limit. Course credit that the
+  reversal frees isn't counted, so a ban may stand that wouldn't have started with that credit.
+- As days go by, no ban gets more months, ends later, or has its start or its time off changed, and
+  none appears on a past day. But an appeal can still cost the driver time, since the points that it
+  frees may bring a new ban.
+- A new ban that replaces others gets the largest of their days served, as NOTES.md defines those.
+  Any other gets no time off. A ban that has been replaced gives nothing to one that starts on a later
+  day.
+- However many appeals there are, a ban's time off is never more than the number of earlier days on
+  which the driver was banned, as things stood on each of those days.
+
+Warnings, which take any ban or recount from today as already settled:
+- "To ban" is at least 1. A ticket on a new occasion today, once convicted, brings a further ban
+  exactly when it has that many points or more. "One ticket away" gives the lightest such ticket in
+  the schedule, or "no" if there's none. Both leave pending cases out.
 - The pending cases are just the offenses that have happened and haven't been convicted or dismissed.
-  They have the warning "would ban" exactly when convicting them all as charged today would make a
-  further ban due. Otherwise, if there are any, they have "then one ticket away" exactly when the
-  schedule's heaviest ticket, on a new occasion today, would then make one due.
-- The closed cases are just those that have been dismissed or reversed.
-- Adding, moving or removing a conviction, a dismissal or a reversal, or changing a conviction's code,
-  changes no part of the standing on a day before it. A ban that has started stays as it was until
-  the driver's next reversal.
+  The closed cases are just those that have been dismissed or reversed.
+- Pending cases warn "would ban" exactly when convicting them all as charged today would bring a
+  further ban. Otherwise they warn "then one ticket away" exactly when the schedule's heaviest ticket,
+  on a new occasion today, would then bring one.
+
+Records:
 - If the rows are accepted, each driver has just what the rows with that name say. Each offense is
-  there once, with its row's date, its code's points, the dates of its decisions and any changed
-  charge, and two offenses share an occasion exactly when their rows name the same one.
+  there once, with its date, its code's points, the dates of its decisions and any changed charge.
+  Two offenses share an occasion exactly when their rows name the same one.
 
-The proofs begin with rows that have been split into cells and trimmed, and end with a `Standing`.
-They don't show that the calculation finishes. The longer ones are in src/lemmas/.
+### Only tested
 
-Only tested:
-- Which count a ban uses when several reach a limit, and how it divides the credit among several
-  courses. Each day's standing is compared with a model, on random histories that meet month ends
+- Which offenses a ban uses when several windows or days reach a limit, and which courses it takes its
+  credit from. Each day's standing is compared with a model, on random histories that meet month ends
   and leap days, with and without appeals and retrials.
-- That a ban adds points to no window when it starts, on random histories with many courses.
+- That a new ban never brings back points that a course took off, on random histories with many
+  courses.
 - That each line of points names only convictions that stand, on random histories with appeals.
-- That the order of the rows shows in no table or statement, and that offenses, courses and
-  reinstatements that are dated later change nothing that's printed. These use random fleets.
-- That good rows are accepted, and that spaces around their cells are ignored, by random fleets.
-  What's said of bad rows is mostly tested by examples.
-- Reading JSON and CSV, printing the reports, the order of closed cases and of bans set aside, the
-  figure in "already used", and the note on a reinstatement during a ban. These use examples, and
-  damaged records.
+- That the order of the rows changes nothing that's printed, and nor do offenses, courses and
+  reinstatements that are dated after the report's day. These use random fleets.
+- That good rows are accepted, and that spaces around a name, a ticket, a code or an occasion are
+  ignored, on random fleets. What's said of bad rows is mostly tested by examples.
+- Reading JSON and CSV, and printing the reports. That includes the table's order and its count of
+  licensed drivers, the order of closed cases and of bans set aside, the figure in "already used", and
+  the note on a reinstatement during a ban. These use examples, and damaged records.
 
 The policy's limits and lengths, and that an offense's decisions fit together and come in order, are
 checked at run time.
