@@ -924,3 +924,41 @@ test "a ban that replaces several gets only the largest figure" with scenarios {
     """
   check_report(example_policy, rows, "--on 2026-04-01 --driver Dot", expected)
 }
+
+fn check_stray_quote(rows: Str, line: Int) {
+  with_tool(() => {
+    write_file("policy", drink_policy)
+    write_file("records", rows)
+    expect run_command("policy records --on 2027-01-06") == CommandResult {
+      exit_code: 1,
+      stderr: "points: in the records: line {line}: "
+        + "a cell can't hold a line break (is there a stray quote mark?)\n",
+    }
+  })
+}
+
+test "ditto marks as occasions are refused" with scenarios {
+  rows = """
+    driver,event,date,ticket,code,occasion
+    Al,licensed,2010-05-01,,,
+    Al,offense,2026-03-02,A1,speeding,"
+    Al,conviction,2026-04-06,A1,,
+    Al,offense,2026-09-07,A2,drink,
+    Al,conviction,2026-11-02,A2,,
+    Al,offense,2026-12-07,A3,speeding,"
+
+    """
+  check_stray_quote(rows, 3)
+}
+
+test "ditto marks as notes are refused" with scenarios {
+  rows = """
+    driver,event,date,ticket,code,occasion,notes
+    Al,licensed,2010-05-01,,,,
+    Al,course,2020-01-06,,,,from HR
+    Al,offense,2026-09-07,A1,drink,,"
+    Al,conviction,2026-11-02,A1,,,"
+
+    """
+  check_stray_quote(rows, 4)
+}
