@@ -40,12 +40,14 @@ fn shuffled_rows(fleet: [World], edit rng: Rng) -> List<Text> {
   rows
 }
 
+fn file_of(rows: [Text]) -> Text { "{header}\n{rows.join("\n")}" }
+
 fn read(fleet: [World], rows: [Text]) -> List<Driver> {
-  records.parse(fleet[0].rules, "{header}\n{rows.join("\n")}")
+  records.parse(fleet[0].rules, file_of(rows))
 }
 
-fn refusal(fleet: [World], rows: [Text]) -> Text {
-  _ = read(fleet, rows) catch e { return "{e}" }
+fn refusal(fleet: [World], file: Str) -> Text {
+  _ = records.parse(fleet[0].rules, file) catch e { return "{e}" }
   "accepted"
 }
 
@@ -131,7 +133,7 @@ test "a row that's entered twice is refused, unless it's a reinstatement" (seed:
       == fleet.map(world => expected_driver(world))
   } else {
     last = rows.find_last_where(row => row == repeated) else panic("it was inserted")
-    expect refusal(fleet, rows).starts_with("line {last + 2}: ")
+    expect refusal(fleet, file_of(rows)).starts_with("line {last + 2}: ")
   }
 }
 
@@ -172,3 +174,44 @@ test "every line of points names convictions that stand, and that cover it" (see
 }
 
 fn first_number(words: Str) -> Int { words.cut(' ').0.to_int() else panic("it's a number") }
+
+// Ways for a cell's quotes to reach past the end of its line.
+fn broken_cells(cell: Str) -> List<Text> {
+  ["\"", "\"{cell}", "\"{cell}\n\"", "\"\r{cell}\"", "\"{cell}\r\n{cell}\"", "\"\"\"\n{cell}\""]
+}
+
+const empty_row = ",,,,,"
+
+// Adds a column of notes to a row. One that has a note has all of its cells in quotes.
+fn with_note(row: Str, edit rng: Rng) -> Text {
+  if row == empty_row or rng.below(2) == 0 { return "{row}," }
+  (row.split(',').map(cell => "\"{cell}\"") + [`"a ""short"", plain note"`]).join(",")
+}
+
+test "a file is read whole, or refused at the first row with a line break in a cell" (seed: u64) {
+  fleet = random_fleet(seed)
+  var rng = random.new(seed)
+  rows = shuffled_rows(fleet, edit rng)
+  top_rows: List<Text> = [header, empty_row]
+  plain = top_rows + rows
+  var lines = plain.map(row => with_note(row, edit rng))
+  line_end = each("\n", "\r\n")
+  blank_lines = rng.below(2)
+  top = line_end.repeat(blank_lines)
+  expect records.parse(fleet[0].rules, top + lines.join(line_end)) == read(fleet, rows)
+
+  // The header and the empty row get their share, and two marks often share a column.
+  var first = lines.size, column = rng.below(7)
+  for _ in 0..=rng.below(4) {
+    at = rng.below(if rng.below(4) == 0 { 2 } else { lines.size })
+    if rng.below(4) == 0 { column = rng.below(7) }
+    var cells = "{plain[at]},".split(',').map(cell => copy cell)
+    ways = broken_cells(cells[column])
+    cells[column] = ways[rng.below(ways.size)]
+    lines[at] = cells.join(",")
+    first = min(first, at)
+  }
+
+  expect refusal(fleet, top + lines.join(line_end))
+    == "line {blank_lines + first + 1}: a cell can't hold a line break (is there a stray quote mark?)"
+}
