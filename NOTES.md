@@ -20,6 +20,7 @@ None.
 10. A reversal never lengthens a ban or moves its start.
 11. Only a ban that replaces another gets time off, and never more than was served.
 12. No ban ends before it starts.
+13. No row of accepted records is swallowed by another.
 
 A ban that has been set aside is no longer a ban, in these rules or those below, unless they name it.
 

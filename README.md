@@ -66,6 +66,10 @@ The rows may be in any order, so a late conviction just goes at the end.
 | `course` | When it was completed. | |
 | `reinstatement` | When the license was given back. | |
 
+No cell may hold a line break (LF or CR), even in the header or a column of your own. Otherwise two
+ditto marks (`"`) would hide all the rows between them. The message gives the line on which the row
+begins. So a note of several lines is refused too, and has to be put on one.
+
 A reversal has the driver's bans recounted. One that no longer reaches its limit is set aside, and
 the points that this frees may bring a new ban that day. For a retrial, add an offense with a new
 ticket, and give it and the old offense the same date and `occasion`.

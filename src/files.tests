@@ -78,11 +78,11 @@ test "a fleet's rows are read back as its occasions, points and dates" (seed: u6
   expect drivers.map(driver => in_order(driver)) == fleet.map(world => expected_driver(world))
 }
 
-// Every character that std calls blank. None is above U+FFFF.
+// Every character that std calls blank, and that a cell may hold. None is above U+FFFF.
 const blanks: List<Char> = List
   .filled_by(0x10000, code => Char.of(u32(code)))
   .filter_map(c => c)
-  .filter(c => "{c}".is_blank())
+  .filter(c => "{c}".is_blank() and c is not ('\n' | '\r'))
 
 fn padding(edit rng: Rng) -> Text {
   List.filled_by(rng.below(3), _ => "{blanks[rng.below(blanks.size)]}").join("")

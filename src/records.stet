@@ -16,6 +16,7 @@ Row is csv.Csv
 // Each of these would otherwise lose points, or count them twice, with nobody noticing.
 pub table Problem      | message: Str {
   missing_column       | "the header needs the columns driver, event, date, ticket, code and occasion"
+  line_break           | "a cell can't hold a line break (is there a stray quote mark?)"
   no_driver            | "the driver's name is missing"
   not_licensed         | "this driver has no `licensed` row (is the name spelled the same way?)"
   licensed_twice       | "this driver has another `licensed` row (use `reinstatement` after a ban)"
@@ -109,6 +110,7 @@ table reading_order(event: Event) -> Int {
 // Returns each row with its line number. Spreadsheets export rows of empty cells, which are
 // skipped.
 fn read_rows(text: Str) -> List<(Int, Row)> {
+  check_line_breaks(text)
   var reader = csv.named_reader(text, ','), rows = List<(Int, Row)>()
 
   // Otherwise an empty file, or the wrong one, could pass for a fleet with no drivers.
@@ -123,6 +125,19 @@ fn read_rows(text: Str) -> List<(Int, Row)> {
   }
 
   rows
+}
+
+// Two ditto marks are valid CSV, and make one cell of all the rows between them. This looks at each
+// line alone, since the reader may only stumble many lines after a stray mark.
+fn check_line_breaks(text: Str) {
+  for at, line in text.lines() {
+    if line.count("\"") % 2 == 0 and not line.has('\r') { continue }
+    _ = csv.rows(line, ',') catch e {
+      if e.kind is not :unclosed_quote { return }  // The reader will refuse it, and say why.
+    }
+
+    fail InvalidRecord { line: at + 1, problem: :line_break }
+  }
 }
 
 // `trim_cells` only knows plain spaces and tabs.

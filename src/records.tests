@@ -112,6 +112,23 @@ test "a cell that can't be read is refused, with its line" {
   }
 }
 
+test "a line break is refused at its row's first line, wherever the quotes end" {
+  rows = each(
+    "Ann,offense,2020-01-01,T2,phone,\"stop\n\"",
+    "Ann,offense,2020-01-01,T2,phone,\"\rstop\"",
+    "\"\n\",,,,,",
+    "Ann,course,2020-01-01,,,\"\nAnn,course,2021-01-01,,,",
+    "Ann,course,2020-01-01,,,\"\nAnn,course,2021-01-01,\",,",
+    "Ann,course,2020-01-01,,,\"\n\"Ann\",course,2021-01-01,,,",
+  )
+  expect refusal(rows) == "line 4: {Problem.line_break.message}"
+}
+
+test "a quote or a CR that opens no cell is refused for what it is" {
+  (cell, kind) = each((`5" nail`, csv.ErrorKind.bare_quote), ("a\rb", csv.ErrorKind.bare_cr))
+  expect refusal("Ann,offense,2020-01-01,T2,phone,{cell}\n") == "{csv.ParseError { line: 4, kind }}"
+}
+
 test "a file needs every column, even if it has no rows" {
   expect parse(sample_policy(), header).is_empty()
   expect parse(sample_policy(), "") fails InvalidRecord { problem: :missing_column, .. }
