@@ -17,11 +17,13 @@ pub data Ban {
   already_served: Size = 0,  // The days that come off its end. There may be more than it has.
 }
 
-// A former ban, which a reversal on `decided` left short of its limit.
+// A former ban, which a reversal on `decided` left short of its limit. Its months and lines are as
+// they were just before that day's recount.
 pub data SetAside {
   starts: Date,
   decided: Date,
-  lines: List<Entry>,  // As they were just before that day's recount.
+  months: Months,
+  lines: List<Entry>,
   days_served: Size,   // What comes off a ban that replaces it.
 }
 
@@ -161,6 +163,7 @@ fn with_due_bans(
   claim is_settled(rules, driver, result.bans, day)
   claim result.set_aside == old set_aside
   claim get_time_off(result.bans[(old bans).size..], old unreplaced, result.unreplaced)
+  claim every ban in result.bans[(old bans).size..] { is_no_longer(ban, old unreplaced) }
 
   first_new = bans.size
   loop {

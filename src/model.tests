@@ -12,8 +12,18 @@ import ./worlds {
 // What a ban used of a stop, or of the course on `tick` if there's no stop.
 data Line { tick: Int, stop: Int?, points: Int }
 
+// What a ban gets from those that it replaces.
+data Relief { time_off: Int = 0, most_months: Int? = none }
+
 // Time off may put the end on a day that isn't a tick.
-data ModelBan { starts: Int, ends: Date, time_off: Int, limit: Int, lines: List<Line> }
+data ModelBan {
+  starts: Int,
+  months: Int,
+  ends: Date,
+  relief: Relief,
+  limit: Int,
+  lines: List<Line>,
+}
 
 data FormerBan { ban: ModelBan, set_aside: Int, replaced: Int? = none }
 
@@ -75,8 +85,8 @@ fn Model.ban(edit self, now: Int) -> Bool {
         if first <= tick <= last and points > 0 { lines.push(Line { tick, stop, points }) }
       }
 
-      time_off = @replace_former_bans(now, lines)
-      @add_ban(now, time_off, @limit(window, last), lines.sorted_by(line => line.tick))
+      relief = @replace_former_bans(now, lines)
+      @add_ban(now, relief, @limit(window, last), lines.sorted_by(line => line.tick))
       @may_drive = false
       return true
     }
@@ -85,10 +95,10 @@ fn Model.ban(edit self, now: Int) -> Bool {
   false
 }
 
-// Marks the former bans that a new one replaces, and returns the most days served under any.
-fn Model.replace_former_bans(edit self, now: Int, lines: [Line]) -> Int {
+// Marks the former bans that a new one replaces, and returns the most days and months of any.
+fn Model.replace_former_bans(edit self, now: Int, lines: [Line]) -> Relief {
   offenses = lines.filter(line => line.stop is not none)
-  var most = 0
+  var relief = Relief {}
   for edit former in @set_aside {
     if (former.replaced else now) < now { continue }
     if offenses.any(line => line.tick >= former.set_aside) { continue }
@@ -97,13 +107,24 @@ fn Model.replace_former_bans(edit self, now: Int, lines: [Line]) -> Int {
     former.replaced = now
     days = @world.date(former.ban.starts).through(@world.date(former.set_aside))
     served = days.count(day => day < former.ban.ends and day < @world.date(former.set_aside))
-    most = max(most, served + former.ban.time_off)
+    relief.time_off = max(relief.time_off, served + former.ban.relief.time_off)
+    relief.most_months = max(relief.most_months else 0, former.ban.months)
   }
 
-  most
+  relief
 }
 
-fn Model.add_ban(edit self, starts: Int, time_off: Int, limit: Int, take lines: List<Line>) {
+fn Model.usual_months(self, starts: Int) -> Int {
+  recent = List
+    .filled_by(starts, tick => tick)
+    .count(
+      tick => @bans.any(ban => ban.starts == tick)
+        and not (@world.rules.repeat_months is some(months) and @after(tick, months) <= starts)
+    )
+  @world.rules.ban_months[min(recent, 2)]
+}
+
+fn Model.add_ban(edit self, starts: Int, relief: Relief, limit: Int, take lines: List<Line>) {
   for line in lines {
     if line.stop is some(stop) {
       @stops[stop].1 -= line.points
@@ -112,15 +133,11 @@ fn Model.add_ban(edit self, starts: Int, time_off: Int, limit: Int, take lines: 
     }
   }
 
-  recent = List
-    .filled_by(starts, tick => tick)
-    .count(
-      tick => @bans.any(ban => ban.starts == tick)
-        and not (@world.rules.repeat_months is some(months) and @after(tick, months) <= starts)
-    )
-  full_end = @world.date(@after(starts, @world.rules.ban_months[min(recent, 2)]))
-  ends = max(full_end.plus_days(-time_off) else panic("it's a date"), @world.date(starts))
-  @bans.push(ModelBan { starts, ends, time_off, limit, lines })
+  var months = @usual_months(starts)
+  if relief.most_months is some(most) and most < months { months = most }
+  full_end = @world.date(@after(starts, months))
+  ends = max(full_end.plus_days(-relief.time_off) else panic("it's a date"), @world.date(starts))
+  @bans.push(ModelBan { starts, months, ends, relief, limit, lines })
 }
 
 // Gives everything back, and lets each ban in turn take what it still can.
@@ -143,7 +160,7 @@ fn Model.recount(edit self, now: Int) {
     }
 
     if total >= ban.limit {
-      @add_ban(ban.starts, ban.time_off, ban.limit, lines)
+      @add_ban(ban.starts, ban.relief, ban.limit, lines)
     } else {
       @set_aside.push(FormerBan { ban, set_aside: now })
     }
@@ -213,7 +230,8 @@ fn compare_with_model(world: World) {
     found = standing_on(world, now)
     expect found.bans.map(ban => (ban.starts, ban.ends() else panic("it ends")))
       == model.bans.map(ban => (world.date(ban.starts), ban.ends))
-    expect found.bans.map(ban => Int(ban.already_served)) == model.bans.map(ban => ban.time_off)
+    expect found.bans.map(ban => (Int(ban.months), Int(ban.already_served)))
+      == model.bans.map(ban => (ban.months, ban.relief.time_off))
     expect found.bans.map(
       ban => ban.count.entries.map(line => (line.day, Int(line.points))).sorted()
     ) == model.bans.map(ban => ban.lines.map(line => (world.date(line.tick), line.points)).sorted())
@@ -402,4 +420,25 @@ test "the worlds of appeals often set a ban aside, cut one, shorten one and brin
   }
 
   for kind in ["aside", "cut", "shorter", "new"] { expect seen.count(one => one == kind) >= 15 }
+}
+
+test "the worlds of retrials often have a ceiling that binds, even after a recount" {
+  var seen = List<Text>()
+  for seed in 0..300 {
+    world = random_world_of_retrials(u64(seed))
+    var model = Model { world }
+    last_tick = world.timeline.last_tick
+    reversals = world.tickets.filter_map(ticket => ticket.reversed)
+    for now in 0..=last_tick { model.live_through(now) }
+    for ban in model.bans {
+      ceiling = ban.relief.most_months else continue
+      usual = model.usual_months(ban.starts)
+      if usual < ceiling { seen.push("loose") }
+      if usual <= ceiling { continue }
+      seen.push("binds")
+      if reversals.any(tick => ban.starts < tick <= last_tick) { seen.push("recounted") }
+    }
+  }
+
+  for kind in ["loose", "binds", "recounted"] { expect seen.count(one => one == kind) >= 15 }
 }

@@ -9,6 +9,7 @@ fn Ban.set_aside_on(self, day: Date) -> SetAside {
   SetAside {
     starts: @starts,
     decided: day,
+    months: @months,
     lines: @count.entries,
     days_served: @already_served + time.days_between(@starts, stopped),
   }
@@ -57,6 +58,12 @@ pub spec fn has_time_off(ban: Ban, unreplaced: [SetAside]) -> Bool {
     })
 }
 
+// The ban has no more months than the longest of those that it replaces.
+pub spec fn is_no_longer(ban: Ban, unreplaced: [SetAside]) -> Bool {
+  every former in unreplaced { not is_replacement(ban, former) }
+    or any former in unreplaced { is_replacement(ban, former) and ban.months <= former.months }
+}
+
 // Each of one day's new bans draws on all of `before`. Just those that none replaces are left.
 pub spec fn get_time_off(added: [Ban], before: [SetAside], after: [SetAside]) -> Bool {
   every ban in added { has_time_off(ban, before) } and after == left_by(added, before)
@@ -69,6 +76,7 @@ pub spec fn left_by(added: [Ban], formers: [SetAside]) -> [SetAside] {
 pub spec fn is_set_aside_as(ban: Ban, former: SetAside, day: Date) -> Bool {
   former.starts == ban.starts
     and former.decided == day
+    and former.months == ban.months
     and former.lines == ban.count.entries
     and former.days_served == served_before(ban, day)
 }
