@@ -21,6 +21,7 @@ None.
 11. Only a ban that replaces another gets time off, and never more than was served.
 12. No ban ends before it starts.
 13. No row of accepted records is swallowed by another.
+14. A ban never has more months than the longest of those that it replaces.
 
 A ban that has been set aside is no longer a ban, in these rules or those below, unless they name it.
 
@@ -36,8 +37,8 @@ A ban that has been set aside is no longer a ban, in these rules or those below,
   offenses stay live, and may bring another ban on the same day, with its own points and its own
   section on the statement.
 - A ban's length goes by the number of earlier days, within `repeat_months`, on which a ban started,
-  even if it's for older offenses. So bans that start together have the same months, and count as
-  one. Time off may give them different ends.
+  even if it's for older offenses. So bans that start together count as one. Only their ceilings
+  can give them different months, and time off may give them different ends.
 - Bans that overlap run together. Once they've ended, the license takes a reinstatement.
 - If convicting all the pending cases today would bring no ban, but one more ticket on a new occasion
   today then would, they have the warning "then one ticket away". That holds even for a driver who is
@@ -83,8 +84,8 @@ A ban that has been set aside is no longer a ban, in these rules or those below,
   before it. No line grows, and one with nothing left goes.
 - A ban that still reaches its own limit stands, and uses only the recounted lines. Any other is set
   aside for good: it needs no reinstatement, makes no other a repeat, and uses no points or credit.
-- Bans that stand keep their starts, and take the lengths that they'd have without those set aside.
-  Reinstatements, even earlier ones, are judged against these dates.
+- Bans that stand keep their starts, and take the lengths that they'd have without those set aside,
+  up to their ceilings. Reinstatements, even earlier ones, are judged against these dates.
 - Freed points and credit belong to their original days. If unused points then reach a limit, a new
   ban starts on the reversal's day.
 - A ban replaces one that was set aside if it starts on or after that day, all of its offenses happened
@@ -94,11 +95,14 @@ A ban that has been set aside is no longer a ban, in these rules or those below,
 - The days served under a ban that's set aside run from its start to that day, or to its end as shown
   the day before if that's sooner, plus any days already served that it had itself. They count even
   if another ban ran at the same time. Days spent waiting for a reinstatement don't.
-- A ban that replaces others keeps its start and its months, and ends sooner by the largest of their
-  figures, but never before its start. That end applies everywhere. Its heading gives the whole
-  figure, written as its months are: "1 day", "91 days" or "1,096 days already served".
-- A ban's time off is settled on the day that it starts. It keeps it if a later recount lowers its
-  months, or takes away the line that it shared with the old ban, since a reversal never lengthens it.
+- A ban that replaces others has a ceiling on its months: the most that any of them had on the day
+  before it was set aside. Its heading shows the resulting months. Any other ban has no ceiling.
+- It also ends sooner by the largest of their figures for days served, but never before its start.
+  That end applies everywhere. Its heading gives the whole figure, written as its months are: "1 day",
+  "91 days" or "1,096 days already served".
+- A ban's ceiling and time off are settled on the day that it starts. It keeps both if a later recount
+  lowers its months, or takes away the line that it shared with the old ban. It makes later bans
+  repeats like any other.
 - A ban with nothing left to serve still uses its points, makes later ones repeats, counts as a ban in
   the warnings, and needs a reinstatement on or after its end.
 - A ban's line names the occasion's convictions that stood when the ban started. Once one of those is

@@ -75,11 +75,20 @@ the points that this frees may bring a new ban that day. For a retrial, add an o
 ticket, and give it and the old offense the same date and `occasion`.
 
 A new ban replaces one that was set aside if they share an occasion, and all of its offenses happened
-before the old one was set aside. It then ends sooner by the days that were served:
+before the old one was set aside. It then has no more months than the longest ban that it replaces,
+and ends sooner by the days that were served:
 
     Banned from 2026-09-07 until 2026-12-06 (6 months, 91 days already served)
 
-Even a ban with nothing left to serve needs a reinstatement, on or after its end.
+Even a ban with nothing left to serve needs a reinstatement, on or after its end. An appeal can still
+cost a driver time:
+- Time served comes off in days, and months differ in length. So a few days may be left even if the
+  old ban was served in full. Days served under a ban that stands count for nothing, even if a recount
+  shortens it.
+- A ban that replaces nothing has no ceiling on its months and no time off, so bans that start together
+  may differ. That goes for a retrial with no shared occasion, and for a ban with an offense from the
+  day of the appeal or later, even if a retrial follows.
+- A replacement makes later bans repeats, like any other ban.
 
 Labels and dates are taken as written, so take care:
 - `Stop` and `stop` are two occasions.
@@ -94,7 +103,8 @@ The library is all of src/ but main.stet, and uses no files and no clock. Its ma
 expirations, and the pending cases with their two warnings, `pending_would_ban` and
 `pending_would_leave_one_ticket_away`. Its `closed` has the cases that were dismissed or reversed, and
 its `set_aside` has the former bans, each with its `days_served`. A ban's time off is in
-`already_served`, so take its end from `ends()` and not from its `months`. An `Offense` takes its
+`already_served`, so take its end from `ends()` and not from its `months`, which are already within
+its `ceiling`. An `Offense` takes its
 outcome as `convicted`, `convicted_of`, `dismissed` and `reversed`. Build the `Policy` and each
 `history.Driver` yourself, or read them from text:
 

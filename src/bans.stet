@@ -15,6 +15,7 @@ pub data Ban {
   months: Months,
   count: Count,
   already_served: Size = 0,  // The days that come off its end. There may be more than it has.
+  ceiling: Months? = none,   // The most months of any ban that it replaced.
 }
 
 // A former ban, which a reversal on `decided` left short of its limit. Its months and lines are as
@@ -24,7 +25,7 @@ pub data SetAside {
   decided: Date,
   months: Months,
   lines: List<Entry>,
-  days_served: Size,   // What comes off a ban that replaces it.
+  days_served: Size,  // What comes off a ban that replaces it.
 }
 
 pub data Ledger {
@@ -81,9 +82,12 @@ pub fn imposed(rules: Policy, driver: Driver, today: Date) -> Ledger {
 
   claim every ban in result.bans { ban.starts <= today and is_decision_day(driver, ban.starts) }
   claim every at, ban in result.bans {
-    ban.months == rules.ban_length(repeat_days(rules, result.bans[..at], ban.starts))
+    usual = rules.ban_length(repeat_days(rules, result.bans[..at], ban.starts))
+    ban.months == min(usual, ban.ceiling else usual)
   }
 
+  // No ceiling takes a ban below the length of a first one.
+  claim every ban in result.bans { ban.months >= rules.ban_months[0] }
   claim every at, ban in result.bans {
     every earlier in result.bans[..at] { earlier.starts <= ban.starts }
   }
@@ -112,6 +116,7 @@ pub fn imposed(rules: Policy, driver: Driver, today: Date) -> Ledger {
     invariant every ban in ledger.bans { days[..done].has(ban.starts) }
     invariant are_sound(rules, driver, ledger.bans)
     invariant are_as_due(rules, driver, ledger.bans, days[..done], today)
+    invariant none_is_too_short(rules, ledger)
     invariant is_time_off_earned(driver, ledger, today)
     invariant if done == 0 {
       ledger.bans.is_empty()
@@ -125,6 +130,7 @@ pub fn imposed(rules: Policy, driver: Driver, today: Date) -> Ledger {
       a_day_invents_no_older_ban(rules, driver, before, ledger, day)
       a_day_keeps_bans_sound(rules, driver, before, ledger, day)
       a_day_keeps_bans_as_due(rules, driver, before, ledger, days, done, today)
+      a_day_makes_none_too_short(rules, driver, before, ledger, day)
       a_day_gives_only_earned_time_off(rules, driver, before, ledger, day, today)
       a_day_overdraws_nothing(rules, driver, before, ledger, days[max(done - 1, 0)], day)
     }
@@ -162,18 +168,18 @@ fn with_due_bans(
     and are_due_from(rules, driver, result.bans, (old bans).size, day)
   claim is_settled(rules, driver, result.bans, day)
   claim result.set_aside == old set_aside
-  claim get_time_off(result.bans[(old bans).size..], old unreplaced, result.unreplaced)
+  claim take_over(result.bans[(old bans).size..], old unreplaced, result.unreplaced)
   claim every ban in result.bans[(old bans).size..] { is_no_longer(ban, old unreplaced) }
 
   first_new = bans.size
   loop {
     // Each new ban was due given those before it, and draws on the same former bans as the others.
     invariant are_due_from(rules, driver, bans, first_new, day)
-    invariant every ban in bans[first_new..] { has_time_off(ban, unreplaced) }
+    invariant every ban in bans[first_new..] { has_relief(ban, unreplaced) }
 
     count = due(rules, driver, bans, day) else break
     months = rules.ban_length(recent_ban_days(rules, bans, day))
-    bans.push(with_time_off(Ban { starts: day, months, count }, unreplaced))
+    bans.push(with_relief(Ban { starts: day, months, count }, unreplaced))
   }
 
   // This comes last, since several bans of one day may all replace the same one.
@@ -307,8 +313,9 @@ fn recent_ban_days(rules: Policy, bans: [Ban], day: Date) -> Size {
 }
 
 // The length of a ban that starts on `day`, after these.
-spec fn length_after(rules: Policy, bans: [Ban], day: Date) -> Int {
-  rules.ban_months[min(repeat_days(rules, bans, day), rules.ban_months.size - 1)]
+spec fn length_after(rules: Policy, bans: [Ban], day: Date, ceiling: Months?) -> Int {
+  usual = rules.ban_months[min(repeat_days(rules, bans, day), rules.ban_months.size - 1)]
+  if ceiling is some(most) and most < usual { most } else { usual }
 }
 
 // On how many days before `day`, and within `repeat_months` of it, one of the bans started.
@@ -380,13 +387,13 @@ pub spec fn day_of(driver: Driver, source: Source) -> Date? {
 spec fn are_sound(rules: Policy, driver: Driver, bans: [Ban]) -> Bool {
   every at, ban in bans {
     is_founded(rules, driver, ban.count)
-      and ban.months == length_after(rules, bans[..at], ban.starts)
+      and ban.months == length_after(rules, bans[..at], ban.starts, ban.ceiling)
       and every earlier in bans[..at] { earlier.starts <= ban.starts }
   }
 }
 
 // `after` has the bans of `before`, recounted if `day` has a reversal, and then those that fall
-// due, which take their time off from the former bans that are yet to be replaced.
+// due, which take their time off and ceilings from the former bans that are yet to be replaced.
 pub spec fn is_next(
   rules: Policy,
   driver: Driver,
@@ -400,7 +407,7 @@ pub spec fn is_next(
   before.set_aside.is_prefix_of(after.set_aside)
     and are_due_from(rules, driver, after.bans, kept, day)
     and is_settled(rules, driver, after.bans, day)
-    and get_time_off(
+    and take_over(
       after.bans[kept..],
       before.unreplaced + after.set_aside[before.set_aside.size..],
       after.unreplaced,
@@ -428,7 +435,7 @@ pub spec fn are_due_from(rules: Policy, driver: Driver, bans: [Ban], from: Int, 
   0 <= from <= bans.size and every at in from..bans.size {
     bans[at].starts == day
       and due(rules, driver, bans[..at], day) == bans[at].count
-      and bans[at].months == length_after(rules, bans[..at], day)
+      and bans[at].months == length_after(rules, bans[..at], day, bans[at].ceiling)
   }
 }
 

@@ -17,9 +17,15 @@ fn recounted(
 
     count = recount(driver, ban.count, used, day, proof_only(bans))
     if count.reaches_limit() {
-      months = rules.ban_length(recent_ban_days(rules, bans, ban.starts))
+      months = capped(rules.ban_length(recent_ban_days(rules, bans, ban.starts)), ban.ceiling)
       use_up(edit used, count.entries)
-      bans.push(Ban { starts: ban.starts, months, count, already_served: ban.already_served })
+      bans.push(Ban {
+        starts: ban.starts,
+        months,
+        count,
+        already_served: ban.already_served,
+        ceiling: ban.ceiling,
+      })
     } else {
       set_aside.push(ban.set_aside_on(day))
     }
@@ -63,7 +69,10 @@ pub spec fn is_same_window(a: Count, b: Count) -> Bool {
 }
 
 pub spec fn is_same_ban(a: Ban, b: Ban) -> Bool {
-  a.starts == b.starts and a.already_served == b.already_served and is_same_window(a.count, b.count)
+  a.starts == b.starts
+    and a.already_served == b.already_served
+    and a.ceiling == b.ceiling
+    and is_same_window(a.count, b.count)
 }
 
 // An occasion's line is cut to what its worst standing conviction leaves after the earlier bans,
@@ -101,8 +110,8 @@ pub spec fn is_recount(
   is_kept or is_lost
 }
 
-// The ban keeps its start, its limit and its time off, and takes its months from the earlier bans
-// that stand.
+// The ban keeps its start, its limit, its time off and its ceiling, and takes its months from the
+// earlier bans that stand.
 pub spec fn stands_as(
   rules: Policy,
   driver: Driver,
@@ -113,7 +122,8 @@ pub spec fn stands_as(
 ) -> Bool {
   after.starts == ban.starts
     and after.already_served == ban.already_served
-    and after.months == length_after(rules, earlier, ban.starts)
+    and after.ceiling == ban.ceiling
+    and after.months == length_after(rules, earlier, ban.starts, ban.ceiling)
     and is_same_window(after.count, ban.count)
     and after.count.entries == cut_lines(driver, earlier, ban.count.entries, day)
     and after.count.points == counting.net(after.count.entries)

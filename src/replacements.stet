@@ -1,4 +1,4 @@
-// How the time served under a ban that's set aside comes off one that replaces it.
+// What a ban gets from those that it replaces: a ceiling on its months, and their time served.
 part of bans
 
 // The ban has to be as it was shown on the day before `day`.
@@ -15,13 +15,18 @@ fn Ban.set_aside_on(self, day: Date) -> SetAside {
   }
 }
 
-fn with_time_off(take ban: Ban, unreplaced: [SetAside]) -> Ban {
-  claim has_time_off(result, unreplaced)
-  claim result == Ban { ..old ban, already_served: result.already_served }
+fn with_relief(take ban: Ban, unreplaced: [SetAside]) -> Ban {
+  claim has_relief(result, unreplaced)
+  claim result.starts == old ban.starts and result.count == old ban.count
+  claim result.months == capped(old ban.months, result.ceiling)
 
-  figures = unreplaced.filter(former => ban.replaces(former)).map(former => former.days_served)
-  Ban { ..ban, already_served: figures.max() else 0 }
+  replaced = unreplaced.filter(former => ban.replaces(former))
+  ceiling = replaced.map(former => former.months).max()
+  already_served = replaced.map(former => former.days_served).max() else 0
+  Ban { ..ban, months: capped(ban.months, ceiling), already_served, ceiling }
 }
+
+fn capped(months: Months, ceiling: Months?) -> Months { min(months, ceiling else months) }
 
 fn retire_replaced(edit unreplaced: List<SetAside>, added: [Ban]) {
   claim unreplaced == left_by(added, old unreplaced)
@@ -58,6 +63,18 @@ pub spec fn has_time_off(ban: Ban, unreplaced: [SetAside]) -> Bool {
     })
 }
 
+// Its ceiling is the most months of any that it replaces, and it has none if there are none.
+pub spec fn has_ceiling(ban: Ban, unreplaced: [SetAside]) -> Bool {
+  ceiling = ban.ceiling else return every former in unreplaced { not is_replacement(ban, former) }
+  every former in unreplaced {
+    if is_replacement(ban, former) { former.months <= ceiling }
+  } and any former in unreplaced { is_replacement(ban, former) and former.months == ceiling }
+}
+
+pub spec fn has_relief(ban: Ban, unreplaced: [SetAside]) -> Bool {
+  has_time_off(ban, unreplaced) and has_ceiling(ban, unreplaced)
+}
+
 // The ban has no more months than the longest of those that it replaces.
 pub spec fn is_no_longer(ban: Ban, unreplaced: [SetAside]) -> Bool {
   every former in unreplaced { not is_replacement(ban, former) }
@@ -65,8 +82,8 @@ pub spec fn is_no_longer(ban: Ban, unreplaced: [SetAside]) -> Bool {
 }
 
 // Each of one day's new bans draws on all of `before`. Just those that none replaces are left.
-pub spec fn get_time_off(added: [Ban], before: [SetAside], after: [SetAside]) -> Bool {
-  every ban in added { has_time_off(ban, before) } and after == left_by(added, before)
+pub spec fn take_over(added: [Ban], before: [SetAside], after: [SetAside]) -> Bool {
+  every ban in added { has_relief(ban, before) } and after == left_by(added, before)
 }
 
 pub spec fn left_by(added: [Ban], formers: [SetAside]) -> [SetAside] {

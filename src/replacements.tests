@@ -1,4 +1,4 @@
-// What comes off a ban that replaces another. The limit is 12, and a course takes off 3.
+// What a ban gets from one that it replaces. The limit is 12, and a course takes off 3.
 import time { Date }
 import ./helpers { date, occasion, reversed, sample_policy, ticket, veteran }
 import ./history { Driver }
@@ -24,7 +24,7 @@ test "a ban for other occasions gets nothing, and leaves the days served for one
       + [ticket("2020-01-15", 12, "2020-06-01")]
   )
   expect outcome(driver)
-    == ["2020-06-01 to 2020-12-01, 0 served", "2021-01-01 to 2021-12-01, 31 served"]
+    == ["2020-06-01 to 2020-12-01, 0 served", "2021-01-01 to 2021-05-31, 31 served"]
 }
 
 test "sharing only a course doesn't make a ban replace another" {
@@ -72,6 +72,38 @@ test "days served go by the end that was shown the day before" {
       + [reversed(ticket("2019-01-01", 12, "2019-01-01"), earlier_won)]
   )
   expect outcome(driver)[0].ends_with(", {expected} served")
+}
+
+fn months_of(driver: Driver, day: Str = "2022-01-01") -> List<Int> {
+  standing.assess(sample_policy(), driver, date(day)).bans.map(ban => Int(ban.months))
+}
+
+test "a ceiling goes by the months that were shown the day before" {
+  (earlier_won, expected) = each(("2020-12-31", 6), ("2021-01-01", 12))
+  driver = veteran(
+    retrial("2020-01-01", "2021-01-01", "2021-06-01").occasions + [
+      reversed(ticket("2019-01-01", 12, "2019-01-01"), earlier_won),
+      ticket("2021-02-01", 12, "2021-02-01"),
+      ticket("2021-03-01", 12, "2021-03-01"),
+    ]
+  )
+  expect months_of(driver) == [6, 12, expected]
+}
+
+test "a ceiling is passed on through several appeals, and a later ban is still a repeat" {
+  var stop = occasion("2020-01-01", [(12, "2020-01-01"), (12, "2020-04-01"), (12, "2020-06-01")])
+  stop.offenses[0].reversed = date("2020-02-01")
+  stop.offenses[1].reversed = date("2020-05-01")
+  others = [ticket("2020-03-01", 12, "2020-03-01"), ticket("2020-07-01", 12, "2020-07-01")]
+  expect months_of(veteran([stop] + others[..])) == [6, 6, 24]
+}
+
+test "a ban keeps its ceiling when a recount takes the line that it shared" {
+  var stop = reversed(occasion("2020-01-01", [(12, "2020-01-01"), (3, "2020-06-01")]), "2020-02-01")
+  stop.offenses[1].reversed = date("2020-07-01")
+  driver =
+    veteran([stop, ticket("2020-01-15", 12, "2020-06-01"), ticket("2020-03-01", 12, "2020-03-01")])
+  expect months_of(driver, each("2020-06-30", "2020-07-01")) == [6, 6]
 }
 
 test "a ban with nothing left to serve makes a repeat, and passes its figure on if it's set aside" {

@@ -15,7 +15,7 @@ pub proof fn a_reversal_never_lengthens_a_ban_or_moves_its_start(
   claim descends_from(before, after, day)
   claim every i, was in before.bans {
     every j, ban in after.bans {
-      if ban.starts == was.starts { ban.months <= was.months }
+      if ban.starts == was.starts and ban.ceiling == was.ceiling { ban.months <= was.months }
     }
   } by {
     if ban.starts == was.starts {

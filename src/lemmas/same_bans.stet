@@ -193,8 +193,8 @@ proof fn same_new_bans(
   require history.agree_until(a, b, day)
   require are_due_from(rules, a, ours, from, day), is_settled(rules, a, ours, day)
   require are_due_from(rules, b, theirs, from, day), is_settled(rules, b, theirs, day)
-  require every at in from..ours.size { has_time_off(ours[at], unreplaced) }
-  require every at in from..theirs.size { has_time_off(theirs[at], unreplaced) }
+  require every at in from..ours.size { has_relief(ours[at], unreplaced) }
+  require every at in from..theirs.size { has_relief(theirs[at], unreplaced) }
   require ours[..from] == theirs[..from]
 
   claim ours == theirs

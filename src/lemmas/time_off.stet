@@ -131,7 +131,7 @@ proof fn a_day_passes_on_no_more(
     most >= 0
   require every was in before.bans {
     every ban in after.bans {
-      if ban.starts == was.starts { ban.months <= was.months }
+      if is_same_ban(was, ban) { ban.months <= was.months }
     }
   }
 
