@@ -6,11 +6,14 @@ import ./policy { Window }
 import ./standing { Expiration, Standing }
 import ./worlds {
   Ticket, World, random_world, random_world_of_appeals, random_world_of_courses,
-  random_world_of_hearings, random_world_of_retrials,
+  random_world_of_freed_credit, random_world_of_hearings, random_world_of_retrials,
 }
 
 // What a ban used of a stop, or of the course on `tick` if there's no stop.
 data Line { tick: Int, stop: Int?, points: Int }
+
+// The ticks of a ban's window, and the limit that it reached.
+data Span { first: Int, last: Int, limit: Int }
 
 // What a ban gets from those that it replaces.
 data Relief { time_off: Int = 0, most_months: Int? = none }
@@ -21,7 +24,7 @@ data ModelBan {
   months: Int,
   ends: Date,
   relief: Relief,
-  limit: Int,
+  span: Span,
   lines: List<Line>,
 }
 
@@ -35,6 +38,7 @@ data Model {
   bans: List<ModelBan> = [],
   set_aside: List<FormerBan> = [],
   may_drive: Bool = false,
+  seen: List<Text> = [],  // The rarer turns that its recounts have taken.
 }
 
 fn Model.after(self, start: Int, months: Int) -> Int { @world.timeline.after(start, months) }
@@ -86,7 +90,8 @@ fn Model.ban(edit self, now: Int) -> Bool {
       }
 
       relief = @replace_former_bans(now, lines)
-      @add_ban(now, relief, @limit(window, last), lines.sorted_by(line => line.tick))
+      span = Span { first, last, limit: @limit(window, last) }
+      @add_ban(now, relief, span, lines.sorted_by(line => line.tick))
       @may_drive = false
       return true
     }
@@ -124,7 +129,7 @@ fn Model.usual_months(self, starts: Int) -> Int {
   @world.rules.ban_months[min(recent, 2)]
 }
 
-fn Model.add_ban(edit self, starts: Int, relief: Relief, limit: Int, take lines: List<Line>) {
+fn Model.add_ban(edit self, starts: Int, relief: Relief, span: Span, take lines: List<Line>) {
   for line in lines {
     if line.stop is some(stop) {
       @stops[stop].1 -= line.points
@@ -137,15 +142,29 @@ fn Model.add_ban(edit self, starts: Int, relief: Relief, limit: Int, take lines:
   if relief.most_months is some(most) and most < months { months = most }
   full_end = @world.date(@after(starts, months))
   ends = max(full_end.plus_days(-relief.time_off) else panic("it's a date"), @world.date(starts))
-  @bans.push(ModelBan { starts, months, ends, relief, limit, lines })
+  @bans.push(ModelBan { starts, months, ends, relief, span, lines })
+}
+
+// Counts just the stops among `lines`, with the credit that the bans so far and `later` leave.
+fn Model.total_with_free_credit(self, span: Span, lines: [Line], later: [ModelBan]) -> Int {
+  var trial = Model { world: @world, used_credit: @used_credit }
+  for line in lines {
+    if line.stop is some(stop) { trial.stops[stop] = (line.tick, line.points) }
+  }
+
+  for line in later.flat_map(ban => ban.lines) {
+    if line.stop is none { trial.used_credit.get_or_insert(line.tick, 0) += line.points }
+  }
+
+  trial.total(span.first, span.last)
 }
 
 // Gives everything back, and lets each ban in turn take what it still can.
 fn Model.recount(edit self, now: Int) {
   former = @bans
-  self = Model { world: @world, set_aside: @set_aside }
+  self = Model { world: @world, set_aside: @set_aside, seen: @seen }
   @add_convictions(now)
-  for ban in former {
+  for at, ban in former {
     var lines = List<Line>(), total = 0
     for line in ban.lines {
       most = if line.stop is some(stop) {
@@ -159,9 +178,12 @@ fn Model.recount(edit self, now: Int) {
       if points > 0 { lines.push(Line { ..line, points }) }
     }
 
-    if total >= ban.limit {
-      @add_ban(ban.starts, ban.relief, ban.limit, lines)
+    tried = @total_with_free_credit(ban.span, lines, former[at + 1..])
+    if tried >= ban.span.limit {
+      if tried < total { @seen.push("stands despite credit") }
+      @add_ban(ban.starts, ban.relief, ban.span, lines)
     } else {
+      if total >= ban.span.limit { @seen.push("falls to credit") }
       @set_aside.push(FormerBan { ban, set_aside: now })
     }
   }
@@ -269,6 +291,10 @@ test "each day's standing matches the model's when there are appeals" (seed: u64
 
 test "each day's standing matches the model's when there are many retrials" (seed: u64) {
   compare_with_model(random_world_of_retrials(seed))
+}
+
+test "each day's standing matches the model's when appeals free course credit" (seed: u64) {
+  compare_with_model(random_world_of_freed_credit(seed))
 }
 
 // Returns the tickets as they're known on `now`, without those that have been dismissed.
@@ -441,4 +467,17 @@ test "the worlds of retrials often have a ceiling that binds, even after a recou
   }
 
   for kind in ["loose", "binds", "recounted"] { expect seen.count(one => one == kind) >= 15 }
+}
+
+test "the worlds of freed credit often have a ban that falls to it, or stands despite it" {
+  var seen = List<Text>()
+  for seed in 0..100 {
+    var model = Model { world: random_world_of_freed_credit(u64(seed)) }
+    for now in 0..=model.world.timeline.last_tick { model.live_through(now) }
+    seen += Set.of(model.seen).keys()
+  }
+
+  for kind in ["falls to credit", "stands despite credit"] {
+    expect seen.count(one => one == kind) >= 15
+  }
 }

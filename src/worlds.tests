@@ -239,6 +239,33 @@ pub fn random_world_of_retrials(seed: u64) -> World {
   world
 }
 
+// A few offenses come before the courses, and are convicted one by one among the others, so that
+// several bans compete for the credit. Many are then reversed. The other worlds seldom get there.
+pub fn random_world_of_freed_credit(seed: u64) -> World {
+  var rng = random.new(~seed)
+  var world = random_world_of_courses(seed)
+  part = world.timeline.last_tick / 10
+  world.courses = Set.of(List.filled_by(2, _ => part + rng.below(2))).keys()
+  world.rules.course_points = Points(1 + rng.below(2))
+  world.tickets = List.filled_by(12 + rng.below(6), stop => {
+    is_early = stop < 5
+    points = 1 + rng.below(if is_early { 3 } else { 4 })
+    convicted = 2 * part + rng.below(5 * part)
+    is_reversed = rng.below(if is_early { 2 } else { 8 }) == 0
+    Ticket {
+      name: "T{stop}",
+      stop,
+      happened: rng.below(part) + if is_early { 0 } else { part },
+      code: "code{points}",
+      points,
+      convicted,
+      reversed: if is_reversed { 7 * part + rng.below(3 * part) } else { none },
+    }
+  })
+
+  world
+}
+
 pub fn World.driver(self) -> Driver {
   occasions = @tickets.group_by(ticket => ticket.stop).map((_, tickets) => Occasion {
     day: @date(tickets[0].happened),
