@@ -22,6 +22,7 @@ None.
 12. No ban ends before it starts.
 13. No row of accepted records is swallowed by another.
 14. A ban never has more months than the longest of those that it replaces.
+15. A recount keeps no ban that the course credit free at its turn would take below its limit.
 
 A ban that has been set aside is no longer a ban, in these rules or those below, unless they name it.
 
@@ -82,8 +83,12 @@ A ban that has been set aside is no longer a ban, in these rules or those below,
   first. An occasion's line is cut to what its worst standing conviction leaves after the earlier
   bans, even if that conviction came after the ban started. A course takes off no more than the total
   before it. No line grows, and one with nothing left goes.
-- A ban that still reaches its own limit stands, and uses only the recounted lines. Any other is set
-  aside for good: it needs no reinstatement, makes no other a repeat, and uses no points or credit.
+- The cut lines are then tried with all the credit, from courses in the ban's window, that no other ban
+  uses: the earlier ones as recounted, and the later ones as yet uncut. Courses take points off in the
+  usual way.
+- A ban that still reaches its own limit stands, and uses only its cut lines and none of the extra
+  credit. Any other is set aside for good: it needs no reinstatement, makes no other a repeat, and uses
+  no points or credit.
 - Bans that stand keep their starts, and take the lengths that they'd have without those set aside,
   up to their ceilings. Reinstatements, even earlier ones, are judged against these dates.
 - Freed points and credit belong to their original days. If unused points then reach a limit, a new

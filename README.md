@@ -70,9 +70,14 @@ No cell may hold a line break (LF or CR), even in the header or a column of your
 ditto marks (`"`) would hide all the rows between them. The message gives the line on which the row
 begins. So a note of several lines is refused too, and has to be put on one.
 
-A reversal has the driver's bans recounted. One that no longer reaches its limit is set aside, and
-the points that this frees may bring a new ban that day. For a retrial, add an offense with a new
-ticket, and give it and the old offense the same date and `occasion`.
+A reversal has the driver's bans recounted, oldest first. Each is tried with all the course credit in
+its window that no other ban uses. One that no longer reaches its limit is set aside, and the points
+that this frees may bring a new ban that day. One that stands uses none of the extra credit. Credit
+that a later ban holds isn't free, even if that ban is set aside in the same recount. So the earlier
+ban may stand until the driver's next reversal, if there is one.
+
+For a retrial, add an offense with a new ticket, and give it and the old offense the same date and
+`occasion`.
 
 A new ban replaces one that was set aside if they share an occasion, and all of its offenses happened
 before the old one was set aside. It then has no more months than the longest ban that it replaces,

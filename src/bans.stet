@@ -151,7 +151,7 @@ fn after_day(rules: Policy, driver: Driver, take ledger: Ledger, day: Date) -> L
   }
 
   (kept, lost) = recounted(rules, driver, bans, day)
-  proof a_recount_invents_no_ban(rules, driver, bans, kept, lost, day)
+  proof a_recount_invents_no_ban(rules, driver, bans, [], kept, lost, day)
   with_due_bans(rules, driver, kept, set_aside + lost, unreplaced + lost, day)
 }
 
@@ -417,6 +417,7 @@ pub spec fn is_next(
         rules,
         driver,
         before.bans,
+        [],
         after.bans[..kept],
         after.set_aside[before.set_aside.size..],
         day,

@@ -142,6 +142,17 @@ pub spec fn total(record: [Entry], months: Int, last_day: Date) -> Int {
   if last.source is :occasion(_) { before + last.points } else { max(before - last.points, 0) }
 }
 
+// The points within a window from the day `from` on, less the whole of each course after that day.
+pub spec fn run(record: [Entry], months: Int, from: Date, last_day: Date) -> Int {
+  record.sum(entry => if not is_within(entry.day, months, last_day) {
+    0
+  } else if entry.source is :occasion(_) {
+    if from <= entry.day { Int(entry.points) } else { 0 }
+  } else {
+    if from < entry.day { -Int(entry.points) } else { 0 }
+  })
+}
+
 // Counts the window that ends on `last_day`. The entries have to be oldest first.
 pub fn count(
   rules: Policy,

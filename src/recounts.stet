@@ -9,16 +9,24 @@ fn recounted(
   before: [Ban],
   day: Date,
 ) -> (List<Ban>, List<SetAside>) {
-  claim is_recount(rules, driver, before, result.0, result.1, day)
+  claim is_recount(rules, driver, before, [], result.0, result.1, day)
 
   var bans = List<Ban>(), set_aside = List<SetAside>(), used = Map<Source, Int>()
+  var held = used_by_source(before)  // By the bans that stand so far, and those yet to be cut.
   for at, ban in before {
-    invariant is_recount(rules, driver, before[..at], bans, set_aside, day)
+    invariant is_recount(rules, driver, before[..at], before[at..], bans, set_aside, day)
+    invariant is_tally(used, bans)
+    invariant every source: Source {
+      (held.get(source) else 0) == used_points(bans, source) + used_points(before[at..], source)
+    }
 
+    give_back(edit held, ban.count.entries)
+    spec others = bans + before[at + 1..]
     count = recount(driver, ban.count, used, day, proof_only(bans))
-    if count.reaches_limit() {
+    if count.reaches_limit() and withstands_credit(rules, driver, count, held, proof_only(others)) {
       months = capped(rules.ban_length(recent_ban_days(rules, bans, ban.starts)), ban.ceiling)
       use_up(edit used, count.entries)
+      use_up(edit held, count.entries)
       bans.push(Ban {
         starts: ban.starts,
         months,
@@ -42,7 +50,7 @@ fn recount(
   day: Date,
   earlier: ProofOnly<[Ban]>,
 ) -> Count {
-  proved require every source: Source { (used.get(source) else 0) == used_points(earlier, source) }
+  proved require is_tally(used, earlier)
 
   claim is_same_window(result, count) and result.points == counting.net(result.entries)
   claim result.entries == cut_lines(driver, earlier, count.entries, day)
@@ -62,6 +70,70 @@ fn recount(
   }
 
   Count { ..count, points: total, entries: lines }
+}
+
+fn give_back(edit used: Map<Source, Int>, entries: [Entry]) {
+  claim every source: Source {
+    (used.get(source) else 0)
+      == ((old used).get(source) else 0) - counting.points_from(entries, source)
+  }
+
+  for entry in entries { used.get_or_insert(entry.source, 0) -= entry.points }
+}
+
+// Returns whether a ban's `cut` lines reach its limit with all the course credit that's free.
+// `held` is what the `others` use.
+fn withstands_credit(
+  rules: Policy,
+  driver: Driver,
+  cut: Count,
+  held: Map<Source, Int>,
+  others: ProofOnly<[Ban]>,
+) -> Bool {
+  proved require is_tally(held, others)
+
+  claim result == is_beyond_credit(free_credit(rules, driver.courses, others), cut.entries, cut)
+
+  credit = List.filled_by(driver.courses.size, at => Entry {
+    day: driver.courses[at],
+    source: :course(at),
+    points: Points(max(rules.course_points - (held.get(:course(at)) else 0), 0)),
+  })
+
+  prove credit == free_credit(rules, driver.courses, others)
+
+  var record = credit + cut.entries.filter(line => line.source is :occasion(_))
+  spec unsorted = record
+  record.sort_by(entry => entry.day)  // It's stable, so a course comes before its day's offenses.
+  proof counting.a_total_is_the_highest_run(record, cut.window.months, cut.last_day)
+  prove every from: Date {
+    counting.run(record, cut.window.months, from, cut.last_day)
+      == counting.run(unsorted, cut.window.months, from, cut.last_day)
+  }
+
+  counting.count(rules, driver.licensed, record, cut.window, cut.last_day).points >= cut.limit
+}
+
+spec fn is_tally(used: Map<Source, Int>, bans: [Ban]) -> Bool {
+  every source: Source { (used.get(source) else 0) == used_points(bans, source) }
+}
+
+// Each course, with the credit that none of the bans uses.
+pub spec fn free_credit(rules: Policy, courses: [Date], bans: [Ban]) -> [Entry] {
+  range_list(0, courses.size).map(at => Entry {
+    day: courses[at],
+    source: :course(at),
+    points: Points(max(rules.course_points - used_points(bans, :course(at)), 0)),
+  })
+}
+
+// From some day in the count's window on, the occasions among `lines` reach its limit, even less
+// all the credit of the courses after that day.
+pub spec fn is_beyond_credit(credit: [Entry], lines: [Entry], count: Count) -> Bool {
+  offenses = lines.filter(line => line.source is :occasion(_))
+  any from: Date {
+    counting.run(credit + offenses, count.window.months, from, count.last_day) >= count.limit
+  }
 }
 
 pub spec fn is_same_window(a: Count, b: Count) -> Bool {
@@ -89,11 +161,27 @@ pub spec fn cut_lines(driver: Driver, earlier: [Ban], lines: [Entry], day: Date)
   if points > 0 { before + [Entry { ..last, points: Points(points) }] } else { before }
 }
 
-// Each of `before` in turn is `kept` if its cut lines still reach its limit, and otherwise `lost`.
+// The ban's cut lines are below its limit, as they are or with the credit that's free at its turn.
+pub spec fn falls_short(
+  rules: Policy,
+  driver: Driver,
+  earlier: [Ban],
+  later: [Ban],
+  ban: Ban,
+  day: Date,
+) -> Bool {
+  lines = cut_lines(driver, earlier, ban.count.entries, day)
+  credit = free_credit(rules, driver.courses, earlier + later)
+  counting.net(lines) < ban.count.limit or not is_beyond_credit(credit, lines, ban.count)
+}
+
+// Each of `before` in turn is `lost` if it falls short, and otherwise `kept`. The `later` bans are
+// yet to be recounted.
 pub spec fn is_recount(
   rules: Policy,
   driver: Driver,
   before: [Ban],
+  later: [Ban],
   kept: [Ban],
   lost: [SetAside],
   day: Date,
@@ -101,12 +189,12 @@ pub spec fn is_recount(
   ban = before.last() else return kept.is_empty() and lost.is_empty()
   older = before[..before.size - 1]
   is_kept = kept.last() is some(after)
-    and stands_as(rules, driver, kept[..kept.size - 1], ban, after, day)
-    and is_recount(rules, driver, older, kept[..kept.size - 1], lost, day)
+    and stands_as(rules, driver, kept[..kept.size - 1], later, ban, after, day)
+    and is_recount(rules, driver, older, [ban] + later, kept[..kept.size - 1], lost, day)
   is_lost = lost.last() is some(former)
     and is_set_aside_as(ban, former, day)
-    and counting.net(cut_lines(driver, kept, ban.count.entries, day)) < ban.count.limit
-    and is_recount(rules, driver, older, kept, lost[..lost.size - 1], day)
+    and falls_short(rules, driver, kept, later, ban, day)
+    and is_recount(rules, driver, older, [ban] + later, kept, lost[..lost.size - 1], day)
   is_kept or is_lost
 }
 
@@ -116,6 +204,7 @@ pub spec fn stands_as(
   rules: Policy,
   driver: Driver,
   earlier: [Ban],
+  later: [Ban],
   ban: Ban,
   after: Ban,
   day: Date,
@@ -127,5 +216,5 @@ pub spec fn stands_as(
     and is_same_window(after.count, ban.count)
     and after.count.entries == cut_lines(driver, earlier, ban.count.entries, day)
     and after.count.points == counting.net(after.count.entries)
-    and after.count.points >= ban.count.limit
+    and not falls_short(rules, driver, earlier, later, ban, day)
 }

@@ -1,6 +1,7 @@
 // What a reversal does to a driver's standing. The limit is 12, and a course takes off 3.
 import ./helpers { date, occasion, reversed, sample_policy, ticket, veteran }
-import ./history { Driver }
+import ./history { Driver, Occasion }
+import ./policy { Points }
 import ./standing { Standing }
 
 fn standing_on(driver: Driver, day: Str) -> Standing {
@@ -75,6 +76,41 @@ test "a course is cut to the total before it, and the freed credit comes off a l
   expect outcome(driver) == ["2020-03-01: 6 months for [1, 1, 12]"]
   expect standing_on(driver, "2020-12-31").live().count.points == 6
   expect standing_on(driver, "2021-01-01").live().count.points == 4
+}
+
+// A first ban uses up the course of 2020-02-01, and frees it on 2020-05-01.
+fn with_freed_course(others: [Occasion]) -> Driver {
+  first = reversed(ticket("2020-01-01", 6, "2020-03-01"), "2020-05-01")
+  veteran(others + [first, ticket("2020-03-01", 12, "2020-03-01")], ["2020-02-01"])
+}
+
+test "freed credit sets a ban aside only if it takes enough off offenses before the course" {
+  (day, early, late, expected) = each(
+    ("2020-01-31", 6, 8, "2020-04-01: set aside on 2020-05-01"),
+    ("2020-01-31", 6, 9, "2020-04-01: 12 months for [6, 9]"),
+    ("2020-01-31", 1, 12, "2020-04-01: 12 months for [1, 12]"),
+    ("2020-02-01", 6, 6, "2020-04-01: 12 months for [6, 6]"),
+  )
+  driver = with_freed_course([
+    ticket(day, Points(early), "2020-04-01"),
+    ticket("2020-03-05", Points(late), "2020-04-01"),
+  ])
+  expect outcome(driver) == ["2020-03-01: 6 months for [12]", expected]
+}
+
+test "credit that a later ban gives up isn't free until the next recount" {
+  driver = with_freed_course([
+    ticket("2020-01-10", 6, "2020-04-01"),
+    reversed(occasion("2020-03-05", [(9, "2020-04-01"), (6, "2020-04-01")]), "2020-07-01"),
+    reversed(ticket("2020-01-20", 6, "2020-06-01"), "2020-08-01"),
+    reversed(ticket("2020-03-10", 9, "2020-06-01"), "2020-07-01"),
+  ])
+  expect outcome(driver, "2020-06-01")[1..]
+    == ["2020-04-01: 12 months for [6, 9]", "2020-06-01: 24 months for [6, 3, 9]"]
+  expect outcome(driver, "2020-07-01")[1..]
+    == ["2020-04-01: 12 months for [6, 6]", "2020-06-01: set aside on 2020-07-01"]
+  expect outcome(driver, "2020-08-01")[1..]
+    == ["2020-04-01: set aside on 2020-08-01", "2020-06-01: set aside on 2020-07-01"]
 }
 
 test "a ban is recounted by its own limit, long after the driver stopped being new" {

@@ -135,3 +135,32 @@ pub proof fn nothing_expires_before_the_next_entry(
     totals_hold_until_an_entry_leaves(record, months, from, day)
   }
 }
+
+// A course can't bank credit, so a total is that of the highest run of days at its window's end.
+pub proof fn a_total_is_the_highest_run(record: [Entry], months: Int, last_day: Date) {
+  require every j in 0..record.size {
+    every i in 0..j {
+      record[i].day < record[j].day
+        or (record[i].day == record[j].day
+          and (record[i].source is :course(_) or record[j].source is :occasion(_)))
+    }
+  }
+
+  spec points = total(record, months, last_day)
+  claim every from: Date { run(record, months, from, last_day) <= points }
+  claim points == 0 or any first in record {
+    first.source is :occasion(_) and run(record, months, first.day, last_day) == points
+  }
+
+  if record.last() is some(last) {
+    rest = record[..record.size - 1]
+    a_total_is_the_highest_run(rest, months, last_day)
+    prove every from: Date {
+      if last.day < from or (last.day == from and last.source is :course(_)) {
+        run(rest, months, from, last_day) == 0
+      }
+    }
+
+    prove run(rest, months, last.day, last_day) >= 0
+  }
+}

@@ -32,6 +32,7 @@ proof fn a_day_invents_no_older_ban(
       rules,
       driver,
       before.bans,
+      [],
       kept,
       after.set_aside[before.set_aside.size..],
       day,
@@ -57,6 +58,7 @@ proof fn a_day_keeps_bans_sound(
       rules,
       driver,
       before.bans,
+      [],
       kept,
       after.set_aside[before.set_aside.size..],
       day,
@@ -89,7 +91,7 @@ proof fn a_day_overdraws_nothing(
     prove every source: Source {
       used_points(kept, source) <= worth(rules, driver, day, source)
     } by {
-      a_recount_overdraws_nothing(rules, driver, before.bans, kept, lost, day, source)
+      a_recount_overdraws_nothing(rules, driver, before.bans, [], kept, lost, day, source)
     }
   } else {
     only_a_reversal_lowers_worth(rules, driver, eve, day)
@@ -138,6 +140,7 @@ proof fn a_day_keeps_bans_as_due(
       rules,
       driver,
       before.bans,
+      [],
       kept,
       after.set_aside[before.set_aside.size..],
       day,

@@ -60,8 +60,8 @@ proof fn a_day_makes_none_too_short(
   kept = after.bans[..kept_count(before, after)]
   lost = after.set_aside[before.set_aside.size..]
   if driver.has_reversal_on(day) {
-    a_recount_invents_no_ban(rules, driver, before.bans, kept, lost, day)
-    a_recount_invents_no_former_ban(rules, driver, before.bans, kept, lost, day)
+    a_recount_invents_no_ban(rules, driver, before.bans, [], kept, lost, day)
+    a_recount_invents_no_former_ban(rules, driver, before.bans, [], kept, lost, day)
   }
 
   prove every former in before.unreplaced + lost { former.months >= rules.ban_months[0] }

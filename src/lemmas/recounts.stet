@@ -36,26 +36,36 @@ spec fn keeps_the_last(
   rules: Policy,
   driver: Driver,
   before: [Ban],
+  later: [Ban],
   kept: [Ban],
   lost: [SetAside],
   day: Date,
 ) -> Bool {
   before.last() is some(ban)
     and kept.last() is some(after)
-    and stands_as(rules, driver, kept[..kept.size - 1], ban, after, day)
-    and is_recount(rules, driver, before[..before.size - 1], kept[..kept.size - 1], lost, day)
+    and stands_as(rules, driver, kept[..kept.size - 1], later, ban, after, day)
+    and is_recount(
+      rules,
+      driver,
+      before[..before.size - 1],
+      [ban] + later,
+      kept[..kept.size - 1],
+      lost,
+      day,
+    )
 }
 
 proof fn a_recount_overdraws_nothing(
   rules: Policy,
   driver: Driver,
   before: [Ban],
+  later: [Ban],
   kept: [Ban],
   lost: [SetAside],
   day: Date,
   source: Source,
 ) {
-  require is_recount(rules, driver, before, kept, lost, day)
+  require is_recount(rules, driver, before, later, kept, lost, day)
   require every ban in before { has_distinct_sources(ban.count.entries) }
 
   claim used_points(kept, source) <= used_points(before, source)
@@ -65,13 +75,23 @@ proof fn a_recount_overdraws_nothing(
 
   if before.last() is some(ban) {
     older = before[..before.size - 1]
-    if keeps_the_last(rules, driver, before, kept, lost, day) {
+    uncut = [ban] + later
+    if keeps_the_last(rules, driver, before, later, kept, lost, day) {
       earlier = kept[..kept.size - 1]
-      a_recount_overdraws_nothing(rules, driver, older, earlier, lost, day, source)
+      a_recount_overdraws_nothing(rules, driver, older, uncut, earlier, lost, day, source)
       no_line_grows(driver, earlier, ban.count.entries, day)
       cut_lines_overdraw_nothing(driver, earlier, ban.count.entries, day)
     } else {
-      a_recount_overdraws_nothing(rules, driver, older, kept, lost[..lost.size - 1], day, source)
+      a_recount_overdraws_nothing(
+        rules,
+        driver,
+        older,
+        uncut,
+        kept,
+        lost[..lost.size - 1],
+        day,
+        source,
+      )
     }
   }
 }
@@ -80,11 +100,13 @@ proof fn a_ban_that_stands_is_founded(
   rules: Policy,
   driver: Driver,
   earlier: [Ban],
+  later: [Ban],
   ban: Ban,
   after: Ban,
   day: Date,
 ) {
-  require stands_as(rules, driver, earlier, ban, after, day), is_founded(rules, driver, ban.count)
+  require stands_as(rules, driver, earlier, later, ban, after, day),
+    is_founded(rules, driver, ban.count)
 
   claim is_founded(rules, driver, after.count)
 
@@ -96,11 +118,12 @@ proof fn a_recount_invents_no_ban(
   rules: Policy,
   driver: Driver,
   before: [Ban],
+  later: [Ban],
   kept: [Ban],
   lost: [SetAside],
   day: Date,
 ) {
-  require is_recount(rules, driver, before, kept, lost, day)
+  require is_recount(rules, driver, before, later, kept, lost, day)
 
   claim kept.size + lost.size == before.size
   claim every after in kept {
@@ -109,10 +132,11 @@ proof fn a_recount_invents_no_ban(
 
   if before.last() is some(ban) {
     older = before[..before.size - 1]
-    if keeps_the_last(rules, driver, before, kept, lost, day) {
-      a_recount_invents_no_ban(rules, driver, older, kept[..kept.size - 1], lost, day)
+    uncut = [ban] + later
+    if keeps_the_last(rules, driver, before, later, kept, lost, day) {
+      a_recount_invents_no_ban(rules, driver, older, uncut, kept[..kept.size - 1], lost, day)
     } else {
-      a_recount_invents_no_ban(rules, driver, older, kept, lost[..lost.size - 1], day)
+      a_recount_invents_no_ban(rules, driver, older, uncut, kept, lost[..lost.size - 1], day)
     }
   }
 }
@@ -121,22 +145,24 @@ proof fn a_recount_invents_no_former_ban(
   rules: Policy,
   driver: Driver,
   before: [Ban],
+  later: [Ban],
   kept: [Ban],
   lost: [SetAside],
   day: Date,
 ) {
-  require is_recount(rules, driver, before, kept, lost, day)
+  require is_recount(rules, driver, before, later, kept, lost, day)
 
   claim every former in lost {
     any ban in before { is_set_aside_as(ban, former, day) }
   }
 
-  if before.size > 0 {
+  if before.last() is some(ban) {
     older = before[..before.size - 1]
-    if keeps_the_last(rules, driver, before, kept, lost, day) {
-      a_recount_invents_no_former_ban(rules, driver, older, kept[..kept.size - 1], lost, day)
+    uncut = [ban] + later
+    if keeps_the_last(rules, driver, before, later, kept, lost, day) {
+      a_recount_invents_no_former_ban(rules, driver, older, uncut, kept[..kept.size - 1], lost, day)
     } else {
-      a_recount_invents_no_former_ban(rules, driver, older, kept, lost[..lost.size - 1], day)
+      a_recount_invents_no_former_ban(rules, driver, older, uncut, kept, lost[..lost.size - 1], day)
     }
   }
 }
@@ -145,23 +171,26 @@ proof fn a_recount_keeps_bans_sound(
   rules: Policy,
   driver: Driver,
   before: [Ban],
+  later: [Ban],
   kept: [Ban],
   lost: [SetAside],
   day: Date,
 ) {
-  require is_recount(rules, driver, before, kept, lost, day), are_sound(rules, driver, before)
+  require is_recount(rules, driver, before, later, kept, lost, day),
+    are_sound(rules, driver, before)
 
   claim are_sound(rules, driver, kept)
 
   if before.last() is some(ban) {
     older = before[..before.size - 1]
-    if keeps_the_last(rules, driver, before, kept, lost, day) {
+    uncut = [ban] + later
+    if keeps_the_last(rules, driver, before, later, kept, lost, day) {
       earlier = kept[..kept.size - 1]
-      a_recount_keeps_bans_sound(rules, driver, older, earlier, lost, day)
-      a_recount_invents_no_ban(rules, driver, older, earlier, lost, day)
-      a_ban_that_stands_is_founded(rules, driver, earlier, ban, kept[kept.size - 1], day)
+      a_recount_keeps_bans_sound(rules, driver, older, uncut, earlier, lost, day)
+      a_recount_invents_no_ban(rules, driver, older, uncut, earlier, lost, day)
+      a_ban_that_stands_is_founded(rules, driver, earlier, later, ban, kept[kept.size - 1], day)
     } else {
-      a_recount_keeps_bans_sound(rules, driver, older, kept, lost[..lost.size - 1], day)
+      a_recount_keeps_bans_sound(rules, driver, older, uncut, kept, lost[..lost.size - 1], day)
     }
   }
 }

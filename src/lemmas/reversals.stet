@@ -121,7 +121,7 @@ proof fn a_day_mislays_no_ban(
   if driver.has_reversal_on(day) {
     kept = after.bans[..kept_count(before, after)]
     lost = after.set_aside[before.set_aside.size..]
-    a_recount_mislays_no_ban(rules, driver, before.bans, kept, lost, day)
+    a_recount_mislays_no_ban(rules, driver, before.bans, [], kept, lost, day)
   }
 }
 
@@ -129,20 +129,22 @@ proof fn a_recount_mislays_no_ban(
   rules: Policy,
   driver: Driver,
   before: [Ban],
+  later: [Ban],
   kept: [Ban],
   lost: [SetAside],
   day: Date,
 ) {
-  require is_recount(rules, driver, before, kept, lost, day)
+  require is_recount(rules, driver, before, later, kept, lost, day)
 
   claim every was in before { is_accounted_for(was, kept, lost) }
 
-  if before.size > 0 {
+  if before.last() is some(ban) {
     older = before[..before.size - 1]
-    if keeps_the_last(rules, driver, before, kept, lost, day) {
-      a_recount_mislays_no_ban(rules, driver, older, kept[..kept.size - 1], lost, day)
+    uncut = [ban] + later
+    if keeps_the_last(rules, driver, before, later, kept, lost, day) {
+      a_recount_mislays_no_ban(rules, driver, older, uncut, kept[..kept.size - 1], lost, day)
     } else {
-      a_recount_mislays_no_ban(rules, driver, older, kept, lost[..lost.size - 1], day)
+      a_recount_mislays_no_ban(rules, driver, older, uncut, kept, lost[..lost.size - 1], day)
     }
   }
 }

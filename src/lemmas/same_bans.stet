@@ -149,6 +149,7 @@ proof fn same_recount(
   a: Driver,
   b: Driver,
   before: [Ban],
+  later: [Ban],
   ours: [Ban],
   our_lost: [SetAside],
   theirs: [Ban],
@@ -156,20 +157,21 @@ proof fn same_recount(
   day: Date,
 ) {
   require history.agree_until(a, b, day)
-  require is_recount(rules, a, before, ours, our_lost, day)
-  require is_recount(rules, b, before, theirs, their_lost, day)
+  require is_recount(rules, a, before, later, ours, our_lost, day)
+  require is_recount(rules, b, before, later, theirs, their_lost, day)
 
   claim ours == theirs and our_lost == their_lost
 
   if before.last() is some(ban) {
-    we_keep = if keeps_the_last(rules, a, before, ours, our_lost, day) { 1 } else { 0 }
-    they_keep = if keeps_the_last(rules, b, before, theirs, their_lost, day) { 1 } else { 0 }
+    we_keep = if keeps_the_last(rules, a, before, later, ours, our_lost, day) { 1 } else { 0 }
+    they_keep = if keeps_the_last(rules, b, before, later, theirs, their_lost, day) { 1 } else { 0 }
     earlier = ours[..ours.size - we_keep]
     same_recount(
       rules,
       a,
       b,
       before[..before.size - 1],
+      [ban] + later,
       earlier,
       our_lost[..our_lost.size - 1 + we_keep],
       theirs[..theirs.size - they_keep],
@@ -232,6 +234,7 @@ proof fn same_next(
       a,
       b,
       before.bans,
+      [],
       ours.bans[..kept],
       ours.set_aside[before.set_aside.size..],
       theirs.bans[..kept_count(before, theirs)],

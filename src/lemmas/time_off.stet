@@ -45,7 +45,7 @@ proof fn a_day_gives_only_earned_time_off(
   }
 
   if driver.has_reversal_on(day) {
-    a_recount_invents_no_ban(rules, driver, before.bans, kept, lost, day)
+    a_recount_invents_no_ban(rules, driver, before.bans, [], kept, lost, day)
   }
 
   prove every ban in kept { has_earned_its_time_off(driver, ban, after.set_aside, today) }
@@ -140,8 +140,8 @@ proof fn a_day_passes_on_no_more(
   kept = after.bans[..kept_count(before, after)]
   lost = after.set_aside[before.set_aside.size..]
   if driver.has_reversal_on(day) {
-    a_recount_invents_no_ban(rules, driver, before.bans, kept, lost, day)
-    a_recount_invents_no_former_ban(rules, driver, before.bans, kept, lost, day)
+    a_recount_invents_no_ban(rules, driver, before.bans, [], kept, lost, day)
+    a_recount_invents_no_former_ban(rules, driver, before.bans, [], kept, lost, day)
     prove every was in before.bans {
       every ban in kept {
         if is_same_ban(was, ban) { served_before(ban, day) <= most }
