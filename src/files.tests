@@ -1,11 +1,13 @@
 // Writes random fleets out as records, and checks what's read back from them and what's printed.
 import random { Rng }
+import unicode
 import ./history { Driver, Occasion }
 import ./records
 import ./report
 import ./worlds { World, random_fleet }
 
 const header = "driver,event,date,ticket,code,occasion"
+const empty_row = ",,,,,"
 
 // Every driver uses the same names for tickets and occasions. A lone offense may have no occasion.
 fn rows_of(world: World, edit rng: Rng) -> List<Text> {
@@ -107,6 +109,85 @@ test "no kind of space around a name, a ticket, a code or an occasion changes wh
   expect read(fleet, rows.map(row => padded(row, edit rng))) == read(fleet, rows)
 }
 
+// The ranges of Unicode's Default_Ignorable_Code_Point.
+const invisible: List<(Int, Int)> = [
+  (0xad, 0xad),
+  (0x34f, 0x34f),
+  (0x61c, 0x61c),
+  (0x115f, 0x1160),
+  (0x17b4, 0x17b5),
+  (0x180b, 0x180f),
+  (0x200b, 0x200f),
+  (0x202a, 0x202e),
+  (0x2060, 0x206f),
+  (0x3164, 0x3164),
+  (0xfe00, 0xfe0f),
+  (0xfeff, 0xfeff),
+  (0xffa0, 0xffa0),
+  (0xfff0, 0xfff8),
+  (0x1bca0, 0x1bca3),
+  (0x1d173, 0x1d17a),
+  (0xe0000, 0xe0fff),
+]
+
+fn perhaps_invisible(edit rng: Rng) -> Text {
+  if rng.below(3) > 0 { return "" }
+  (first, last) = invisible[rng.below(invisible.size)]
+  "{Char.of(u32(first + rng.below(last - first + 1))) else panic("it's a character")}"
+}
+
+fn some_spaces(edit rng: Rng) -> Text {
+  spaces = blanks.filter(c => c.is_space())
+  List
+    .filled_by(
+      1 + rng.below(3),
+      _ => "{spaces[rng.below(spaces.size)]}{perhaps_invisible(edit rng)}",
+    )
+    .join("")
+}
+
+// Writes a label in one of the many ways that look the same.
+fn disguised(label: Str, edit rng: Rng) -> Text {
+  var written = padding(edit rng) + perhaps_invisible(edit rng)
+  for letter in label.chars {
+    for c in (if rng.below(2) == 0 { unicode.nfd("{letter}") } else { "{letter}" }).chars {
+      written += if c == ' ' { some_spaces(edit rng) } else { "{c}{perhaps_invisible(edit rng)}" }
+    }
+  }
+
+  written + padding(edit rng)
+}
+
+// One for each of a driver's stops. They're nearly alike, but no two are the same.
+const places: List<Text> = [
+  "A1 Zürich",
+  "a1 Zürich",
+  "A1Zürich",
+  "A1 Zurich",
+  "A 1 Zürich",
+  "A1 Zúrich",
+  "A1-Zürich",
+  "\u{410}1 Zürich",
+  "A\u{b9} Zürich",
+  "\u{ff21}1 Zürich",
+  "Vi\u{1ec7}t",
+  "\u{c11c}\u{c6b8}",
+]
+
+// Gives a row's occasion, which may be empty, the name of a place in disguise.
+fn with_disguised_occasion(row: Str, edit rng: Rng) -> Text {
+  (rest, some(occasion)) = row.cut_last(',') else panic("it has cells")
+  stop = occasion.trim_prefix("T").to_int()
+  "{rest},{disguised(if stop is some(at) { places[at] } else { "" }, edit rng)}"
+}
+
+test "occasions are one just when they look the same, and are none if they look empty" (seed: u64) {
+  fleet = random_fleet(seed)
+  var rng = random.new(seed)
+  rows = shuffled_rows(fleet, edit rng) + [empty_row]
+  expect read(fleet, rows.map(row => with_disguised_occasion(row, edit rng))) == read(fleet, rows)
+}
+
 test "the order of the rows shows in neither the table nor any statement" (seed: u64) {
   fleet = random_fleet(seed)
   var rng = random.new(seed)
@@ -179,8 +260,6 @@ fn first_number(words: Str) -> Int { words.cut(' ').0.to_int() else panic("it's 
 fn broken_cells(cell: Str) -> List<Text> {
   ["\"", "\"{cell}", "\"{cell}\n\"", "\"\r{cell}\"", "\"{cell}\r\n{cell}\"", "\"\"\"\n{cell}\""]
 }
-
-const empty_row = ",,,,,"
 
 // Adds a column of notes to a row. One that has a note has all of its cells in quotes.
 fn with_note(row: Str, edit rng: Rng) -> Text {
