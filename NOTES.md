@@ -65,10 +65,13 @@ A ban that has been set aside is no longer a ban, in these rules or those below,
   since a late conviction can make it premature after it was recorded.
 - A first license also lifts a ban that had ended by then.
 - Offenses with no `occasion` count separately, even on one day. Those of one occasion need one date.
-- Names, tickets, codes and occasions are compared exactly, apart from spaces around them, which
-  include no-break and zero-width ones. A cell with only spaces is empty. Tickets and occasions
-  belong to one driver, so two drivers may use the same ones.
-- Labels and dates are taken as written, even if they look like slips.
+- Names, tickets and codes are compared exactly, apart from spaces around them, which include no-break
+  and zero-width ones. A cell with only spaces is empty.
+- Occasions are compared after dropping Unicode's default ignorable characters, then taking each run of
+  spaces of any kind as one plain space, trimming, and composing accents (NFC). One with nothing left
+  is empty, in any row.
+- Tickets and occasions belong to one driver, so two drivers may use the same ones.
+- Labels and dates are otherwise taken as written, even if they look like slips.
 - A statement lists one day's offenses by ticket, after any course. The fleet's table lists drivers
   who tie by name.
 - One row that can't be right stops the whole report, with its line number.

@@ -95,8 +95,13 @@ cost a driver time:
   day of the appeal or later, even if a retrial follows.
 - A replacement makes later bans repeats, like any other ban.
 
-Labels and dates are taken as written, so take care:
-- `Stop` and `stop` are two occasions.
+Occasions are compared without their invisible characters (Unicode's default ignorable ones), with each
+run of spaces of any kind as one, and however their accents are encoded. One with nothing left is empty.
+Otherwise labels and dates are taken as written, so take care:
+- `Stop` and `stop` are two occasions. So are two with look-alike letters, such as a Latin and a
+  Cyrillic A, or two with a space and with none. A zero-width space counts as none.
+- Names, tickets and codes only lose the spaces around them. An invisible character, another kind of
+  space inside one or an accent's encoding can still make two of them differ.
 - `-` names an occasion, and so joins the offenses that have it. For none, leave the cell empty.
 - A mistyped year may go unnoticed. An offense in 2062 is ignored until then.
 - A file that's cut short may go unnoticed too.

@@ -6,3 +6,12 @@ import unicode
 pub fn trim(label: Str) -> Str { unicode.trim_where(label, c => "{c}".is_blank()) }
 
 expect trim("\u{a0} Lee,\u{a0}Ann\u{200b}\n") == "Lee,\u{a0}Ann"
+
+// Returns the one spelling of all the labels that look like this one. The invisible characters go
+// first, since one may be between two spaces, or between a letter and its accent.
+pub fn as_seen(label: Str) -> Text {
+  visible = unicode.split_where(label, c => unicode.is_default_ignorable(c)).join("")
+  unicode.nfc(unicode.words(visible).join(" "))
+}
+
+expect as_seen("\u{200e} A1\u{a0}\u{200e}\tZu\u{ad}\u{308}rich ") == "A1 Z\u{fc}rich"

@@ -119,7 +119,7 @@ fn read_rows(text: Str) -> List<(Int, Row)> {
   }
 
   while reader.next() {
-    if reader.row.all(cell => cell.is_blank()) { continue }
+    if is_empty_row(reader.names, reader.row) { continue }
     row = reader.decode<Row>(csv.RecordOptions { trim_cells: true })
     rows.push((reader.line, trimmed(row)))
   }
@@ -140,6 +140,15 @@ fn check_line_breaks(text: Str) {
   }
 }
 
+fn is_empty_row(names: [Text], cells: [Text]) -> Bool {
+  for at, cell in cells {
+    if cell.is_blank() { continue }
+    if names[at].trim() != "occasion" or not labels.as_seen(cell).is_empty() { return false }
+  }
+
+  true
+}
+
 // `trim_cells` only knows plain spaces and tabs.
 fn trimmed(row: Row) -> Row {
   Row {
@@ -147,7 +156,7 @@ fn trimmed(row: Row) -> Row {
     driver: labels.trim(row.driver),
     ticket: trimmed_cell(row.ticket),
     code: trimmed_cell(row.code),
-    occasion: trimmed_cell(row.occasion),
+    occasion: trimmed_cell(row.occasion.map(name => labels.as_seen(name))),
   }
 }
 

@@ -163,6 +163,19 @@ test "a no-break space after an occasion's name doesn't split the occasion" {
   expect occasion_sizes("stop", "stop\u{a0}") == [2]
 }
 
+test "occasions that look the same need one date" {
+  expect refusal("Ann,offense,2020-01-02,T2,phone,st\u{ad}op")
+    == "line 4: {Problem.occasion_on_two_days.message}"
+}
+
+test "an invisible character still makes another name, ticket or code" {
+  expect refusal("Ann\u{200e},course,2020-02-01,,,") == "line 4: {Problem.not_licensed.message}"
+  expect refusal("Ann,conviction,2020-02-01,T1\u{200e},,")
+    == "line 4: {Problem.unknown_ticket.message}"
+  expect refusal("Ann,conviction,2020-02-01,T1,ph\u{ad}one,")
+    == "line 4: {Problem.unknown_code.message}"
+}
+
 test "cells that hold just a no-break space don't join their offenses" {
   expect occasion_sizes("\u{a0}", "\u{a0}") == [1, 1]
 }
