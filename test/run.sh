@@ -68,6 +68,38 @@ awk 'BEGIN {
 grep -qx 'Licensed on 2027-01-06: 50001 of 50001' out
 test "$(grep -c 'yes, 3+ points' out)" = 20000
 
+# Two ditto marks would hide nearly all of that fleet.
+sed -e '4s/$/"/' -e '$s/$/"/' fleet.csv > ditto.csv
+status=0
+"$PROGRAM" policy.json ditto.csv --on 2027-01-06 > out 2> err || status=$?
+test "$status" = 1
+test ! -s out
+grep -q 'line 4: .*stray quote mark' err
+
+# Each year, a course is used up by one ban, a second ban follows for want of it, and an appeal then
+# frees it. So 200 bans stand, and 200 are set aside.
+awk -v header="$header" 'BEGIN {
+  print header
+  print "Coached,licensed,1000-01-01,,,"
+  for (year = 1800; year < 2000; year++) {
+    printf "Coached,course,%d-02-01,,,\n", year
+    split("01-01 03-01 01-02 03-02", happened)
+    split("04-01 04-01 05-01 05-01", convicted)
+    split("phone drink phone phone", code)
+    for (n = 1; n <= 4; n++) {
+      printf "Coached,offense,%d-%s,T%d.%d,%s,\n", year, happened[n], year, n, code[n]
+      printf "Coached,conviction,%d-%s,T%d.%d,,\n", year, convicted[n], year, n
+    }
+    printf "Coached,reversal,%d-06-01,T%d.1,,\n", year, year
+  }
+}' > courses.csv
+sed -e 's/"speeding": 3}/"phone": 6, "drink": 12}, "course_points": 2/' -e 's/"months": 36/"months": 6/' \
+  policy.json > courses.json
+"$PROGRAM" courses.json courses.csv --on 2027-01-06 --driver Coached > out
+test "$(grep -c '^Banned from ....-04-01' out)" = 200
+test "$(grep -c '^Banned from' out)" = 200
+test "$(grep -c 'from ....-05-01, set aside on ....-06-01' out)" = 200
+
 # One stop is convicted each month and reversed the next day, 2,000 times. Each ban replaces the one
 # before, so their single days add up until there's nothing left to serve.
 awk -v header="$header" 'BEGIN {
