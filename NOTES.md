@@ -15,7 +15,8 @@ None.
 5. Nobody is shown as licensed during a ban, or after it until they're reinstated.
 6. A repeat ban never has fewer months than a first, and a new driver's limit is never looser.
 7. The order in which records are entered makes no difference.
-8. A ban never brings back points that a course took off.
+8. A ban never brings back points that a course takes off, as counted with that day's convictions.
+   But a late conviction may move a course's credit onto an offense that a ban then takes.
 9. Bans that start on one day never lengthen each other.
 10. A reversal never lengthens a ban or moves its start.
 11. Only a ban that replaces another gets time off, and never more than was served.

@@ -68,7 +68,8 @@ The rows may be in any order, so a late conviction just goes at the end.
 
 No cell may hold a line break (LF or CR), even in the header or a column of your own. Otherwise two
 ditto marks (`"`) would hide all the rows between them. The message gives the line on which the row
-begins. So a note of several lines is refused too, and has to be put on one.
+begins. So a note of several lines is refused too, and has to be put on one. A CR outside quotes is
+refused as a bad line ending.
 
 A reversal has the driver's bans recounted, oldest first. Each is tried with all the course credit in
 its window that no other ban uses. One that no longer reaches its limit is set aside, and the points
@@ -88,8 +89,8 @@ and ends sooner by the days that were served:
 Even a ban with nothing left to serve needs a reinstatement, on or after its end. An appeal can still
 cost a driver time:
 - Time served comes off in days, and months differ in length. So a few days may be left even if the
-  old ban was served in full. Days served under a ban that stands count for nothing, even if a recount
-  shortens it.
+  old ban was served in full.
+- If a recount shortens a ban, any days that were served beyond its new end come off no other ban.
 - A ban that replaces nothing has no ceiling on its months and no time off, so bans that start together
   may differ. That goes for a retrial with no shared occasion, and for a ban with an offense from the
   day of the appeal or later, even if a retrial follows.
@@ -114,9 +115,8 @@ expirations, and the pending cases with their two warnings, `pending_would_ban` 
 `pending_would_leave_one_ticket_away`. Its `closed` has the cases that were dismissed or reversed, and
 its `set_aside` has the former bans, each with its `days_served`. A ban's time off is in
 `already_served`, so take its end from `ends()` and not from its `months`, which are already within
-its `ceiling`. An `Offense` takes its
-outcome as `convicted`, `convicted_of`, `dismissed` and `reversed`. Build the `Policy` and each
-`history.Driver` yourself, or read them from text:
+its `ceiling`. An `Offense` takes its outcome as `convicted`, `convicted_of`, `dismissed` and
+`reversed`. Build the `Policy` and each `history.Driver` yourself, or read them from text:
 
 ```stet
 import time { Date }
@@ -131,6 +131,10 @@ fn may_drive(policy_json: Str, records_csv: Str, today: Date) -> List<Text> {
     .map(driver => driver.name)
 }
 ```
+
+A history that you build yourself is counted as given, repeats included. A course that's listed twice
+gives its credit twice, and a ticket that's listed on two occasions counts twice, which may bring a
+ban. Only `records.parse` refuses those.
 
 The time for one driver grows with the cube of the offenses that no ban has used: about 10 ms for
 100, and 2 s for 1,000. A fleet of 50,000 ordinary drivers takes about 2 s.
@@ -163,8 +167,9 @@ Bans:
 - A ban's own lines always reach its limit. No point that it uses counts toward another ban, or is
   listed as live.
 - A ban's months go by the number of earlier days, within `repeat_months`, on which a ban started.
-  More such days never mean fewer months. Bans that start together have the same months, which are
-  those of a first ban if the driver had none before.
+  More such days never mean fewer months, but a ceiling may. No ban has fewer than a first one.
+- Bans that start together never lengthen each other, and their months differ only by their ceilings.
+  They have those of a first ban if the driver had none before.
 - A ban ends on the first day on which its months have been served, counting its time off. It never
   ends before it starts.
 - A license is valid exactly when it has been issued, and every ban has ended and been followed by a
@@ -175,11 +180,13 @@ Appeals and late decisions:
 - A conviction, a dismissal or a reversal changes no part of the standing on a day before it. A ban
   that has started stays as it was until the driver's next reversal.
 - On a reversal's day, the bans are recounted as NOTES.md says, oldest first. A ban is set aside, for
-  good, exactly when what's left of its own lines falls short of its limit. Course credit that the
-  reversal frees isn't counted, so a ban may stand that wouldn't have started with that credit.
-- As days go by, no ban gets more months, ends later, or has its start or its time off changed, and
-  none appears on a past day. But an appeal can still cost the driver time, since the points that it
-  frees may bring a new ban.
+  good, exactly when what's left of its own lines falls short of its limit, as they are or with the
+  course credit that's free at its turn. One that stands uses just what's left of its lines.
+- As days go by, no ban gets more months, ends later, or has its start, its ceiling or its time off
+  changed, and none appears on a past day. But an appeal can still cost the driver time, since the
+  points that it frees may bring a new ban.
+- A new ban that replaces others has no more months than the longest of them had just before it was
+  set aside. That's its ceiling, and any other ban has none.
 - A new ban that replaces others gets the largest of their days served, as NOTES.md defines those.
   Any other gets no time off. A ban that has been replaced gives nothing to one that starts on a later
   day.
@@ -199,20 +206,25 @@ Warnings, which take any ban or recount from today as already settled:
 Records:
 - If the rows are accepted, each driver has just what the rows with that name say. Each offense is
   there once, with its date, its code's points, the dates of its decisions and any changed charge.
-  Two offenses share an occasion exactly when their rows name the same one.
+  Two offenses share an occasion exactly when their rows name the same one. Which spellings are the
+  same is only tested.
 
 ### Only tested
 
 - Which offenses a ban uses when several windows or days reach a limit, and which courses it takes its
   credit from. Each day's standing is compared with a model, on random histories that meet month ends
-  and leap days, with and without appeals and retrials.
-- That a new ban never brings back points that a course took off, on random histories with many
-  courses.
+  and leap days, with and without appeals, retrials and freed course credit.
+- That a new ban never brings back points that a course takes off, as counted with that day's
+  convictions, on random histories with many courses. A late conviction may still move the credit onto
+  an offense that the ban takes, so that an older offense counts in full again.
 - That each line of points names only convictions that stand, on random histories with appeals.
 - That the order of the rows changes nothing that's printed, and nor do offenses, courses and
   reinstatements that are dated after the report's day. These use random fleets.
 - That good rows are accepted, and that spaces around a name, a ticket, a code or an occasion are
   ignored, on random fleets. What's said of bad rows is mostly tested by examples.
+- That no row is swallowed by another, on random files with stray quotes and line breaks in any cell.
+- Which occasions are the same or empty, on random fleets whose occasions have invisible characters,
+  other spaces and other encodings of their accents.
 - Reading JSON and CSV, and printing the reports. That includes the table's order and its count of
   licensed drivers, the order of closed cases and of bans set aside, the figure in "already used", and
   the note on a reinstatement during a ban. These use examples, and damaged records.

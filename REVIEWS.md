@@ -102,3 +102,8 @@ The policy, the driver and the way of writing dates are as above, and reports ar
 10. **The library counts repeats that the command refuses.** A `Driver` built by hand with one course
     listed twice gets its credit twice. One with the same 6-point ticket listed twice is banned.
     README.md invites callers to build their own, and doesn't warn of this. Should `Driver` refuse them?
+
+## What the owner decided
+
+Gaps 1, 2, 3, 6 and 9 have been mended, though days served beyond a shortened ban's end still count for
+nothing. Gaps 4, 5, 7, 8 and 10 stay as they are. README.md gives the limits that are left.
