@@ -155,12 +155,5 @@ pub proof fn a_total_is_the_highest_run(record: [Entry], months: Int, last_day: 
   if record.last() is some(last) {
     rest = record[..record.size - 1]
     a_total_is_the_highest_run(rest, months, last_day)
-    prove every from: Date {
-      if last.day < from or (last.day == from and last.source is :course(_)) {
-        run(rest, months, from, last_day) == 0
-      }
-    }
-
-    prove run(rest, months, last.day, last_day) >= 0
   }
 }
