@@ -1,14 +1,17 @@
 // These tests run the real main on a simulated machine, with the files in example/.
 import random
 import server/scenarios { CommandResult, run_command, write_file }
+import ./end_to_end/checks { check_refusal, check_report, drink_policy, example_policy }
 
-const example_policy: Str = embed "../example/policy.json"
 const example_records: Str = embed "../example/records.csv"
 
-fn with_tool(scene: fn()) {
-  files = [("policy", example_policy), ("records", example_records)]
+// Runs `scene` on a machine that has the command, and two files named policy and records.
+pub fn with_files(policy_json: Str, rows: Str, scene: fn()) {
+  files = [("policy", policy_json), ("records", rows)]
   scenarios.run(main, autostart: false, files: files.map(x => (x.0, x.1.bytes)), scene)
 }
+
+fn with_example(scene: fn()) { with_files(example_policy, example_records, scene) }
 
 const fleet_report = """
   Licensed on 2027-01-06: 3 of 5
@@ -23,7 +26,7 @@ const fleet_report = """
   """
 
 test "the fleet's report" with scenarios {
-  with_tool(() => {
+  with_example(() => {
     expect run_command("policy records --on 2027-01-06") == CommandResult { stdout: fleet_report }
   })
 }
@@ -46,7 +49,7 @@ test "a damaged file is read or refused, and never panics" (position: u16, new_b
 }
 
 test "bad input prints no report, and says what's wrong" with scenarios {
-  with_tool(() => {
+  with_example(() => {
     write_file("bad", "{example_records}Elif,conviction,2026-01-01,E2,,\n")
     expect run_command("policy bad") == CommandResult {
       exit_code: 1,
@@ -89,11 +92,11 @@ test "a statement shows the points that each ban used, and what's left" with sce
       2026-04-07  +6  C4 phone
 
     """
-  with_tool(() => { expect statement_of("Carla") == expected })
+  with_example(() => { expect statement_of("Carla") == expected })
 }
 
 test "a statement explains occasions, courses, pending cases and reinstatements" with scenarios {
-  with_tool(() => {
+  with_example(() => {
     expect statement_of("Amara").contains("\n  2024-03-10  +6  A1 phone, A2 speeding\n")
     expect statement_of("Elif").contains("\n  2025-07-12  course, 2 off\n")
     expect statement_of("Ben")
@@ -106,29 +109,17 @@ test "a statement explains occasions, courses, pending cases and reinstatements"
 }
 
 test "a ticket's name can't send control characters to the terminal" with scenarios {
-  with_tool(() => {
+  with_example(() => {
     write_file("records", example_records.replace("B1", "B\u{1b}[2J"))
     expect statement_of("Ben").contains("B\u{fffd}[2J speeding")
   })
 }
 
 test "a driver is found with a space after the name" with scenarios {
-  with_tool(() => {
+  with_example(() => {
     expect statement_of("Carla\u{a0}").starts_with("Carla on 2027-01-06: banned")
   })
 }
-
-// Runs the command on files of its own, and checks that it prints just `expected`.
-fn check_report(policy_json: Str, rows: Str, options: Str, expected: Str) {
-  with_tool(() => {
-    write_file("policy", policy_json)
-    write_file("records", rows)
-    expect run_command("policy records {options}") == CommandResult { stdout: expected }
-  })
-}
-
-const drink_policy =
-  example_policy.replace(`"parking": 0`, `"drink": 12`).replace(`"red-light": 4, `, "")
 
 const late_drink_charge = """
   driver,event,date,ticket,code,occasion
@@ -601,14 +592,11 @@ test "a bad reversal is refused even if it's after the report's day" with scenar
     Jo,reversal,2027-02-01,J2,,
 
     """
-  with_tool(() => {
-    write_file("policy", drink_policy)
-    write_file("records", rows)
-    expect run_command("policy records --on 2027-01-06") == CommandResult {
-      exit_code: 1,
-      stderr: "points: in the records: line 7: this ticket has no conviction to reverse\n",
-    }
-  })
+  check_refusal(
+    drink_policy,
+    rows,
+    "in the records: line 7: this ticket has no conviction to reverse",
+  )
 }
 
 test "a ban after a retrial ends sooner by the days already served" with scenarios {
@@ -925,17 +913,7 @@ test "a ban that replaces several gets only the largest figure" with scenarios {
   check_report(example_policy, rows, "--on 2026-04-01 --driver Dot", expected)
 }
 
-fn check_stray_quote(rows: Str, line: Int) {
-  with_tool(() => {
-    write_file("policy", drink_policy)
-    write_file("records", rows)
-    expect run_command("policy records --on 2027-01-06") == CommandResult {
-      exit_code: 1,
-      stderr: "points: in the records: line {line}: "
-        + "a cell can't hold a line break (is there a stray quote mark?)\n",
-    }
-  })
-}
+const stray_quote = "a cell can't hold a line break (is there a stray quote mark?)"
 
 test "ditto marks as occasions are refused" with scenarios {
   rows = """
@@ -948,7 +926,7 @@ test "ditto marks as occasions are refused" with scenarios {
     Al,offense,2026-12-07,A3,speeding,"
 
     """
-  check_stray_quote(rows, 3)
+  check_refusal(drink_policy, rows, "in the records: line 3: {stray_quote}")
 }
 
 test "ditto marks as notes are refused" with scenarios {
@@ -960,7 +938,7 @@ test "ditto marks as notes are refused" with scenarios {
     Al,conviction,2026-11-02,A1,,,"
 
     """
-  check_stray_quote(rows, 4)
+  check_refusal(drink_policy, rows, "in the records: line 4: {stray_quote}")
 }
 
 test "an appeal doesn't ban a driver again for months that were all served" with scenarios {
