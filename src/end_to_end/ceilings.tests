@@ -135,3 +135,40 @@ test "a ceiling lasts through recounts, is the longest replaced, and binds no ot
     """
   check_report(drink_policy, rows, "--on 2027-01-06", expected)
 }
+
+test "a recount can lower a replacement's months below its ceiling" with scenarios {
+  rows = """
+    driver,event,date,ticket,code,occasion
+    Guy,licensed,2010-05-01,,,
+    Guy,offense,2024-01-08,G1,drink,
+    Guy,conviction,2024-03-04,G1,,
+    Guy,reinstatement,2024-09-04,,,
+    Guy,offense,2025-06-02,G2,drink,stop
+    Guy,conviction,2026-01-05,G2,,
+    Guy,offense,2025-06-02,G3,drink,stop
+    Guy,conviction,2026-09-07,G3,,
+    Guy,reversal,2026-02-02,G2,,
+    Guy,reversal,2026-11-02,G1,,
+
+    """
+  expected = """
+    Guy on 2027-01-06: banned until 2027-02-07
+    Points to a ban: 12. One ticket away: yes, 12+ points.
+
+    Live points in 36 months: 0, limit 12
+
+    Closed cases
+      2024-01-08  G1 drink, reversed on 2026-11-02
+      2025-06-02  G2 drink, reversed on 2026-02-02
+
+    Banned from 2026-09-07 until 2027-02-07 (6 months, 28 days already served)
+    Points used in 36 months: 12, limit 12
+      2025-06-02  +12  G3 drink
+
+    Bans set aside
+      from 2024-03-04, set aside on 2026-11-02
+      from 2026-01-05, set aside on 2026-02-02
+
+    """
+  check_report(drink_policy, rows, "--on 2027-01-06 --driver Guy", expected)
+}

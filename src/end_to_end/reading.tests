@@ -52,6 +52,59 @@ test "occasions that look the same are one, and one that looks empty is none" wi
   check_report(example_policy, rows, "--on 2027-01-06", expected)
 }
 
+test "a spreadsheet's export is read, without the rows that look empty" with scenarios {
+  lines: List<Text> = [
+    "\u{feff}occasion,note,code,ticket,date,event,driver",
+    `"","a ""clean"" start",,,2010-05-01,licensed,"Lee, Ann"`,
+    ",,,,,,",
+    "\u{200e},,,,,,",
+    "\"\",,phone,T1,2026-01-05,offense,\"Lee, Ann\u{a0}\"",
+    `"",,speeding, T2 ,2026-01-05,offense,"Lee, Ann"`,
+    `,,,T1,2026-03-02,conviction,"Lee, Ann"`,
+    `,,,T2,2026-03-02,conviction,"Lee, Ann"`,
+  ]
+  expected = """
+    Licensed on 2027-01-06: 1 of 1
+
+    Driver    License   Points  To ban  One ticket away  Pending  Next expiration
+    Lee, Ann  licensed       9       3  yes, 3+ points   -        9 on 2029-01-05
+
+    """
+  check_report(drink_policy, lines.join("\r\n") + "\r\n", "--on 2027-01-06", expected)
+}
+
+test "occasions that look the same are refused on two dates" with scenarios {
+  rows = """
+    driver,event,date,ticket,code,occasion
+    Ike,licensed,2010-05-01,,,
+    Ike,offense,2026-01-05,I1,phone,A1 stop
+    Ike,offense,2026-01-06,I2,phone,A1\u{a0}stop
+
+    """
+  check_refusal(
+    drink_policy,
+    rows,
+    "in the records: line 4: this driver has an offense with this occasion on another date",
+  )
+}
+
+test "a misspelled rule in the policy is refused" with scenarios {
+  policy_json = `{"schedule": {"speeding": 3, "phone": 6, "drink": 12}, `
+    + `"windows": [{"months": 36, "limit": 12, "new_driver_limit": 6}], `
+    + `"new_driver_months": 24, "ban_months": [6, 12, 24], "course_point": 2}`
+    + "\n"
+  rows = """
+    driver,event,date,ticket,code,occasion
+    Ike,licensed,2010-05-01,,,
+
+    """
+  check_refusal(
+    policy_json,
+    rows,
+    "in the policy: line 1: course_point isn't allowed here. Did you mean course_points?",
+  )
+}
+
 test "a bad reversal is refused even if it's after the report's day" with scenarios {
   rows = """
     driver,event,date,ticket,code,occasion
