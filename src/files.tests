@@ -1,12 +1,12 @@
 // Writes random fleets out as records, and checks what's read back from them and what's printed.
 import random { Rng }
 import unicode
+import ./helpers { header, refusal }
 import ./history { Driver, Occasion }
 import ./records
 import ./report
 import ./worlds { World, random_fleet }
 
-const header = "driver,event,date,ticket,code,occasion"
 const empty_row = ",,,,,"
 
 // Every driver uses the same names for tickets and occasions. A lone offense may have no occasion.
@@ -46,11 +46,6 @@ fn file_of(rows: [Text]) -> Text { "{header}\n{rows.join("\n")}" }
 
 fn read(fleet: [World], rows: [Text]) -> List<Driver> {
   records.parse(fleet[0].rules, file_of(rows))
-}
-
-fn refusal(fleet: [World], file: Str) -> Text {
-  _ = records.parse(fleet[0].rules, file) catch e { return "{e}" }
-  "accepted"
 }
 
 // Sorts each of a driver's lists, so that two drivers can be compared.
@@ -214,7 +209,7 @@ test "a row that's entered twice is refused, unless it's a reinstatement" (seed:
       == fleet.map(world => expected_driver(world))
   } else {
     last = rows.find_last_where(row => row == repeated) else panic("it was inserted")
-    expect refusal(fleet, file_of(rows)).starts_with("line {last + 2}: ")
+    expect refusal(fleet[0].rules, file_of(rows)).starts_with("line {last + 2}: ")
   }
 }
 
@@ -291,6 +286,6 @@ test "a file is read whole, or refused at the first row with a line break in a c
     first = min(first, at)
   }
 
-  expect refusal(fleet, top + lines.join(line_end))
+  expect refusal(fleet[0].rules, top + lines.join(line_end))
     == "line {blank_lines + first + 1}: a cell can't hold a line break (is there a stray quote mark?)"
 }

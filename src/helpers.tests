@@ -2,6 +2,10 @@
 import time { Date }
 import ./history { Driver, Occasion, Offense }
 import ./policy { Points, Policy, Window }
+import ./records
+import ./standing { Standing }
+
+pub const header = "driver,event,date,ticket,code,occasion"
 
 pub fn date(text: Str) -> Date { Date.parse(text) else panic("a test has a bad date") }
 
@@ -55,4 +59,14 @@ pub fn veteran(take occasions: List<Occasion>, courses: [Str] = []) -> Driver {
     occasions,
     courses: courses.map(day => date(day)),
   }
+}
+
+pub fn standing_on(driver: Driver, day: Str) -> Standing {
+  standing.assess(sample_policy(), driver, date(day))
+}
+
+// Returns why a file of records is refused, or "accepted".
+pub fn refusal(rules: Policy, file: Str) -> Text {
+  _ = records.parse(rules, file) catch e { return "{e}" }
+  "accepted"
 }

@@ -241,15 +241,11 @@ fn Model.expirations(self, window: Window, now: Int) -> List<Expiration> {
   upcoming
 }
 
-fn standing_on(world: World, tick: Int) -> Standing {
-  standing.assess(world.rules, world.driver(), world.date(tick))
-}
-
 fn compare_with_model(world: World) {
   var model = Model { world }
   for now in 0..=world.timeline.last_tick {
     model.live_through(now)
-    found = standing_on(world, now)
+    found = world.standing_at(now)
     expect found.bans.map(ban => (ban.starts, ban.ends() else panic("it ends")))
       == model.bans.map(ban => (world.date(ban.starts), ban.ends))
     expect found.bans.map(ban => (Int(ban.months), Int(ban.already_served)))
@@ -321,13 +317,13 @@ fn new_ticket(now: Int, points: Int) -> Ticket {
 // Returns how many bans there are once a ticket from `now` is convicted, before any other is.
 fn bans_after_ticket(world: World, now: Int, points: Int) -> Int {
   settled = known_tickets(world, now).filter(ticket => ticket.convicted is not none)
-  standing_on(World { ..world, tickets: settled + [new_ticket(now, points)] }, now + 1).bans.size
+  World { ..world, tickets: settled + [new_ticket(now, points)] }.standing_at(now + 1).bans.size
 }
 
 test "the margin is exactly what a new ticket needs to bring a ban" (seed: u64) {
   world = each(with_and_without_appeals(seed))
   for now in 0..=world.timeline.last_tick {
-    before = standing_on(world, now)
+    before = world.standing_at(now)
     expect before.points_to_ban >= 1
     expect bans_after_ticket(world, now, before.points_to_ban - 1) == before.bans.size
     expect bans_after_ticket(world, now, before.points_to_ban) > before.bans.size
@@ -338,7 +334,7 @@ test "one ticket away names the lightest in the schedule that does bring a ban" 
   world = each(with_and_without_appeals(seed))
   weights = Set.of(world.rules.schedule.values()).keys().sorted()
   for now in 0..=world.timeline.last_tick {
-    before = standing_on(world, now)
+    before = world.standing_at(now)
     expect before.lightest_ban_ticket
       == weights.first_where(points => bans_after_ticket(world, now, points) > before.bans.size)
   }
@@ -348,13 +344,13 @@ test "one ticket away names the lightest in the schedule that does bring a ban" 
 fn bans_after_hearing(world: World, now: Int, added: [Ticket]) -> Int {
   tickets = known_tickets(world, now)
     .map(ticket => Ticket { ..ticket, convicted: ticket.convicted else now + 1 })
-  standing_on(World { ..world, tickets: tickets + added }, now + 1).bans.size
+  World { ..world, tickets: tickets + added }.standing_at(now + 1).bans.size
 }
 
 test "the warning about pending cases comes true when they're convicted" (seed: u64) {
   world = each(with_and_without_appeals(seed))
   for now in 0..=world.timeline.last_tick {
-    before = standing_on(world, now)
+    before = world.standing_at(now)
     expect before.pending_would_ban == (bans_after_hearing(world, now, []) > before.bans.size)
   }
 }
@@ -365,7 +361,7 @@ test "pending cases leave a driver one ticket away just when one more does bring
   world = each(with_and_without_appeals(seed))
   weights = Set.of(world.rules.schedule.values()).keys()
   for now in 0..=world.timeline.last_tick {
-    before = standing_on(world, now)
+    before = world.standing_at(now)
     is_warned = known_tickets(world, now).any(ticket => ticket.convicted is none)
       and bans_after_hearing(world, now, []) == before.bans.size
       and weights.any(
@@ -378,7 +374,7 @@ test "pending cases leave a driver one ticket away just when one more does bring
 fn final_standings() -> List<Standing> {
   List.filled_by(100, seed => {
     world = random_world(u64(seed))
-    standing_on(world, world.timeline.last_tick)
+    world.standing_at(world.timeline.last_tick)
   })
 }
 
@@ -393,7 +389,7 @@ test "the random worlds often have repeat bans, and bans that use a course" {
 
 test "the worlds of hearings often have bans that start together, and a later one" {
   together = List.filled_by(100, seed => random_world_of_hearings(u64(seed))).count(world => {
-    days = standing_on(world, world.timeline.last_tick).bans.map(ban => ban.starts)
+    days = world.standing_at(world.timeline.last_tick).bans.map(ban => ban.starts)
     days.any(day => days.count(other => other == day) > 1 and days.any(later => day < later))
   })
 
@@ -428,14 +424,14 @@ test "the worlds of appeals often set a ban aside, cut one, shorten one and brin
     world = random_world_of_appeals(u64(seed))
     for now in Set.of(world.tickets.filter_map(ticket => ticket.reversed)) {
       if not (0 < now <= world.timeline.last_tick) { continue }
-      after = standing_on(world, now)
+      after = world.standing_at(now)
       if after.set_aside.any(former => former.decided == world.date(now)) {
         seen.push(
           if after.bans.any(ban => ban.starts == world.date(now)) { "new" } else { "aside" }
         )
       }
 
-      for was in standing_on(world, now - 1).bans {
+      for was in world.standing_at(now - 1).bans {
         ban = after.bans.first_where(
           ban => ban.starts == was.starts and ban.count.last_day == was.count.last_day
         ) else continue

@@ -1,13 +1,9 @@
-import ./helpers { date, sample_policy }
+import ./helpers { date, header, refusal, sample_policy }
 
-const header = "driver,event,date,ticket,code,occasion\n"
 const ann = "Ann,licensed,2000-01-01,,,\nAnn,offense,2020-01-01,T1,speeding,stop\n"
 
 // Returns why these rows are refused when they follow Ann's, and so begin on line 4.
-fn refusal(rows: Str) -> Text {
-  _ = parse(sample_policy(), "{header}{ann}{rows}") catch e { return "{e}" }
-  "accepted"
-}
+fn refusal_after_ann(rows: Str) -> Text { refusal(sample_policy(), "{header}\n{ann}{rows}") }
 
 test "rows are gathered by driver and occasion, in whatever order they come" {
   rows = """
@@ -20,7 +16,7 @@ test "rows are gathered by driver and occasion, in whatever order they come" {
     Bo,course,2020-06-01, , ,
     Bo,licensed,2019-01-01,,,
     """
-  drivers = parse(sample_policy(), "{header}{rows}\n{ann}")
+  drivers = parse(sample_policy(), "{header}\n{rows}\n{ann}")
   expect drivers.map(driver => driver.name) == ["Ann", "Bo"]
   expect drivers[0].occasions[0].offenses == [Offense { ticket: "T1", code: "speeding", points: 3 }]
   expect drivers[1] == Driver {
@@ -64,7 +60,9 @@ test "a row that can't be right is refused, with its line" {
     ("Ann,conviction,2019-12-31,T1,,", 4, :convicted_too_early),
     ("Ann,course,2020-02-01,,,\n\nAnn,course,2020-02-01,,,", 6, :course_repeated),
   ]
-  for (rows, line, problem) in cases { expect refusal(rows) == "line {line}: {problem.message}" }
+  for (rows, line, problem) in cases {
+    expect refusal_after_ann(rows) == "line {line}: {problem.message}"
+  }
 }
 
 test "a dismissal that can't be right is refused, with its line" {
@@ -78,8 +76,11 @@ test "a dismissal that can't be right is refused, with its line" {
     ("Ann,dismissal,2020-02-01,T1,,\nAnn,conviction,2020-03-01,T1,,", 4, :conviction_dismissed),
     ("Ann,conviction,2020-02-01,T1,,\nAnn,dismissal,2020-03-01,T1,,", 5, :conviction_dismissed),
   ]
-  for (rows, line, problem) in cases { expect refusal(rows) == "line {line}: {problem.message}" }
-  expect refusal("Ann,dismissal,2020-01-01,T1,,") == "accepted"
+  for (rows, line, problem) in cases {
+    expect refusal_after_ann(rows) == "line {line}: {problem.message}"
+  }
+
+  expect refusal_after_ann("Ann,dismissal,2020-01-01,T1,,") == "accepted"
 }
 
 test "a reversal that can't be right is refused, with its line" {
@@ -94,19 +95,19 @@ test "a reversal that can't be right is refused, with its line" {
   ]
   conviction = "Ann,conviction,2020-02-01,T1,,"
   for (rows, line, problem) in cases {
-    expect refusal("{rows}\n{conviction}") == "line {line}: {problem.message}"
+    expect refusal_after_ann("{rows}\n{conviction}") == "line {line}: {problem.message}"
   }
 
-  expect refusal("Ann,reversal,2020-02-01,T1,,\n{conviction}") == "accepted"
+  expect refusal_after_ann("Ann,reversal,2020-02-01,T1,,\n{conviction}") == "accepted"
 }
 
 test "a cell that can't be read is refused, with its line" {
-  expect refusal("Ann,course,2021-02-29,,,")
+  expect refusal_after_ann("Ann,course,2021-02-29,,,")
     == "date: must be a date, such as 2026-01-02, on line 4"
-  expect refusal("Ann,pardon,2021-02-01,,,")
+  expect refusal_after_ann("Ann,pardon,2021-02-01,,,")
     == "event: must be one of the allowed values "
       + "(licensed, offense, conviction, dismissal, reversal, course, reinstatement), on line 4"
-  expect parse(sample_policy(), "{header}Ann,course") fails csv.ParseError {
+  expect parse(sample_policy(), "{header}\nAnn,course") fails csv.ParseError {
     line: 2,
     kind: :wrong_cell_count,
   }
@@ -121,16 +122,17 @@ test "a line break is refused at its row's first line, wherever the quotes end" 
     "Ann,course,2020-01-01,,,\"\nAnn,course,2021-01-01,\",,",
     "Ann,course,2020-01-01,,,\"\n\"Ann\",course,2021-01-01,,,",
   )
-  expect refusal(rows) == "line 4: {Problem.line_break.message}"
+  expect refusal_after_ann(rows) == "line 4: {Problem.line_break.message}"
 }
 
 test "a quote or a CR that opens no cell is refused for what it is" {
   (cell, kind) = each((`5" nail`, csv.ErrorKind.bare_quote), ("a\rb", csv.ErrorKind.bare_cr))
-  expect refusal("Ann,offense,2020-01-01,T2,phone,{cell}\n") == "{csv.ParseError { line: 4, kind }}"
+  expect refusal_after_ann("Ann,offense,2020-01-01,T2,phone,{cell}\n")
+    == "{csv.ParseError { line: 4, kind }}"
 }
 
 test "a file needs every column, even if it has no rows" {
-  expect parse(sample_policy(), header).is_empty()
+  expect parse(sample_policy(), "{header}\n").is_empty()
   expect parse(sample_policy(), "") fails InvalidRecord { problem: :missing_column, .. }
   expect parse(sample_policy(), "name,age\n") fails InvalidRecord { problem: :missing_column, .. }
 }
@@ -156,7 +158,7 @@ fn occasion_sizes(first: Str, second: Str) -> List<Int> {
     Ann,offense,2026-01-01,T1,phone,{first}
     Ann,offense,2026-01-01,T2,phone,{second}
     """
-  parse(sample_policy(), "{header}{rows}")[0].occasions.map(occasion => occasion.offenses.size)
+  parse(sample_policy(), "{header}\n{rows}")[0].occasions.map(occasion => occasion.offenses.size)
 }
 
 test "a no-break space after an occasion's name doesn't split the occasion" {
@@ -164,15 +166,16 @@ test "a no-break space after an occasion's name doesn't split the occasion" {
 }
 
 test "occasions that look the same need one date" {
-  expect refusal("Ann,offense,2020-01-02,T2,phone,st\u{ad}op")
+  expect refusal_after_ann("Ann,offense,2020-01-02,T2,phone,st\u{ad}op")
     == "line 4: {Problem.occasion_on_two_days.message}"
 }
 
 test "an invisible character still makes another name, ticket or code" {
-  expect refusal("Ann\u{200e},course,2020-02-01,,,") == "line 4: {Problem.not_licensed.message}"
-  expect refusal("Ann,conviction,2020-02-01,T1\u{200e},,")
+  expect refusal_after_ann("Ann\u{200e},course,2020-02-01,,,")
+    == "line 4: {Problem.not_licensed.message}"
+  expect refusal_after_ann("Ann,conviction,2020-02-01,T1\u{200e},,")
     == "line 4: {Problem.unknown_ticket.message}"
-  expect refusal("Ann,conviction,2020-02-01,T1,ph\u{ad}one,")
+  expect refusal_after_ann("Ann,conviction,2020-02-01,T1,ph\u{ad}one,")
     == "line 4: {Problem.unknown_code.message}"
 }
 

@@ -1,15 +1,14 @@
 // What a ban gets from one that it replaces. The limit is 12, and a course takes off 3.
-import time { Date }
-import ./helpers { date, occasion, reversed, sample_policy, ticket, veteran }
+import time
+import ./helpers { date, occasion, reversed, sample_policy, standing_on, ticket, veteran }
 import ./history { Driver }
 import ./policy { Policy }
-import ./standing { Standing }
-import ./worlds { World, random_world_of_retrials }
+import ./worlds { random_world_of_retrials }
 import ./report
 
 // Describes each ban that stands.
 fn outcome(driver: Driver, day: Str = "2022-01-01") -> List<Text> {
-  standing.assess(sample_policy(), driver, date(day)).bans
+  standing_on(driver, day).bans
     .map(ban => "{ban.starts} to {ban.ends() else panic("it ends")}, {ban.already_served} served")
 }
 
@@ -75,7 +74,7 @@ test "days served go by the end that was shown the day before" {
 }
 
 fn months_of(driver: Driver, day: Str = "2022-01-01") -> List<Int> {
-  standing.assess(sample_policy(), driver, date(day)).bans.map(ban => Int(ban.months))
+  standing_on(driver, day).bans.map(ban => Int(ban.months))
 }
 
 test "a ceiling goes by the months that were shown the day before" {
@@ -128,15 +127,11 @@ test "a heading gives the whole figure, however long the ban was" {
     .contains("Banned from 2025-01-01 until 2025-01-01 (36 months, 1,096 days already served)\n")
 }
 
-fn standing_on(world: World, day: Date) -> Standing {
-  standing.assess(world.rules, world.driver(), day)
-}
-
 test "time off is never more than the days on which the driver was shown as banned" (seed: u64) {
   world = random_world_of_retrials(seed)
   var days_banned = 0
   for day in world.date(0).through(world.date(world.timeline.last_tick)) {
-    found = standing_on(world, day)
+    found = world.standing_on(day)
     expect found.bans.all(ban => ban.starts < day or ban.already_served <= days_banned)
     if found.license is :banned(_) { days_banned += 1 }
   }
@@ -146,7 +141,7 @@ test "the worlds of retrials often have time off, of all of a ban or from severa
   var seen = List<Text>()
   for seed in 0..300 {
     world = random_world_of_retrials(u64(seed))
-    found = standing_on(world, world.date(world.timeline.last_tick))
+    found = world.standing_at(world.timeline.last_tick)
     for ban in found.bans {
       if not found.set_aside.any(former => former.decided <= ban.starts) { continue }
       seen.push(

@@ -1,4 +1,4 @@
-import ./helpers { date, occasion, sample_policy, ticket, veteran }
+import ./helpers { date, header, occasion, sample_policy, ticket, veteran }
 import ./history { Occasion, Offense }
 import ./policy { Window }
 import ./records
@@ -134,7 +134,7 @@ test "a ban or points that outlast the calendar are shown with no end" {
 
 // Returns Ann's statement, given all of her rows but the first license.
 fn statement_from(rows: Str, day: Str) -> Text {
-  text = "driver,event,date,ticket,code,occasion\nAnn,licensed,2000-01-01,,,\n{rows}"
+  text = "{header}\nAnn,licensed,2000-01-01,,,\n{rows}"
   statement(sample_policy(), records.parse(sample_policy(), text)[0], date(day))
 }
 

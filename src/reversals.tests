@@ -1,12 +1,7 @@
 // What a reversal does to a driver's standing. The limit is 12, and a course takes off 3.
-import ./helpers { date, occasion, reversed, sample_policy, ticket, veteran }
+import ./helpers { date, occasion, reversed, standing_on, ticket, veteran }
 import ./history { Driver, Occasion }
 import ./policy { Points }
-import ./standing { Standing }
-
-fn standing_on(driver: Driver, day: Str) -> Standing {
-  standing.assess(sample_policy(), driver, date(day))
-}
 
 // Describes each ban that stands, with the points of its lines, and then each that was set aside.
 fn outcome(driver: Driver, day: Str = "2021-01-01") -> List<Text> {

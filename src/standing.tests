@@ -1,8 +1,6 @@
-import ./helpers { date, dismissed, occasion, sample_policy, ticket, veteran }
+import ./helpers { date, dismissed, occasion, sample_policy, standing_on, ticket, veteran }
 import ./history { Charge }
 import ./policy { Window }
-
-fn standing_on(driver: Driver, day: Str) -> Standing { assess(sample_policy(), driver, date(day)) }
 
 fn upcoming(balance: Balance) -> List<Text> {
   balance.expirations.map(expiration => "{expiration.day}: {expiration.points}")

@@ -4,6 +4,7 @@ import random { Rng }
 import time { Date }
 import ./history { Charge, Driver, Occasion, Offense }
 import ./policy { Limit, Points, Policy, Window }
+import ./standing { Standing }
 
 // Things happen up to `last_tick`. The days go on for longer, until every period has ended.
 pub data Timeline { days: List<Date>, last_tick: Int }
@@ -288,3 +289,8 @@ pub fn World.driver(self) -> Driver {
     reinstatements: @reinstatements.map(tick => @date(tick)),
   }
 }
+
+// Returns the library's answer for a day, which needn't be a tick.
+pub fn World.standing_on(self, day: Date) -> Standing { standing.assess(@rules, @driver(), day) }
+
+pub fn World.standing_at(self, tick: Int) -> Standing { @standing_on(@date(tick)) }
