@@ -3,23 +3,23 @@
 import time { Date }
 import ./license { License }
 import ./policy { Window }
-import ./standing { Expiration, Standing }
+import ./standing { Expiration }
 import ./worlds {
   Ticket, World, random_world, random_world_of_appeals, random_world_of_courses,
   random_world_of_freed_credit, random_world_of_hearings, random_world_of_retrials,
 }
 
 // What a ban used of a stop, or of the course on `tick` if there's no stop.
-data Line { tick: Int, stop: Int?, points: Int }
+pub data Line { tick: Int, stop: Int?, points: Int }
 
 // The ticks of a ban's window, and the limit that it reached.
-data Span { first: Int, last: Int, limit: Int }
+pub data Span { first: Int, last: Int, limit: Int }
 
 // What a ban gets from those that it replaces.
-data Relief { time_off: Int = 0, most_months: Int? = none }
+pub data Relief { time_off: Int = 0, most_months: Int? = none }
 
 // Time off may put the end on a day that isn't a tick.
-data ModelBan {
+pub data ModelBan {
   starts: Int,
   months: Int,
   ends: Date,
@@ -28,9 +28,9 @@ data ModelBan {
   lines: List<Line>,
 }
 
-data FormerBan { ban: ModelBan, set_aside: Int, replaced: Int? = none }
+pub data FormerBan { ban: ModelBan, set_aside: Int, replaced: Int? = none }
 
-data Model {
+pub data Model {
   world: World,
   stops: Map<Int, (Int, Int)> = Map(),   // When each stop happened, and its unused points.
   worst_tickets: Map<Int, Int> = Map(),  // The most points that each stop stands convicted for.
@@ -38,7 +38,6 @@ data Model {
   bans: List<ModelBan> = [],
   set_aside: List<FormerBan> = [],
   may_drive: Bool = false,
-  seen: List<Text> = [],  // The rarer turns that its recounts have taken.
 }
 
 fn Model.after(self, start: Int, months: Int) -> Int { @world.timeline.after(start, months) }
@@ -119,7 +118,7 @@ fn Model.replace_former_bans(edit self, now: Int, lines: [Line]) -> Relief {
   relief
 }
 
-fn Model.usual_months(self, starts: Int) -> Int {
+pub fn Model.usual_months(self, starts: Int) -> Int {
   recent = List
     .filled_by(starts, tick => tick)
     .count(
@@ -146,7 +145,7 @@ fn Model.add_ban(edit self, starts: Int, relief: Relief, span: Span, take lines:
 }
 
 // Counts just the stops among `lines`, with the credit that the bans so far and `later` leave.
-fn Model.total_with_free_credit(self, span: Span, lines: [Line], later: [ModelBan]) -> Int {
+pub fn Model.total_with_free_credit(self, span: Span, lines: [Line], later: [ModelBan]) -> Int {
   var trial = Model { world: @world, used_credit: @used_credit }
   for line in lines {
     if line.stop is some(stop) { trial.stops[stop] = (line.tick, line.points) }
@@ -159,35 +158,40 @@ fn Model.total_with_free_credit(self, span: Span, lines: [Line], later: [ModelBa
   trial.total(span.first, span.last)
 }
 
-// Gives everything back, and lets each ban in turn take what it still can.
-fn Model.recount(edit self, now: Int) {
-  former = @bans
-  self = Model { world: @world, set_aside: @set_aside, seen: @seen }
-  @add_convictions(now)
-  for at, ban in former {
-    var lines = List<Line>(), total = 0
-    for line in ban.lines {
-      most = if line.stop is some(stop) {
-        @stops.get(stop).map(left => left.1) else 0
-      } else {
-        total
-      }
+// Returns the model with all that the bans have used given back.
+pub fn Model.without_bans(self, now: Int) -> Model {
+  var cleared = Model { world: @world, set_aside: @set_aside }
+  cleared.add_convictions(now)
+  cleared
+}
 
-      points = min(line.points, most)
-      total += if line.stop is none { -points } else { points }
-      if points > 0 { lines.push(Line { ..line, points }) }
-    }
-
-    tried = @total_with_free_credit(ban.span, lines, former[at + 1..])
-    if tried >= ban.span.limit {
-      if tried < total { @seen.push("stands despite credit") }
-      @add_ban(ban.starts, ban.relief, ban.span, lines)
-    } else {
-      if total >= ban.span.limit { @seen.push("falls to credit") }
-      @set_aside.push(FormerBan { ban, set_aside: now })
-    }
+// Returns as much of a ban's lines as it can still take.
+pub fn Model.cut_lines(self, ban: ModelBan) -> List<Line> {
+  var lines = List<Line>(), total = 0
+  for line in ban.lines {
+    most = if line.stop is some(stop) { @stops.get(stop).map(left => left.1) else 0 } else { total }
+    points = min(line.points, most)
+    total += if line.stop is none { -points } else { points }
+    if points > 0 { lines.push(Line { ..line, points }) }
   }
 
+  lines
+}
+
+pub fn Model.recount_ban(edit self, ban: ModelBan, later: [ModelBan], now: Int) {
+  lines = @cut_lines(ban)
+  if @total_with_free_credit(ban.span, lines, later) >= ban.span.limit {
+    @add_ban(ban.starts, ban.relief, ban.span, lines)
+  } else {
+    @set_aside.push(FormerBan { ban, set_aside: now })
+  }
+}
+
+// Gives everything back, and lets each ban in turn take what it still can.
+fn Model.recount(edit self, now: Int) {
+  before = @bans
+  self = @without_bans(now)
+  for at, ban in before { @recount_ban(ban, before[at + 1..], now) }
   for tick in 0..now { @grant_license(tick) }
 }
 
@@ -212,9 +216,13 @@ fn Model.grant_license(edit self, now: Int) {
   if is_granted and @bans.all(ban => ban.ends <= @world.date(now)) { @may_drive = true }
 }
 
-fn Model.live_through(edit self, now: Int) {
+pub fn Model.has_reversal(self, now: Int) -> Bool {
+  @world.tickets.any(ticket => ticket.reversed == now)
+}
+
+pub fn Model.live_through(edit self, now: Int) {
   @add_convictions(now)
-  if @world.tickets.any(ticket => ticket.reversed == now) { @recount(now) }
+  if @has_reversal(now) { @recount(now) }
   while @ban(now) {}
   @grant_license(now)
 }
@@ -368,112 +376,5 @@ test "pending cases leave a driver one ticket away just when one more does bring
         points => bans_after_hearing(world, now, [new_ticket(now, points)]) > before.bans.size
       )
     expect before.pending_would_leave_one_ticket_away == is_warned
-  }
-}
-
-fn final_standings() -> List<Standing> {
-  List.filled_by(100, seed => {
-    world = random_world(u64(seed))
-    world.standing_at(world.timeline.last_tick)
-  })
-}
-
-test "the random worlds often have repeat bans, and bans that use a course" {
-  outcomes = final_standings().map(found => found.bans)
-  expect outcomes.count(bans => bans.is_empty()) >= 10
-  expect outcomes.count(bans => bans.size >= 2) >= 20
-  expect outcomes.count(
-    bans => bans.any(ban => ban.count.entries.any(entry => entry.source is :course(_)))
-  ) >= 5
-}
-
-test "the worlds of hearings often have bans that start together, and a later one" {
-  together = List.filled_by(100, seed => random_world_of_hearings(u64(seed))).count(world => {
-    days = world.standing_at(world.timeline.last_tick).bans.map(ban => ban.starts)
-    days.any(day => days.count(other => other == day) > 1 and days.any(later => day < later))
-  })
-
-  expect together >= 10
-}
-
-test "the random worlds often have an occasion that two bans draw on" {
-  sharing = final_standings().count(found => {
-    sources = found.bans
-      .flat_map(ban => ban.count.entries.map(entry => entry.source))
-      .filter(source => source is :occasion(_))
-    Set.of(sources).size < sources.size
-  })
-
-  expect sharing >= 10
-}
-
-test "the random worlds often meet a short month, a leap day and a driver one ticket away" {
-  standings = final_standings()
-  periods = standings
-    .flat_map(found => found.bans)
-    .map(ban => (ban.starts, ban.ends() else panic("it ends")))
-  expect periods.count(((starts, ends)) => ends.day < starts.day) >= 5
-  expect periods.any(((starts, _)) => starts.month == 2 and starts.day == 29)
-  expect periods.any(((_, ends)) => ends.month == 2 and ends.day == 29)
-  expect 20 <= standings.count(found => found.lightest_ban_ticket is not none) <= 80
-}
-
-test "the worlds of appeals often set a ban aside, cut one, shorten one and bring a new one" {
-  var seen = List<Text>()
-  for seed in 0..300 {
-    world = random_world_of_appeals(u64(seed))
-    for now in Set.of(world.tickets.filter_map(ticket => ticket.reversed)) {
-      if not (0 < now <= world.timeline.last_tick) { continue }
-      after = world.standing_at(now)
-      if after.set_aside.any(former => former.decided == world.date(now)) {
-        seen.push(
-          if after.bans.any(ban => ban.starts == world.date(now)) { "new" } else { "aside" }
-        )
-      }
-
-      for was in world.standing_at(now - 1).bans {
-        ban = after.bans.first_where(
-          ban => ban.starts == was.starts and ban.count.last_day == was.count.last_day
-        ) else continue
-        if ban.count != was.count { seen.push("cut") }
-        if ban.months < was.months { seen.push("shorter") }
-      }
-    }
-  }
-
-  for kind in ["aside", "cut", "shorter", "new"] { expect seen.count(one => one == kind) >= 15 }
-}
-
-test "the worlds of retrials often have a ceiling that binds, even after a recount" {
-  var seen = List<Text>()
-  for seed in 0..300 {
-    world = random_world_of_retrials(u64(seed))
-    var model = Model { world }
-    last_tick = world.timeline.last_tick
-    reversals = world.tickets.filter_map(ticket => ticket.reversed)
-    for now in 0..=last_tick { model.live_through(now) }
-    for ban in model.bans {
-      ceiling = ban.relief.most_months else continue
-      usual = model.usual_months(ban.starts)
-      if usual < ceiling { seen.push("loose") }
-      if usual <= ceiling { continue }
-      seen.push("binds")
-      if reversals.any(tick => ban.starts < tick <= last_tick) { seen.push("recounted") }
-    }
-  }
-
-  for kind in ["loose", "binds", "recounted"] { expect seen.count(one => one == kind) >= 15 }
-}
-
-test "the worlds of freed credit often have a ban that falls to it, or stands despite it" {
-  var seen = List<Text>()
-  for seed in 0..100 {
-    var model = Model { world: random_world_of_freed_credit(u64(seed)) }
-    for now in 0..=model.world.timeline.last_tick { model.live_through(now) }
-    seen += Set.of(model.seen).keys()
-  }
-
-  for kind in ["falls to credit", "stands despite credit"] {
-    expect seen.count(one => one == kind) >= 15
   }
 }

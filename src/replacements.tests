@@ -1,5 +1,4 @@
 // What a ban gets from one that it replaces. The limit is 12, and a course takes off 3.
-import time
 import ./helpers { date, occasion, reversed, sample_policy, standing_on, ticket, veteran }
 import ./history { Driver }
 import ./policy { Policy }
@@ -135,32 +134,4 @@ test "time off is never more than the days on which the driver was shown as bann
     expect found.bans.all(ban => ban.starts < day or ban.already_served <= days_banned)
     if found.license is :banned(_) { days_banned += 1 }
   }
-}
-
-test "the worlds of retrials often have time off, of all of a ban or from several appeals" {
-  var seen = List<Text>()
-  for seed in 0..300 {
-    world = random_world_of_retrials(u64(seed))
-    found = world.standing_at(world.timeline.last_tick)
-    for ban in found.bans {
-      if not found.set_aside.any(former => former.decided <= ban.starts) { continue }
-      seen.push(
-        if ban.already_served == 0 {
-          "none"
-        } else if ban.ends() == ban.starts {
-          "all"
-        } else {
-          "some"
-        }
-      )
-    }
-
-    if found.set_aside.any(
-      former => former.days_served > time.days_between(former.starts, former.decided)
-    ) {
-      seen.push("several")
-    }
-  }
-
-  for kind in ["none", "some", "all", "several"] { expect seen.count(one => one == kind) >= 30 }
 }
