@@ -1,5 +1,6 @@
 // Works out a driver's bans, by replaying the convictions and reversals in order of their days.
 part recounts, replacements
+part spec/breaches, spec/lengths, spec/replay, spec/used_points
 part lemmas/bans, lemmas/days, lemmas/lengths, lemmas/recounts, lemmas/reversals
 part lemmas/same_bans, lemmas/time_off, lemmas/used_points
 
@@ -50,10 +51,6 @@ pub fn Ban.ends(self) -> Date? {
 }
 
 pub fn Ban.has_ended(self, day: Date) -> Bool { @ends() is some(end) and end <= day }
-
-pub spec fn Ban.is_served_by(self, day: Date) -> Bool {
-  calendar.is_over(@starts, @months, @already_served, day)
-}
 
 // Returns the bans that have started by `today`, as they are at the end of that day.
 pub fn imposed(rules: Policy, driver: Driver, today: Date) -> Ledger {
@@ -310,241 +307,4 @@ fn recent_ban_days(rules: Policy, bans: [Ban], day: Date) -> Size {
   }
 
   days.size
-}
-
-// The length of a ban that starts on `day`, after these.
-spec fn length_after(rules: Policy, bans: [Ban], day: Date, ceiling: Months?) -> Int {
-  usual = rules.ban_months[min(repeat_days(rules, bans, day), rules.ban_months.size - 1)]
-  if ceiling is some(most) and most < usual { most } else { usual }
-}
-
-// On how many days before `day`, and within `repeat_months` of it, one of the bans started.
-spec fn repeat_days(rules: Policy, bans: [Ban], day: Date) -> Int {
-  claim 0 <= result <= bans.size
-
-  last = bans.last() else return 0
-  rest = bans[..bans.size - 1]
-  is_first_of_its_day = rest.all(ban => ban.starts != last.starts)
-  repeat_days(rules, rest, day)
-    + if is_first_of_its_day and is_recent(rules, last.starts, day) { 1 } else { 0 }
-}
-
-spec fn is_recent(rules: Policy, past: Date, day: Date) -> Bool {
-  past < day
-    and not (rules.repeat_months is some(limit) and calendar.whole_months(past, day) >= limit)
-}
-
-// What the bans have used of an occasion's points, or of a course's credit.
-pub spec fn used_points(bans: [Ban], source: Source) -> Int {
-  opaque
-
-  claim result >= 0
-
-  bans.sum(ban => counting.points_from(ban.count.entries, source))
-}
-
-// An occasion's most serious conviction that stands on `day`, or all of a course's credit.
-pub spec fn worth(rules: Policy, driver: Driver, day: Date, source: Source) -> Int {
-  :occasion(at) = source else return rules.course_points
-  worst_conviction(driver, day, at)
-}
-
-pub spec fn worst_conviction(driver: Driver, day: Date, at: Int) -> Int {
-  if 0 <= at < driver.occasions.size { driver.occasions[at].points_on(day) } else { 0 }
-}
-
-// The count's lines reach the limit that applied on its last day. Each is for a different one of
-// the driver's occasions or courses, which happened within its window.
-pub spec fn is_founded(rules: Policy, driver: Driver, count: Count) -> Bool {
-  opaque
-
-  rules.windows.has(count.window)
-    and count.limit == rules.limit(count.window, driver.licensed, count.last_day)
-    and count.points == counting.net(count.entries)
-    and count.points >= count.limit
-    and has_distinct_sources(count.entries)
-    and every line in count.entries {
-      day_of(driver, line.source) == line.day
-        and counting.is_within(line.day, count.window.months, count.last_day)
-    }
-}
-
-pub spec fn has_distinct_sources(lines: [Entry]) -> Bool {
-  every j in 0..lines.size {
-    every i in 0..j { lines[i].source != lines[j].source }
-  }
-}
-
-pub spec fn day_of(driver: Driver, source: Source) -> Date? {
-  match source {
-    :occasion(at) => driver.occasions.get(at)?.day
-    :course(at) => driver.courses.get(at)
-  }
-}
-
-// Each ban reaches its limit, starts no sooner than those before it, and takes its length from
-// them.
-spec fn are_sound(rules: Policy, driver: Driver, bans: [Ban]) -> Bool {
-  every at, ban in bans {
-    is_founded(rules, driver, ban.count)
-      and ban.months == length_after(rules, bans[..at], ban.starts, ban.ceiling)
-      and every earlier in bans[..at] { earlier.starts <= ban.starts }
-  }
-}
-
-// `after` has the bans of `before`, recounted if `day` has a reversal, and then those that fall
-// due, which take their time off and ceilings from the former bans that are yet to be replaced.
-pub spec fn is_next(
-  rules: Policy,
-  driver: Driver,
-  before: Ledger,
-  after: Ledger,
-  day: Date,
-) -> Bool {
-  opaque
-
-  kept = kept_count(before, after)
-  before.set_aside.is_prefix_of(after.set_aside)
-    and are_due_from(rules, driver, after.bans, kept, day)
-    and is_settled(rules, driver, after.bans, day)
-    and take_over(
-      after.bans[kept..],
-      before.unreplaced + after.set_aside[before.set_aside.size..],
-      after.unreplaced,
-    )
-    and if driver.has_reversal_on(day) {
-      is_recount(
-        rules,
-        driver,
-        before.bans,
-        [],
-        after.bans[..kept],
-        after.set_aside[before.set_aside.size..],
-        day,
-      )
-    } else {
-      after.bans[..kept] == before.bans
-    }
-}
-
-pub spec fn kept_count(before: Ledger, after: Ledger) -> Int {
-  before.bans.size - (after.set_aside.size - before.set_aside.size)
-}
-
-// From the position `from` on, each ban starts on `day`, and was due given those before it.
-pub spec fn are_due_from(rules: Policy, driver: Driver, bans: [Ban], from: Int, day: Date) -> Bool {
-  0 <= from <= bans.size and every at in from..bans.size {
-    bans[at].starts == day
-      and due(rules, driver, bans[..at], day) == bans[at].count
-      and bans[at].months == length_after(rules, bans[..at], day, bans[at].ceiling)
-  }
-}
-
-// Between them, the entries have no more of an occasion or a course than the bans have left of it.
-pub spec fn are_covered(
-  rules: Policy,
-  driver: Driver,
-  bans: [Ban],
-  day: Date,
-  entries: [Entry],
-) -> Bool {
-  every source: Source {
-    counting.points_from(entries, source)
-      <= max(worth(rules, driver, day, source) - used_points(bans, source), 0)
-  }
-}
-
-// The entry has no points that the bans have used. An occasion's has all the rest.
-pub spec fn is_available(
-  rules: Policy,
-  driver: Driver,
-  bans: [Ban],
-  day: Date,
-  entry: Entry,
-) -> Bool {
-  match entry.source {
-    :occasion(_) => is_left(rules, driver, bans, day, entry)
-    :course(_) => entry.points + used_points(bans, entry.source) <= rules.course_points
-  }
-}
-
-pub spec fn was_convicted_on(driver: Driver, day: Date) -> Bool {
-  any occasion in driver.occasions {
-    any offense in occasion.offenses { offense.convicted == day }
-  }
-}
-
-// A dismissal's day isn't one, since it changes no points.
-pub spec fn is_decision_day(driver: Driver, day: Date) -> Bool {
-  was_convicted_on(driver, day) or driver.has_reversal_on(day)
-}
-
-pub spec fn started_by(bans: [Ban], day: Date) -> [Ban] { bans.filter(ban => ban.starts <= day) }
-
-// The entry is an occasion's most serious conviction that stands on `day`, or a course's credit,
-// less all that the bans have used of it.
-pub spec fn is_left(rules: Policy, driver: Driver, bans: [Ban], day: Date, entry: Entry) -> Bool {
-  whole = entry.points + used_points(bans, entry.source)
-  entry.points > 0 and match entry.source {
-    :occasion(at) => 0 <= at < driver.occasions.size
-      and entry.day == driver.occasions[at].day
-      and whole == driver.occasions[at].points_on(day)
-    :course(at) => driver.courses.get(at) == entry.day and whole == rules.course_points
-  }
-}
-
-// The record has, in order, just the entries that are left on `day`.
-pub spec fn is_record(
-  rules: Policy,
-  driver: Driver,
-  bans: [Ban],
-  day: Date,
-  record: [Entry],
-) -> Bool {
-  record.strictly_sorted(counting.comes_before) and every entry: Entry {
-    record.has(entry) == is_left(rules, driver, bans, day, entry)
-  }
-}
-
-// No further ban is due on `day`.
-pub spec fn is_settled(rules: Policy, driver: Driver, bans: [Ban], day: Date) -> Bool {
-  opaque
-
-  every record: List<Entry> {
-    if is_record(rules, driver, bans, day, record) { is_clear(rules, driver.licensed, record) }
-  }
-}
-
-// At each offense, every window is below the limit that applied on that day.
-pub spec fn is_clear(rules: Policy, licensed: Date, record: [Entry]) -> Bool {
-  every entry in record {
-    every window in rules.windows {
-      if entry.source is :occasion(_) {
-        counting.total(record, window.months, entry.day) < rules.limit(window, licensed, entry.day)
-      }
-    }
-  }
-}
-
-// The count ends at an offense, reaches the limit that applied on that day, and has all of the
-// occasions in its window. Its entries add up to its points.
-pub spec fn is_breach(rules: Policy, licensed: Date, record: [Entry], count: Count) -> Bool {
-  rules.windows.has(count.window)
-    and record.any(entry => entry.source is :occasion(_) and entry.day == count.last_day)
-    and count.limit == rules.limit(count.window, licensed, count.last_day)
-    and count.points == counting.total(record, count.window.months, count.last_day)
-    and count.points >= count.limit
-    and count.points == counting.net(count.entries)
-    and counting.is_part_of(count.entries, record)
-    and count.entries.all(
-      entry => counting.is_drawn_from(record, entry)
-        and counting.is_within(entry.day, count.window.months, count.last_day)
-    )
-    and every entry in record {
-      if entry.source is :occasion(_)
-          and entry.points > 0
-          and counting.is_within(entry.day, count.window.months, count.last_day) {
-        count.entries.has(entry)
-      }
-    }
 }

@@ -40,6 +40,16 @@ proof fn a_day_invents_no_older_ban(
   }
 }
 
+// Each ban reaches its limit, starts no sooner than those before it, and takes its length from
+// them.
+spec fn are_sound(rules: Policy, driver: Driver, bans: [Ban]) -> Bool {
+  every at, ban in bans {
+    is_founded(rules, driver, ban.count)
+      and ban.months == length_after(rules, bans[..at], ban.starts, ban.ceiling)
+      and every earlier in bans[..at] { earlier.starts <= ban.starts }
+  }
+}
+
 proof fn a_day_keeps_bans_sound(
   rules: Policy,
   driver: Driver,

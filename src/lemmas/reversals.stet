@@ -41,25 +41,6 @@ pub proof fn a_reversal_never_lengthens_a_ban_or_moves_its_start(
   a_replay_descends(rules, driver, days, first.size, before, after, day)
 }
 
-pub spec fn ends_no_later(ban: Ban, other: Ban) -> Bool {
-  every day: Date {
-    if other.is_served_by(day) { ban.is_served_by(day) }
-  }
-}
-
-// No ban appears on a past day. Each that there was keeps its start, or is set aside for good.
-pub spec fn descends_from(before: Ledger, after: Ledger, day: Date) -> Bool {
-  every ban in after.bans {
-    day < ban.starts or any was in before.bans { is_same_ban(was, ban) }
-  }
-    and every was in before.bans { is_accounted_for(was, after.bans, after.set_aside) }
-    and before.set_aside.is_prefix_of(after.set_aside)
-}
-
-pub spec fn is_accounted_for(was: Ban, kept: [Ban], lost: [SetAside]) -> Bool {
-  any ban in kept { is_same_ban(was, ban) } or any former in lost { former.starts == was.starts }
-}
-
 // The bans on a day with a decision are those of its eve, recounted if there's a reversal, and
 // then those that fall due. `eve` is any earlier day since the last decision.
 pub proof fn each_day_follows_from_its_eve(rules: Policy, driver: Driver, eve: Date, day: Date) {

@@ -1,6 +1,20 @@
 // The bans never use more of an occasion or a course than it's worth.
 part of bans
 
+// Between them, the entries have no more of an occasion or a course than the bans have left of it.
+pub spec fn are_covered(
+  rules: Policy,
+  driver: Driver,
+  bans: [Ban],
+  day: Date,
+  entries: [Entry],
+) -> Bool {
+  every source: Source {
+    counting.points_from(entries, source)
+      <= max(worth(rules, driver, day, source) - used_points(bans, source), 0)
+  }
+}
+
 proof fn a_record_is_covered(
   rules: Policy,
   driver: Driver,
