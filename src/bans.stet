@@ -1,6 +1,6 @@
 // Works out a driver's bans, by replaying the convictions and reversals in order of their days.
 part recounts, replacements
-part spec/breaches, spec/lengths, spec/replay, spec/used_points
+part spec/breaches, spec/lengths, spec/recounts, spec/replacements, spec/replay, spec/used_points
 part lemmas/bans, lemmas/days, lemmas/lengths, lemmas/recounts, lemmas/reversals
 part lemmas/same_bans, lemmas/time_off, lemmas/used_points
 

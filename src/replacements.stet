@@ -44,63 +44,3 @@ fn Ban.replaces(self, former: SetAside) -> Bool {
       line => line.source is :occasion(_) and former.lines.any(had => had.source == line.source)
     )
 }
-
-pub spec fn is_replacement(ban: Ban, former: SetAside) -> Bool {
-  former.decided <= ban.starts
-    and ban.count.last_day < former.decided
-    and any line in ban.count.entries {
-      any had in former.lines { line.source is :occasion(_) and line.source == had.source }
-    }
-}
-
-// The ban has the largest figure of those that it replaces, and nothing if there are none.
-pub spec fn has_time_off(ban: Ban, unreplaced: [SetAside]) -> Bool {
-  every former in unreplaced {
-    if is_replacement(ban, former) { former.days_served <= ban.already_served }
-  }
-    and (ban.already_served == 0 or any former in unreplaced {
-      is_replacement(ban, former) and former.days_served == ban.already_served
-    })
-}
-
-// Its ceiling is the most months of any that it replaces, and it has none if there are none.
-pub spec fn has_ceiling(ban: Ban, unreplaced: [SetAside]) -> Bool {
-  ceiling = ban.ceiling else return every former in unreplaced { not is_replacement(ban, former) }
-  every former in unreplaced {
-    if is_replacement(ban, former) { former.months <= ceiling }
-  } and any former in unreplaced { is_replacement(ban, former) and former.months == ceiling }
-}
-
-pub spec fn has_relief(ban: Ban, unreplaced: [SetAside]) -> Bool {
-  has_time_off(ban, unreplaced) and has_ceiling(ban, unreplaced)
-}
-
-// The ban has no more months than the longest of those that it replaces.
-pub spec fn is_no_longer(ban: Ban, unreplaced: [SetAside]) -> Bool {
-  every former in unreplaced { not is_replacement(ban, former) }
-    or any former in unreplaced { is_replacement(ban, former) and ban.months <= former.months }
-}
-
-// Each of one day's new bans draws on all of `before`. Just those that none replaces are left.
-pub spec fn take_over(added: [Ban], before: [SetAside], after: [SetAside]) -> Bool {
-  every ban in added { has_relief(ban, before) } and after == left_by(added, before)
-}
-
-pub spec fn left_by(added: [Ban], formers: [SetAside]) -> [SetAside] {
-  formers.filter(former => not any ban in added { is_replacement(ban, former) })
-}
-
-pub spec fn is_set_aside_as(ban: Ban, former: SetAside, day: Date) -> Bool {
-  former.starts == ban.starts
-    and former.decided == day
-    and former.months == ban.months
-    and former.lines == ban.count.entries
-    and former.days_served == served_before(ban, day)
-}
-
-// The days from the ban's start to `day` or its end, whichever is sooner, and those that it had
-// already served.
-pub spec fn served_before(ban: Ban, day: Date) -> Int {
-  length = max(calendar.period_days(ban.starts, ban.months) - ban.already_served, 0)
-  min(time.days_between(ban.starts, day), length) + ban.already_served
-}

@@ -1,21 +1,6 @@
 // Only a ban that replaces another gets time off, and never more than was served.
 part of bans
 
-// A recount may since have taken the line that the two shared.
-pub spec fn has_earned_its_time_off(
-  driver: Driver,
-  ban: Ban,
-  formers: [SetAside],
-  today: Date,
-) -> Bool {
-  ban.already_served == 0 or any former in formers {
-    former.days_served == ban.already_served
-      and ban.count.last_day < former.decided <= ban.starts
-      and (is_replacement(ban, former)
-        or not history.no_reversal_between(driver, ban.starts, today))
-  }
-}
-
 spec fn is_time_off_earned(driver: Driver, ledger: Ledger, today: Date) -> Bool {
   opaque
 
@@ -66,21 +51,6 @@ pub proof fn time_off_was_really_served(rules: Policy, driver: Driver, today: Da
 
   no_day_is_invented(rules, driver, today)
 }
-
-// On how many days before `day` the driver had a ban that hadn't ended.
-pub spec fn days_banned(rules: Policy, driver: Driver, day: Date) -> Int {
-  claim result >= 0
-
-  decreases time.epoch_day(day) + 719_528
-
-  eve = day.plus_days(-1) else return 0
-  was_banned = ledger_on(rules, driver, eve) is some(ledger)
-    and any ban in ledger.bans { not ban.is_served_by(eve) }
-  days_banned(rules, driver, eve) + if was_banned { 1 } else { 0 }
-}
-
-// To a proof, an optional result is none if the call doesn't return.
-fn ledger_on(rules: Policy, driver: Driver, day: Date) -> Ledger? { imposed(rules, driver, day) }
 
 // Nothing that the ledger could pass on to a new ban on `day` is more than `most`.
 spec fn passes_on_at_most(ledger: Ledger, day: Date, most: Int) -> Bool {
