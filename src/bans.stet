@@ -1,5 +1,7 @@
 // Works out a driver's bans, by replaying the convictions and reversals in order of their days.
-part recounts, replacements
+// The steps of the replay are in bans/. The rules that its claims name are in spec/, and whatever
+// only serves a proof is in lemmas/.
+part bans/breaches, bans/ledger, bans/lengths, bans/recounts, bans/replacements, bans/tallies
 part spec/breaches, spec/lengths, spec/recounts, spec/replacements, spec/replay, spec/used_points
 part lemmas/bans, lemmas/days, lemmas/lengths, lemmas/recounts, lemmas/reversals
 part lemmas/same_bans, lemmas/time_off, lemmas/used_points
@@ -9,48 +11,6 @@ import ./calendar { Months }
 import ./counting { Count, Entry, Source }
 import ./history { Driver }
 import ./policy { Points, Policy }
-
-// `count` is the one that reached the limit. The ban uses up all of its entries.
-pub data Ban {
-  starts: Date,
-  months: Months,
-  count: Count,
-  already_served: Size = 0,  // The days that come off its end. There may be more than it has.
-  ceiling: Months? = none,   // The most months of any ban that it replaced.
-}
-
-// A former ban, which a reversal on `decided` left short of its limit. Its months and lines are as
-// they were just before that day's recount.
-pub data SetAside {
-  starts: Date,
-  decided: Date,
-  months: Months,
-  lines: List<Entry>,
-  days_served: Size,  // What comes off a ban that replaces it.
-}
-
-pub data Ledger {
-  bans: List<Ban> = [],             // Those that stand, oldest first.
-  set_aside: List<SetAside> = [],   // In the order that they were set aside.
-  unreplaced: List<SetAside> = [],  // Those of them that no ban has replaced yet.
-}
-
-// Returns the first day on which the driver may be reinstated, or none if it's after the year 9999.
-pub fn Ban.ends(self) -> Date? {
-  claim every day: Date { (result is some(end) and end <= day) == @is_served_by(day) }
-  claim if result is some(end) { @starts <= end }
-
-  // With no time off, it runs for all of its months.
-  claim if @already_served == 0 {
-    result != @starts and every day: Date {
-      @is_served_by(day) == (calendar.whole_months(@starts, day) >= @months)
-    }
-  }
-
-  calendar.shortened_end(@starts, @months, @already_served)
-}
-
-pub fn Ban.has_ended(self, day: Date) -> Bool { @ends() is some(end) and end <= day }
 
 // Returns the bans that have started by `today`, as they are at the end of that day.
 pub fn imposed(rules: Policy, driver: Driver, today: Date) -> Ledger {
@@ -184,73 +144,6 @@ fn with_due_bans(
   Ledger { bans, set_aside, unreplaced }
 }
 
-// Returns the count that calls for a further ban on `day`, if there is one.
-pub fn due(rules: Policy, driver: Driver, bans: [Ban], day: Date) -> Count? {
-  claim if result is some(count) {
-    every entry in count.entries { is_available(rules, driver, bans, day, entry) }
-  }
-
-  claim if result is some(count) { are_covered(rules, driver, bans, day, count.entries) }
-  claim if result is some(count) { is_founded(rules, driver, count) }
-  claim (result is none) == is_settled(rules, driver, bans, day)
-  claim (result is none)
-    == is_clear(rules, driver.licensed, unused_entries(rules, driver, bans, day))
-  claim if result is some(count) {
-    is_breach(rules, driver.licensed, unused_entries(rules, driver, bans, day), count)
-  }
-
-  record = unused_entries(rules, driver, bans, day)
-  breach = first_breach(rules, driver.licensed, record)
-  proof if breach is some(count) { a_breach_is_founded(rules, driver, bans, day, record, count) }
-  breach
-}
-
-// Returns the entries as they're known on `day`, without what `bans` have used up. An occasion
-// has points again once a worse offense from it is convicted. A course keeps the rest of its
-// credit, which may be keeping points off offenses that no ban counted.
-pub fn unused_entries(rules: Policy, driver: Driver, bans: [Ban], day: Date) -> List<Entry> {
-  claim is_record(rules, driver, bans, day, result)
-  claim are_covered(rules, driver, bans, day, result) by {
-    a_record_is_covered(rules, driver, bans, day, result)
-  }
-
-  claim is_clear(rules, driver.licensed, result) == is_settled(rules, driver, bans, day) by {
-    one_record_settles_it(rules, driver, bans, day, result)
-  }
-
-  used = used_by_source(bans)
-  known = counting.entries(rules, driver, day)
-  reduced = known.map(entry => {
-    left = entry.points - (used.get(entry.source) else 0)
-    Entry { ..entry, points: Points(max(left, 0)) }  // A caller's bans may be from another policy.
-  })
-
-  prove reduced.strictly_sorted(counting.comes_before)
-  prove every entry: Entry {
-    if is_left(rules, driver, bans, day, entry) { reduced.has(entry) }
-  }
-
-  reduced.filter(entry => entry.points > 0)
-}
-
-// Adds up what the bans have used of each occasion and each course.
-pub fn used_by_source(bans: [Ban]) -> Map<Source, Int> {
-  claim every source: Source { (result.get(source) else 0) == used_points(bans, source) }
-
-  var used = Map<Source, Int>()
-  for ban in bans { use_up(edit used, ban.count.entries) }
-  used
-}
-
-fn use_up(edit used: Map<Source, Int>, entries: [Entry]) {
-  claim every source: Source {
-    (used.get(source) else 0)
-      == ((old used).get(source) else 0) + counting.points_from(entries, source)
-  }
-
-  for entry in entries { used.get_or_insert(entry.source, 0) += entry.points }
-}
-
 // Returns the days up to `today` that have a conviction or a reversal, in order.
 fn decision_days(driver: Driver, today: Date) -> List<Date> {
   claim every day: Date {
@@ -269,42 +162,4 @@ fn decision_days(driver: Driver, today: Date) -> List<Date> {
   prove every day: Date { convictions.has(day) == was_convicted_on(driver, day) }
   prove every day: Date { reversals.has(day) == driver.has_reversal_on(day) }
   Set.of(convictions + reversals).keys().filter(day => day <= today).sorted()
-}
-
-// Returns the count at the earliest offense that reached a limit. If it reached the limits of
-// several windows, the longest is chosen, so that all the points behind the ban are used up.
-fn first_breach(rules: Policy, licensed: Date, record: [Entry]) -> Count? {
-  claim (result is none) == is_clear(rules, licensed, record)
-  claim if result is some(count) { is_breach(rules, licensed, record, count) }
-  claim if result is some(count) and record.strictly_sorted(counting.comes_before) {
-    count.entries.strictly_sorted(counting.comes_before)
-  }
-
-  for entry in record {
-    if entry.source is :course(_) { continue }
-    counts = rules.windows.map(window => counting.count(rules, licensed, record, window, entry.day))
-    breaches = counts.filter(count => count.reaches_limit())
-    if breaches.max_by(count => count.window.months) is some(longest) { return longest }
-  }
-
-  none
-}
-
-// Counts the days whose bans make one on `day` a repeat.
-fn recent_ban_days(rules: Policy, bans: [Ban], day: Date) -> Size {
-  claim result == repeat_days(rules, bans, day)
-
-  var days = Set<Date>()
-  for at, ban in bans {
-    invariant days.size == repeat_days(rules, bans[..at], day)
-    invariant every past: Date {
-      days.has(past)
-        == (is_recent(rules, past, day) and bans[..at].any(earlier => earlier.starts == past))
-    }
-
-    has_lapsed = rules.repeat_months is some(months) and calendar.has_ended(ban.starts, months, day)
-    if ban.starts < day and not has_lapsed { days.add(ban.starts) }
-  }
-
-  days.size
 }

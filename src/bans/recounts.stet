@@ -72,15 +72,6 @@ fn recount(
   Count { ..count, points: total, entries: lines }
 }
 
-fn give_back(edit used: Map<Source, Int>, entries: [Entry]) {
-  claim every source: Source {
-    (used.get(source) else 0)
-      == ((old used).get(source) else 0) - counting.points_from(entries, source)
-  }
-
-  for entry in entries { used.get_or_insert(entry.source, 0) -= entry.points }
-}
-
 // Returns whether a ban's `cut` lines reach its limit with all the course credit that's free.
 // `held` is what the `others` use.
 fn withstands_credit(
@@ -112,8 +103,4 @@ fn withstands_credit(
   }
 
   counting.count(rules, driver.licensed, record, cut.window, cut.last_day).points >= cut.limit
-}
-
-spec fn is_tally(used: Map<Source, Int>, bans: [Ban]) -> Bool {
-  every source: Source { (used.get(source) else 0) == used_points(bans, source) }
 }
