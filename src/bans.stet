@@ -107,9 +107,9 @@ fn after_day(rules: Policy, driver: Driver, take ledger: Ledger, day: Date) -> L
     return with_due_bans(rules, driver, bans, set_aside, unreplaced, day)
   }
 
-  (kept, lost) = recounted(rules, driver, bans, day)
-  proof a_recount_invents_no_ban(rules, driver, bans, [], kept, lost, day)
-  with_due_bans(rules, driver, kept, set_aside + lost, unreplaced + lost, day)
+  (kept, newly_set_aside) = recounted(rules, driver, bans, day)
+  proof a_recount_invents_no_ban(rules, driver, bans, [], kept, newly_set_aside, day)
+  with_due_bans(rules, driver, kept, set_aside + newly_set_aside, unreplaced + newly_set_aside, day)
 }
 
 // One day's decisions can leave enough points for more than one ban.
@@ -130,7 +130,8 @@ fn with_due_bans(
 
   first_new = bans.size
   loop {
-    // Each new ban was due given those before it, and draws on the same former bans as the others.
+    // Each new ban was due given those before it, and draws on the same bans set aside as the
+    // others.
     invariant are_due_from(rules, driver, bans, first_new, day)
     invariant every ban in bans[first_new..] { has_relief(ban, unreplaced) }
 

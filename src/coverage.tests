@@ -66,7 +66,7 @@ fn appeal_turns(world: World) -> List<Text> {
   for now in Set.of(world.tickets.filter_map(ticket => ticket.reversed)) {
     if not (0 < now <= world.timeline.last_tick) { continue }
     after = world.standing_at(now)
-    if after.set_aside.any(former => former.decided == world.date(now)) {
+    if after.set_aside.any(aside => aside.decided == world.date(now)) {
       seen.push(if after.bans.any(ban => ban.starts == world.date(now)) { "new" } else { "aside" })
     }
 
@@ -92,7 +92,7 @@ fn time_off_turns(world: World) -> List<Text> {
   var seen = List<Text>()
   found = final_standing(world)
   for ban in found.bans {
-    if not found.set_aside.any(former => former.decided <= ban.starts) { continue }
+    if not found.set_aside.any(aside => aside.decided <= ban.starts) { continue }
     seen.push(
       if ban.already_served == 0 {
         "none"
@@ -105,7 +105,7 @@ fn time_off_turns(world: World) -> List<Text> {
   }
 
   if found.set_aside.any(
-    former => former.days_served > time.days_between(former.starts, former.decided)
+    aside => aside.days_served > time.days_between(aside.starts, aside.decided)
   ) {
     seen.push("several")
   }

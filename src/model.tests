@@ -28,7 +28,7 @@ pub data ModelBan {
   lines: List<Line>,
 }
 
-pub data FormerBan { ban: ModelBan, set_aside: Int, replaced: Int? = none }
+pub data ModelSetAside { ban: ModelBan, decided: Int, replaced: Int? = none }
 
 pub data Model {
   world: World,
@@ -36,7 +36,7 @@ pub data Model {
   worst_tickets: Map<Int, Int> = Map(),  // The most points that each stop stands convicted for.
   used_credit: Map<Int, Int> = Map(),    // How much of each course the bans have used.
   bans: List<ModelBan> = [],
-  set_aside: List<FormerBan> = [],
+  set_aside: List<ModelSetAside> = [],
   may_drive: Bool = false,
 }
 
@@ -88,7 +88,7 @@ fn Model.ban(edit self, now: Int) -> Bool {
         if first <= tick <= last and points > 0 { lines.push(Line { tick, stop, points }) }
       }
 
-      relief = @replace_former_bans(now, lines)
+      relief = @replace_set_aside(now, lines)
       span = Span { first, last, limit: @limit(window, last) }
       @add_ban(now, relief, span, lines.sorted_by(line => line.tick))
       @may_drive = false
@@ -99,20 +99,20 @@ fn Model.ban(edit self, now: Int) -> Bool {
   false
 }
 
-// Marks the former bans that a new one replaces, and returns the most days and months of any.
-fn Model.replace_former_bans(edit self, now: Int, lines: [Line]) -> Relief {
+// Marks those set aside that a new ban replaces, and returns the most days and months of any.
+fn Model.replace_set_aside(edit self, now: Int, lines: [Line]) -> Relief {
   offenses = lines.filter(line => line.stop is not none)
   var relief = Relief {}
-  for edit former in @set_aside {
-    if (former.replaced else now) < now { continue }
-    if offenses.any(line => line.tick >= former.set_aside) { continue }
-    if not offenses.any(line => former.ban.lines.any(had => had.stop == line.stop)) { continue }
+  for edit aside in @set_aside {
+    if (aside.replaced else now) < now { continue }
+    if offenses.any(line => line.tick >= aside.decided) { continue }
+    if not offenses.any(line => aside.ban.lines.any(had => had.stop == line.stop)) { continue }
 
-    former.replaced = now
-    days = @world.date(former.ban.starts).through(@world.date(former.set_aside))
-    served = days.count(day => day < former.ban.ends and day < @world.date(former.set_aside))
-    relief.time_off = max(relief.time_off, served + former.ban.relief.time_off)
-    relief.most_months = max(relief.most_months else 0, former.ban.months)
+    aside.replaced = now
+    days = @world.date(aside.ban.starts).through(@world.date(aside.decided))
+    served = days.count(day => day < aside.ban.ends and day < @world.date(aside.decided))
+    relief.time_off = max(relief.time_off, served + aside.ban.relief.time_off)
+    relief.most_months = max(relief.most_months else 0, aside.ban.months)
   }
 
   relief
@@ -183,7 +183,7 @@ pub fn Model.recount_ban(edit self, ban: ModelBan, later: [ModelBan], now: Int) 
   if @total_with_free_credit(ban.span, lines, later) >= ban.span.limit {
     @add_ban(ban.starts, ban.relief, ban.span, lines)
   } else {
-    @set_aside.push(FormerBan { ban, set_aside: now })
+    @set_aside.push(ModelSetAside { ban, decided: now })
   }
 }
 
@@ -261,9 +261,9 @@ fn compare_with_model(world: World) {
     expect found.bans.map(
       ban => ban.count.entries.map(line => (line.day, Int(line.points))).sorted()
     ) == model.bans.map(ban => ban.lines.map(line => (world.date(line.tick), line.points)).sorted())
-    expect found.set_aside.map(former => (former.starts, former.decided))
+    expect found.set_aside.map(aside => (aside.starts, aside.decided))
       == model.set_aside
-        .map(former => (world.date(former.ban.starts), world.date(former.set_aside)))
+        .map(aside => (world.date(aside.ban.starts), world.date(aside.decided)))
         .sorted()
     expect found.license == model.license(now)
     expect found.balances.map(balance => balance.count.window)

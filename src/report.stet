@@ -110,7 +110,7 @@ fn ban_section(driver: Driver, ban: Ban, earlier: [Ban], today: Date) -> List<Te
 fn set_aside_section(found: Standing) -> List<Text> {
   if found.set_aside.is_empty() { return [] }
   heading: List<Text> = ["", "Bans set aside"]
-  heading + found.set_aside.map(former => "  from {former.starts}, set aside on {former.decided}")
+  heading + found.set_aside.map(aside => "  from {aside.starts}, set aside on {aside.decided}")
 }
 
 // A count has one day's occasions in the order that they were entered, which mustn't show. So

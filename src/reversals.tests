@@ -8,7 +8,7 @@ fn outcome(driver: Driver, day: Str = "2021-01-01") -> List<Text> {
   found = standing_on(driver, day)
   found.bans.map(
     ban => "{ban.starts}: {ban.months} months for {ban.count.entries.map(line => line.points)}"
-  ) + found.set_aside.map(former => "{former.starts}: set aside on {former.decided}")
+  ) + found.set_aside.map(aside => "{aside.starts}: set aside on {aside.decided}")
 }
 
 test "a ban that falls short is set aside from that day, and its other points are live again" {

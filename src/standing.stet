@@ -162,7 +162,7 @@ pub fn assess(rules: Policy, driver: Driver, today: Date) -> Standing {
     closed: closed(driver, today),
     premature_reinstatements: license.premature_reinstatements(driver, started, today),
     bans: started,
-    set_aside: set_aside.sorted_by(former => (former.starts, former.decided)),
+    set_aside: set_aside.sorted_by(aside => (aside.starts, aside.decided)),
   }
 }
 

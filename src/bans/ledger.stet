@@ -10,7 +10,7 @@ pub data Ban {
   ceiling: Months? = none,   // The most months of any ban that it replaced.
 }
 
-// A former ban, which a reversal on `decided` left short of its limit. Its months and lines are as
+// A ban that a reversal on `decided` left short of its limit. Its months and lines are as
 // they were just before that day's recount.
 pub data SetAside {
   starts: Date,

@@ -20,9 +20,9 @@ fn with_relief(take ban: Ban, unreplaced: [SetAside]) -> Ban {
   claim result.starts == old ban.starts and result.count == old ban.count
   claim result.months == capped(old ban.months, result.ceiling)
 
-  replaced = unreplaced.filter(former => ban.replaces(former))
-  ceiling = replaced.map(former => former.months).max()
-  already_served = replaced.map(former => former.days_served).max() else 0
+  replaced = unreplaced.filter(aside => ban.replaces(aside))
+  ceiling = replaced.map(aside => aside.months).max()
+  already_served = replaced.map(aside => aside.days_served).max() else 0
   Ban { ..ban, months: capped(ban.months, ceiling), already_served, ceiling }
 }
 
@@ -31,16 +31,16 @@ fn capped(months: Months, ceiling: Months?) -> Months { min(months, ceiling else
 fn retire_replaced(edit unreplaced: List<SetAside>, added: [Ban]) {
   claim unreplaced == left_by(added, old unreplaced)
 
-  unreplaced.retain(former => not added.any(ban => ban.replaces(former)))
+  unreplaced.retain(aside => not added.any(ban => ban.replaces(aside)))
 }
 
-// Returns whether a new ban replaces `former`, if none has on an earlier day. A count's last day is
+// Returns whether a new ban replaces `aside`, if none has on an earlier day. A count's last day is
 // that of its last offense.
-fn Ban.replaces(self, former: SetAside) -> Bool {
-  claim result == is_replacement(self, former)
+fn Ban.replaces(self, aside: SetAside) -> Bool {
+  claim result == is_replacement(self, aside)
 
-  @count.last_day < former.decided <= @starts
+  @count.last_day < aside.decided <= @starts
     and @count.entries.any(
-      line => line.source is :occasion(_) and former.lines.any(had => had.source == line.source)
+      line => line.source is :occasion(_) and aside.lines.any(had => had.source == line.source)
     )
 }

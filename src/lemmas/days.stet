@@ -96,12 +96,12 @@ proof fn a_day_overdraws_nothing(
   claim overdraw_nothing(rules, driver, after.bans, day)
 
   kept = after.bans[..kept_count(before, after)]
-  lost = after.set_aside[before.set_aside.size..]
+  set_aside = after.set_aside[before.set_aside.size..]
   if driver.has_reversal_on(day) {
     prove every source: Source {
       used_points(kept, source) <= worth(rules, driver, day, source)
     } by {
-      a_recount_overdraws_nothing(rules, driver, before.bans, [], kept, lost, day, source)
+      a_recount_overdraws_nothing(rules, driver, before.bans, [], kept, set_aside, day, source)
     }
   } else {
     only_a_reversal_lowers_worth(rules, driver, eve, day)

@@ -41,7 +41,7 @@ proof fn its_own_day_is_ignored(rules: Policy, bans: [Ban], from: Int, to: Int, 
 
 spec fn none_is_too_short(rules: Policy, ledger: Ledger) -> Bool {
   every ban in ledger.bans { ban.months >= rules.ban_months[0] }
-    and every former in ledger.unreplaced { former.months >= rules.ban_months[0] }
+    and every aside in ledger.unreplaced { aside.months >= rules.ban_months[0] }
 }
 
 // Each ceiling comes from a ban that was no shorter than a first one itself.
@@ -58,13 +58,13 @@ proof fn a_day_makes_none_too_short(
   claim none_is_too_short(rules, after)
 
   kept = after.bans[..kept_count(before, after)]
-  lost = after.set_aside[before.set_aside.size..]
+  set_aside = after.set_aside[before.set_aside.size..]
   if driver.has_reversal_on(day) {
-    a_recount_invents_no_ban(rules, driver, before.bans, [], kept, lost, day)
-    a_recount_invents_no_former_ban(rules, driver, before.bans, [], kept, lost, day)
+    a_recount_invents_no_ban(rules, driver, before.bans, [], kept, set_aside, day)
+    only_old_bans_are_set_aside(rules, driver, before.bans, [], kept, set_aside, day)
   }
 
-  prove every former in before.unreplaced + lost { former.months >= rules.ban_months[0] }
+  prove every aside in before.unreplaced + set_aside { aside.months >= rules.ban_months[0] }
   prove every ban in kept {
     (ban.ceiling else rules.ban_months[0]) >= rules.ban_months[0]
   }

@@ -38,7 +38,7 @@ spec fn keeps_the_last(
   before: [Ban],
   later: [Ban],
   kept: [Ban],
-  lost: [SetAside],
+  set_aside: [SetAside],
   day: Date,
 ) -> Bool {
   before.last() is some(ban)
@@ -50,7 +50,7 @@ spec fn keeps_the_last(
       before[..before.size - 1],
       [ban] + later,
       kept[..kept.size - 1],
-      lost,
+      set_aside,
       day,
     )
 }
@@ -61,11 +61,11 @@ proof fn a_recount_overdraws_nothing(
   before: [Ban],
   later: [Ban],
   kept: [Ban],
-  lost: [SetAside],
+  set_aside: [SetAside],
   day: Date,
   source: Source,
 ) {
-  require is_recount(rules, driver, before, later, kept, lost, day)
+  require is_recount(rules, driver, before, later, kept, set_aside, day)
   require every ban in before { has_distinct_sources(ban.count.entries) }
 
   claim used_points(kept, source) <= used_points(before, source)
@@ -76,9 +76,9 @@ proof fn a_recount_overdraws_nothing(
   if before.last() is some(ban) {
     older = before[..before.size - 1]
     uncut = [ban] + later
-    if keeps_the_last(rules, driver, before, later, kept, lost, day) {
+    if keeps_the_last(rules, driver, before, later, kept, set_aside, day) {
       earlier = kept[..kept.size - 1]
-      a_recount_overdraws_nothing(rules, driver, older, uncut, earlier, lost, day, source)
+      a_recount_overdraws_nothing(rules, driver, older, uncut, earlier, set_aside, day, source)
       no_line_grows(driver, earlier, ban.count.entries, day)
       cut_lines_overdraw_nothing(driver, earlier, ban.count.entries, day)
     } else {
@@ -88,7 +88,7 @@ proof fn a_recount_overdraws_nothing(
         older,
         uncut,
         kept,
-        lost[..lost.size - 1],
+        set_aside[..set_aside.size - 1],
         day,
         source,
       )
@@ -120,12 +120,12 @@ proof fn a_recount_invents_no_ban(
   before: [Ban],
   later: [Ban],
   kept: [Ban],
-  lost: [SetAside],
+  set_aside: [SetAside],
   day: Date,
 ) {
-  require is_recount(rules, driver, before, later, kept, lost, day)
+  require is_recount(rules, driver, before, later, kept, set_aside, day)
 
-  claim kept.size + lost.size == before.size
+  claim kept.size + set_aside.size == before.size
   claim every after in kept {
     any ban in before { is_same_ban(ban, after) }
   }
@@ -133,36 +133,60 @@ proof fn a_recount_invents_no_ban(
   if before.last() is some(ban) {
     older = before[..before.size - 1]
     uncut = [ban] + later
-    if keeps_the_last(rules, driver, before, later, kept, lost, day) {
-      a_recount_invents_no_ban(rules, driver, older, uncut, kept[..kept.size - 1], lost, day)
+    if keeps_the_last(rules, driver, before, later, kept, set_aside, day) {
+      a_recount_invents_no_ban(rules, driver, older, uncut, kept[..kept.size - 1], set_aside, day)
     } else {
-      a_recount_invents_no_ban(rules, driver, older, uncut, kept, lost[..lost.size - 1], day)
+      a_recount_invents_no_ban(
+        rules,
+        driver,
+        older,
+        uncut,
+        kept,
+        set_aside[..set_aside.size - 1],
+        day,
+      )
     }
   }
 }
 
-proof fn a_recount_invents_no_former_ban(
+proof fn only_old_bans_are_set_aside(
   rules: Policy,
   driver: Driver,
   before: [Ban],
   later: [Ban],
   kept: [Ban],
-  lost: [SetAside],
+  set_aside: [SetAside],
   day: Date,
 ) {
-  require is_recount(rules, driver, before, later, kept, lost, day)
+  require is_recount(rules, driver, before, later, kept, set_aside, day)
 
-  claim every former in lost {
-    any ban in before { is_set_aside_as(ban, former, day) }
+  claim every aside in set_aside {
+    any ban in before { is_set_aside_as(ban, aside, day) }
   }
 
   if before.last() is some(ban) {
     older = before[..before.size - 1]
     uncut = [ban] + later
-    if keeps_the_last(rules, driver, before, later, kept, lost, day) {
-      a_recount_invents_no_former_ban(rules, driver, older, uncut, kept[..kept.size - 1], lost, day)
+    if keeps_the_last(rules, driver, before, later, kept, set_aside, day) {
+      only_old_bans_are_set_aside(
+        rules,
+        driver,
+        older,
+        uncut,
+        kept[..kept.size - 1],
+        set_aside,
+        day,
+      )
     } else {
-      a_recount_invents_no_former_ban(rules, driver, older, uncut, kept, lost[..lost.size - 1], day)
+      only_old_bans_are_set_aside(
+        rules,
+        driver,
+        older,
+        uncut,
+        kept,
+        set_aside[..set_aside.size - 1],
+        day,
+      )
     }
   }
 }
@@ -173,10 +197,10 @@ proof fn a_recount_keeps_bans_sound(
   before: [Ban],
   later: [Ban],
   kept: [Ban],
-  lost: [SetAside],
+  set_aside: [SetAside],
   day: Date,
 ) {
-  require is_recount(rules, driver, before, later, kept, lost, day),
+  require is_recount(rules, driver, before, later, kept, set_aside, day),
     are_sound(rules, driver, before)
 
   claim are_sound(rules, driver, kept)
@@ -184,13 +208,21 @@ proof fn a_recount_keeps_bans_sound(
   if before.last() is some(ban) {
     older = before[..before.size - 1]
     uncut = [ban] + later
-    if keeps_the_last(rules, driver, before, later, kept, lost, day) {
+    if keeps_the_last(rules, driver, before, later, kept, set_aside, day) {
       earlier = kept[..kept.size - 1]
-      a_recount_keeps_bans_sound(rules, driver, older, uncut, earlier, lost, day)
-      a_recount_invents_no_ban(rules, driver, older, uncut, earlier, lost, day)
+      a_recount_keeps_bans_sound(rules, driver, older, uncut, earlier, set_aside, day)
+      a_recount_invents_no_ban(rules, driver, older, uncut, earlier, set_aside, day)
       a_ban_that_stands_is_founded(rules, driver, earlier, later, ban, kept[kept.size - 1], day)
     } else {
-      a_recount_keeps_bans_sound(rules, driver, older, uncut, kept, lost[..lost.size - 1], day)
+      a_recount_keeps_bans_sound(
+        rules,
+        driver,
+        older,
+        uncut,
+        kept,
+        set_aside[..set_aside.size - 1],
+        day,
+      )
     }
   }
 }

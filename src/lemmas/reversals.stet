@@ -101,8 +101,8 @@ proof fn a_day_mislays_no_ban(
 
   if driver.has_reversal_on(day) {
     kept = after.bans[..kept_count(before, after)]
-    lost = after.set_aside[before.set_aside.size..]
-    a_recount_mislays_no_ban(rules, driver, before.bans, [], kept, lost, day)
+    set_aside = after.set_aside[before.set_aside.size..]
+    a_recount_mislays_no_ban(rules, driver, before.bans, [], kept, set_aside, day)
   }
 }
 
@@ -112,20 +112,28 @@ proof fn a_recount_mislays_no_ban(
   before: [Ban],
   later: [Ban],
   kept: [Ban],
-  lost: [SetAside],
+  set_aside: [SetAside],
   day: Date,
 ) {
-  require is_recount(rules, driver, before, later, kept, lost, day)
+  require is_recount(rules, driver, before, later, kept, set_aside, day)
 
-  claim every was in before { is_accounted_for(was, kept, lost) }
+  claim every was in before { is_accounted_for(was, kept, set_aside) }
 
   if before.last() is some(ban) {
     older = before[..before.size - 1]
     uncut = [ban] + later
-    if keeps_the_last(rules, driver, before, later, kept, lost, day) {
-      a_recount_mislays_no_ban(rules, driver, older, uncut, kept[..kept.size - 1], lost, day)
+    if keeps_the_last(rules, driver, before, later, kept, set_aside, day) {
+      a_recount_mislays_no_ban(rules, driver, older, uncut, kept[..kept.size - 1], set_aside, day)
     } else {
-      a_recount_mislays_no_ban(rules, driver, older, uncut, kept, lost[..lost.size - 1], day)
+      a_recount_mislays_no_ban(
+        rules,
+        driver,
+        older,
+        uncut,
+        kept,
+        set_aside[..set_aside.size - 1],
+        day,
+      )
     }
   }
 }

@@ -151,20 +151,25 @@ proof fn same_recount(
   before: [Ban],
   later: [Ban],
   ours: [Ban],
-  our_lost: [SetAside],
+  our_set_aside: [SetAside],
   theirs: [Ban],
-  their_lost: [SetAside],
+  their_set_aside: [SetAside],
   day: Date,
 ) {
   require history.agree_until(a, b, day)
-  require is_recount(rules, a, before, later, ours, our_lost, day)
-  require is_recount(rules, b, before, later, theirs, their_lost, day)
+  require is_recount(rules, a, before, later, ours, our_set_aside, day)
+  require is_recount(rules, b, before, later, theirs, their_set_aside, day)
 
-  claim ours == theirs and our_lost == their_lost
+  claim ours == theirs and our_set_aside == their_set_aside
 
   if before.last() is some(ban) {
-    we_keep = if keeps_the_last(rules, a, before, later, ours, our_lost, day) { 1 } else { 0 }
-    they_keep = if keeps_the_last(rules, b, before, later, theirs, their_lost, day) { 1 } else { 0 }
+    we_keep = if keeps_the_last(rules, a, before, later, ours, our_set_aside, day) { 1 } else { 0 }
+    they_keep = if keeps_the_last(rules, b, before, later, theirs, their_set_aside, day) {
+      1
+    } else {
+      0
+    }
+
     earlier = ours[..ours.size - we_keep]
     same_recount(
       rules,
@@ -173,9 +178,9 @@ proof fn same_recount(
       before[..before.size - 1],
       [ban] + later,
       earlier,
-      our_lost[..our_lost.size - 1 + we_keep],
+      our_set_aside[..our_set_aside.size - 1 + we_keep],
       theirs[..theirs.size - they_keep],
-      their_lost[..their_lost.size - 1 + they_keep],
+      their_set_aside[..their_set_aside.size - 1 + they_keep],
       day,
     )
     same_cut(a, b, earlier, ban.count.entries, day)

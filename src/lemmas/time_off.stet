@@ -4,7 +4,7 @@ part of bans
 spec fn is_time_off_earned(driver: Driver, ledger: Ledger, today: Date) -> Bool {
   opaque
 
-  every former in ledger.unreplaced { ledger.set_aside.has(former) } and every ban in ledger.bans {
+  every aside in ledger.unreplaced { ledger.set_aside.has(aside) } and every ban in ledger.bans {
     has_earned_its_time_off(driver, ban, ledger.set_aside, today)
   }
 }
@@ -23,14 +23,14 @@ proof fn a_day_gives_only_earned_time_off(
   claim is_time_off_earned(driver, after, today)
 
   kept = after.bans[..kept_count(before, after)]
-  lost = after.set_aside[before.set_aside.size..]
-  prove every former in before.unreplaced + lost { after.set_aside.has(former) }
+  set_aside = after.set_aside[before.set_aside.size..]
+  prove every aside in before.unreplaced + set_aside { after.set_aside.has(aside) }
   prove every ban in after.bans[kept.size..] {
     has_earned_its_time_off(driver, ban, after.set_aside, today)
   }
 
   if driver.has_reversal_on(day) {
-    a_recount_invents_no_ban(rules, driver, before.bans, [], kept, lost, day)
+    a_recount_invents_no_ban(rules, driver, before.bans, [], kept, set_aside, day)
   }
 
   prove every ban in kept { has_earned_its_time_off(driver, ban, after.set_aside, today) }
@@ -55,7 +55,7 @@ pub proof fn time_off_was_really_served(rules: Policy, driver: Driver, today: Da
 // Nothing that the ledger could pass on to a new ban on `day` is more than `most`.
 spec fn passes_on_at_most(ledger: Ledger, day: Date, most: Int) -> Bool {
   every ban in ledger.bans { served_before(ban, day) <= most }
-    and every former in ledger.unreplaced { former.days_served <= most }
+    and every aside in ledger.unreplaced { aside.days_served <= most }
 }
 
 proof fn no_day_is_invented(rules: Policy, driver: Driver, today: Date) {
@@ -108,10 +108,10 @@ proof fn a_day_passes_on_no_more(
   claim passes_on_at_most(after, day, most)
 
   kept = after.bans[..kept_count(before, after)]
-  lost = after.set_aside[before.set_aside.size..]
+  set_aside = after.set_aside[before.set_aside.size..]
   if driver.has_reversal_on(day) {
-    a_recount_invents_no_ban(rules, driver, before.bans, [], kept, lost, day)
-    a_recount_invents_no_former_ban(rules, driver, before.bans, [], kept, lost, day)
+    a_recount_invents_no_ban(rules, driver, before.bans, [], kept, set_aside, day)
+    only_old_bans_are_set_aside(rules, driver, before.bans, [], kept, set_aside, day)
     prove every was in before.bans {
       every ban in kept {
         if is_same_ban(was, ban) { served_before(ban, day) <= most }
@@ -124,6 +124,6 @@ proof fn a_day_passes_on_no_more(
     }
   }
 
-  prove every former in before.unreplaced + lost { former.days_served <= most }
+  prove every aside in before.unreplaced + set_aside { aside.days_served <= most }
   prove every ban in after.bans[kept.size..] { served_before(ban, day) <= most }
 }

@@ -1,27 +1,27 @@
 // The rules on which bans a reversal sets aside, and what it leaves of the others.
 part of bans
 
-// Each of `before` in turn is `lost` if it falls short, and otherwise `kept`. The `later` bans are
-// yet to be recounted.
+// Each of `before` in turn is `set_aside` if it falls short, and otherwise `kept`. The `later` bans
+// are yet to be recounted.
 pub spec fn is_recount(
   rules: Policy,
   driver: Driver,
   before: [Ban],
   later: [Ban],
   kept: [Ban],
-  lost: [SetAside],
+  set_aside: [SetAside],
   day: Date,
 ) -> Bool {
-  ban = before.last() else return kept.is_empty() and lost.is_empty()
+  ban = before.last() else return kept.is_empty() and set_aside.is_empty()
   older = before[..before.size - 1]
   is_kept = kept.last() is some(after)
     and stands_as(rules, driver, kept[..kept.size - 1], later, ban, after, day)
-    and is_recount(rules, driver, older, [ban] + later, kept[..kept.size - 1], lost, day)
-  is_lost = lost.last() is some(former)
-    and is_set_aside_as(ban, former, day)
+    and is_recount(rules, driver, older, [ban] + later, kept[..kept.size - 1], set_aside, day)
+  is_set_aside = set_aside.last() is some(aside)
+    and is_set_aside_as(ban, aside, day)
     and falls_short(rules, driver, kept, later, ban, day)
-    and is_recount(rules, driver, older, [ban] + later, kept, lost[..lost.size - 1], day)
-  is_kept or is_lost
+    and is_recount(rules, driver, older, [ban] + later, kept, set_aside[..set_aside.size - 1], day)
+  is_kept or is_set_aside
 }
 
 // The ban keeps its start, its limit, its time off and its ceiling, and takes its months from the

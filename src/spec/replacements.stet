@@ -1,12 +1,12 @@
 // The rules on which bans a new one replaces, and what it gets from them.
 part of bans
 
-pub spec fn is_set_aside_as(ban: Ban, former: SetAside, day: Date) -> Bool {
-  former.starts == ban.starts
-    and former.decided == day
-    and former.months == ban.months
-    and former.lines == ban.count.entries
-    and former.days_served == served_before(ban, day)
+pub spec fn is_set_aside_as(ban: Ban, aside: SetAside, day: Date) -> Bool {
+  aside.starts == ban.starts
+    and aside.decided == day
+    and aside.months == ban.months
+    and aside.lines == ban.count.entries
+    and aside.days_served == served_before(ban, day)
 }
 
 // The days from the ban's start to `day` or its end, whichever is sooner, and those that it had
@@ -16,11 +16,11 @@ pub spec fn served_before(ban: Ban, day: Date) -> Int {
   min(time.days_between(ban.starts, day), length) + ban.already_served
 }
 
-pub spec fn is_replacement(ban: Ban, former: SetAside) -> Bool {
-  former.decided <= ban.starts
-    and ban.count.last_day < former.decided
+pub spec fn is_replacement(ban: Ban, aside: SetAside) -> Bool {
+  aside.decided <= ban.starts
+    and ban.count.last_day < aside.decided
     and any line in ban.count.entries {
-      any had in former.lines { line.source is :occasion(_) and line.source == had.source }
+      any had in aside.lines { line.source is :occasion(_) and line.source == had.source }
     }
 }
 
@@ -30,26 +30,26 @@ pub spec fn has_relief(ban: Ban, unreplaced: [SetAside]) -> Bool {
 
 // The ban has the largest figure of those that it replaces, and nothing if there are none.
 pub spec fn has_time_off(ban: Ban, unreplaced: [SetAside]) -> Bool {
-  every former in unreplaced {
-    if is_replacement(ban, former) { former.days_served <= ban.already_served }
+  every aside in unreplaced {
+    if is_replacement(ban, aside) { aside.days_served <= ban.already_served }
   }
-    and (ban.already_served == 0 or any former in unreplaced {
-      is_replacement(ban, former) and former.days_served == ban.already_served
+    and (ban.already_served == 0 or any aside in unreplaced {
+      is_replacement(ban, aside) and aside.days_served == ban.already_served
     })
 }
 
 // Its ceiling is the most months of any that it replaces, and it has none if there are none.
 pub spec fn has_ceiling(ban: Ban, unreplaced: [SetAside]) -> Bool {
-  ceiling = ban.ceiling else return every former in unreplaced { not is_replacement(ban, former) }
-  every former in unreplaced {
-    if is_replacement(ban, former) { former.months <= ceiling }
-  } and any former in unreplaced { is_replacement(ban, former) and former.months == ceiling }
+  ceiling = ban.ceiling else return every aside in unreplaced { not is_replacement(ban, aside) }
+  every aside in unreplaced {
+    if is_replacement(ban, aside) { aside.months <= ceiling }
+  } and any aside in unreplaced { is_replacement(ban, aside) and aside.months == ceiling }
 }
 
 // The ban has no more months than the longest of those that it replaces.
 pub spec fn is_no_longer(ban: Ban, unreplaced: [SetAside]) -> Bool {
-  every former in unreplaced { not is_replacement(ban, former) }
-    or any former in unreplaced { is_replacement(ban, former) and ban.months <= former.months }
+  every aside in unreplaced { not is_replacement(ban, aside) }
+    or any aside in unreplaced { is_replacement(ban, aside) and ban.months <= aside.months }
 }
 
 // Each of one day's new bans draws on all of `before`. Just those that none replaces are left.
@@ -57,22 +57,21 @@ pub spec fn take_over(added: [Ban], before: [SetAside], after: [SetAside]) -> Bo
   every ban in added { has_relief(ban, before) } and after == left_by(added, before)
 }
 
-pub spec fn left_by(added: [Ban], formers: [SetAside]) -> [SetAside] {
-  formers.filter(former => not any ban in added { is_replacement(ban, former) })
+pub spec fn left_by(added: [Ban], set_aside: [SetAside]) -> [SetAside] {
+  set_aside.filter(aside => not any ban in added { is_replacement(ban, aside) })
 }
 
 // A recount may since have taken the line that the two shared.
 pub spec fn has_earned_its_time_off(
   driver: Driver,
   ban: Ban,
-  formers: [SetAside],
+  set_aside: [SetAside],
   today: Date,
 ) -> Bool {
-  ban.already_served == 0 or any former in formers {
-    former.days_served == ban.already_served
-      and ban.count.last_day < former.decided <= ban.starts
-      and (is_replacement(ban, former)
-        or not history.no_reversal_between(driver, ban.starts, today))
+  ban.already_served == 0 or any aside in set_aside {
+    aside.days_served == ban.already_served
+      and ban.count.last_day < aside.decided <= ban.starts
+      and (is_replacement(ban, aside) or not history.no_reversal_between(driver, ban.starts, today))
   }
 }
 

@@ -15,7 +15,7 @@ pub spec fn was_convicted_on(driver: Driver, day: Date) -> Bool {
 pub spec fn started_by(bans: [Ban], day: Date) -> [Ban] { bans.filter(ban => ban.starts <= day) }
 
 // `after` has the bans of `before`, recounted if `day` has a reversal, and then those that fall
-// due, which take their time off and ceilings from the former bans that are yet to be replaced.
+// due, which take their time off and ceilings from those set aside and not yet replaced.
 pub spec fn is_next(
   rules: Policy,
   driver: Driver,
@@ -71,6 +71,6 @@ pub spec fn descends_from(before: Ledger, after: Ledger, day: Date) -> Bool {
     and before.set_aside.is_prefix_of(after.set_aside)
 }
 
-pub spec fn is_accounted_for(was: Ban, kept: [Ban], lost: [SetAside]) -> Bool {
-  any ban in kept { is_same_ban(was, ban) } or any former in lost { former.starts == was.starts }
+pub spec fn is_accounted_for(was: Ban, kept: [Ban], set_aside: [SetAside]) -> Bool {
+  any ban in kept { is_same_ban(was, ban) } or any aside in set_aside { aside.starts == was.starts }
 }
