@@ -107,7 +107,7 @@ fn after_day(rules: Policy, driver: Driver, take ledger: Ledger, day: Date) -> L
     return with_due_bans(rules, driver, bans, set_aside, unreplaced, day)
   }
 
-  (kept, newly_set_aside) = recounted(rules, driver, bans, day)
+  (kept, newly_set_aside) = recount_bans(rules, driver, bans, day)
   proof a_recount_invents_no_ban(rules, driver, bans, [], kept, newly_set_aside, day)
   with_due_bans(rules, driver, kept, set_aside + newly_set_aside, unreplaced + newly_set_aside, day)
 }
@@ -125,8 +125,10 @@ fn with_due_bans(
     and are_due_from(rules, driver, result.bans, (old bans).size, day)
   claim is_settled(rules, driver, result.bans, day)
   claim result.set_aside == old set_aside
-  claim take_over(result.bans[(old bans).size..], old unreplaced, result.unreplaced)
-  claim every ban in result.bans[(old bans).size..] { is_no_longer(ban, old unreplaced) }
+  claim hands_on_relief_once(result.bans[(old bans).size..], old unreplaced, result.unreplaced)
+  claim every ban in result.bans[(old bans).size..] {
+    is_within_longest_replaced(ban, old unreplaced)
+  }
 
   first_new = bans.size
   loop {

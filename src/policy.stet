@@ -64,12 +64,11 @@ pub fn Policy.limit(self, window: Window, licensed: Date, day: Date) -> Limit {
   if is_new_driver { window.new_driver_limit } else { window.limit }
 }
 
-// Returns the length of a ban that comes after `earlier_bans` recent ones. Those that started on
-// one day count as one.
-pub fn Policy.ban_length(self, earlier_bans: Size) -> Months {
-  claim result == (@ban_months.get(earlier_bans) else @ban_months[@ban_months.size - 1])
+// Returns the length of a ban, given the number of recent days on which other bans started.
+pub fn Policy.ban_length(self, earlier_ban_days: Size) -> Months {
+  claim result == (@ban_months.get(earlier_ban_days) else @ban_months[@ban_months.size - 1])
 
-  @ban_months[min(earlier_bans, @ban_months.size - 1)]
+  @ban_months[min(earlier_ban_days, @ban_months.size - 1)]
 }
 
 pub proof fn a_repeat_ban_is_never_shorter(policy: Policy, fewer: Size, more: Size) {

@@ -1,5 +1,5 @@
 // The library's main call: where a driver stands on a given day.
-part lemmas/late_convictions, lemmas/margin
+part lemmas/late_decisions, lemmas/margin
 
 import time { Date }
 import ./bans { Ban, Ledger, SetAside }

@@ -3,7 +3,7 @@ part of bans
 
 // Recounts each ban, oldest first, on the convictions that stand at the end of `day`. Returns
 // those that stand, and those that are set aside.
-fn recounted(
+fn recount_bans(
   rules: Policy,
   driver: Driver,
   before: [Ban],
@@ -22,7 +22,7 @@ fn recounted(
 
     give_back(edit held, ban.count.entries)
     spec others = bans + before[at + 1..]
-    count = recount(driver, ban.count, used, day, proof_only(bans))
+    count = cut_count(driver, ban.count, used, day, proof_only(bans))
     if count.reaches_limit() and withstands_credit(rules, driver, count, held, proof_only(others)) {
       months = capped(rules.ban_length(recent_ban_days(rules, bans, ban.starts)), ban.ceiling)
       use_up(edit used, count.entries)
@@ -43,7 +43,7 @@ fn recounted(
 }
 
 // Cuts a ban's lines. `used` is what the `earlier` bans that stand have used.
-fn recount(
+fn cut_count(
   driver: Driver,
   count: Count,
   used: Map<Source, Int>,

@@ -29,13 +29,14 @@ fn with_relief(take ban: Ban, unreplaced: [SetAside]) -> Ban {
 fn capped(months: Months, ceiling: Months?) -> Months { min(months, ceiling else months) }
 
 fn retire_replaced(edit unreplaced: List<SetAside>, added: [Ban]) {
-  claim unreplaced == left_by(added, old unreplaced)
+  claim unreplaced == not_replaced_by(added, old unreplaced)
 
   unreplaced.retain(aside => not added.any(ban => ban.replaces(aside)))
 }
 
-// Returns whether a new ban replaces `aside`, if none has on an earlier day. A count's last day is
-// that of its last offense.
+// Returns whether a new ban shares an occasion with `aside`, and has only offenses from before that
+// was set aside. A count's last day is that of its last offense. Whether an earlier ban has already
+// replaced it isn't asked here: callers take `aside` from the ledger's `unreplaced`.
 fn Ban.replaces(self, aside: SetAside) -> Bool {
   claim result == is_replacement(self, aside)
 

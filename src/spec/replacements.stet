@@ -16,6 +16,8 @@ pub spec fn served_before(ban: Ban, day: Date) -> Int {
   min(time.days_between(ban.starts, day), length) + ban.already_served
 }
 
+// The ban has an occasion that the old one had, and no offense from the day of that appeal or
+// later. It doesn't start before that day.
 pub spec fn is_replacement(ban: Ban, aside: SetAside) -> Bool {
   aside.decided <= ban.starts
     and ban.count.last_day < aside.decided
@@ -24,6 +26,7 @@ pub spec fn is_replacement(ban: Ban, aside: SetAside) -> Bool {
     }
 }
 
+// A ban's relief is its time off and its ceiling.
 pub spec fn has_relief(ban: Ban, unreplaced: [SetAside]) -> Bool {
   has_time_off(ban, unreplaced) and has_ceiling(ban, unreplaced)
 }
@@ -47,17 +50,18 @@ pub spec fn has_ceiling(ban: Ban, unreplaced: [SetAside]) -> Bool {
 }
 
 // The ban has no more months than the longest of those that it replaces.
-pub spec fn is_no_longer(ban: Ban, unreplaced: [SetAside]) -> Bool {
+pub spec fn is_within_longest_replaced(ban: Ban, unreplaced: [SetAside]) -> Bool {
   every aside in unreplaced { not is_replacement(ban, aside) }
     or any aside in unreplaced { is_replacement(ban, aside) and ban.months <= aside.months }
 }
 
-// Each of one day's new bans draws on all of `before`. Just those that none replaces are left.
-pub spec fn take_over(added: [Ban], before: [SetAside], after: [SetAside]) -> Bool {
-  every ban in added { has_relief(ban, before) } and after == left_by(added, before)
+// Each of one day's new bans takes its relief from all of `before`. Just those that none of them
+// replaces are left for later days.
+pub spec fn hands_on_relief_once(added: [Ban], before: [SetAside], after: [SetAside]) -> Bool {
+  every ban in added { has_relief(ban, before) } and after == not_replaced_by(added, before)
 }
 
-pub spec fn left_by(added: [Ban], set_aside: [SetAside]) -> [SetAside] {
+pub spec fn not_replaced_by(added: [Ban], set_aside: [SetAside]) -> [SetAside] {
   set_aside.filter(aside => not any ban in added { is_replacement(ban, aside) })
 }
 

@@ -29,7 +29,7 @@ pub spec fn is_next(
   before.set_aside.is_prefix_of(after.set_aside)
     and are_due_from(rules, driver, after.bans, kept, day)
     and is_settled(rules, driver, after.bans, day)
-    and take_over(
+    and hands_on_relief_once(
       after.bans[kept..],
       before.unreplaced + after.set_aside[before.set_aside.size..],
       after.unreplaced,

@@ -1,7 +1,7 @@
 // A conviction, a dismissal or a reversal changes nothing about the days before it.
 part of standing
 
-pub proof fn a_late_conviction_changes_no_earlier_answer(
+pub proof fn a_late_decision_changes_no_earlier_answer(
   rules: Policy,
   a: Driver,
   b: Driver,
