@@ -102,49 +102,39 @@ pub fn imposed(rules: Policy, driver: Driver, today: Date) -> Ledger {
 fn after_day(rules: Policy, driver: Driver, take ledger: Ledger, day: Date) -> Ledger {
   claim is_next(rules, driver, old ledger, result, day)
 
-  Ledger { bans, set_aside, unreplaced } = take ledger
-  if not driver.has_reversal_on(day) {
-    return with_due_bans(rules, driver, bans, set_aside, unreplaced, day)
+  if driver.has_reversal_on(day) {
+    (kept, set_aside) = recount_bans(rules, driver, ledger.bans, day)
+    proof a_recount_invents_no_ban(rules, driver, ledger.bans, [], kept, set_aside, day)
+    ledger.bans = kept
+    ledger.set_aside += set_aside
+    ledger.unreplaced += set_aside
   }
 
-  (kept, newly_set_aside) = recount_bans(rules, driver, bans, day)
-  proof a_recount_invents_no_ban(rules, driver, bans, [], kept, newly_set_aside, day)
-  with_due_bans(rules, driver, kept, set_aside + newly_set_aside, unreplaced + newly_set_aside, day)
+  ledger.add_due_bans(rules, driver, day)
+  ledger
 }
 
 // One day's decisions can leave enough points for more than one ban.
-fn with_due_bans(
-  rules: Policy,
-  driver: Driver,
-  take bans: List<Ban>,
-  take set_aside: List<SetAside>,
-  take unreplaced: List<SetAside>,
-  day: Date,
-) -> Ledger {
-  claim (old bans).is_prefix_of(result.bans)
-    and are_due_from(rules, driver, result.bans, (old bans).size, day)
-  claim is_settled(rules, driver, result.bans, day)
-  claim result.set_aside == old set_aside
-  claim hands_on_relief_once(result.bans[(old bans).size..], old unreplaced, result.unreplaced)
-  claim every ban in result.bans[(old bans).size..] {
-    is_within_longest_replaced(ban, old unreplaced)
-  }
+fn Ledger.add_due_bans(edit self, rules: Policy, driver: Driver, day: Date) {
+  claim (old @bans).is_prefix_of(@bans)
+    and are_due_from(rules, driver, @bans, (old @bans).size, day)
+  claim is_settled(rules, driver, @bans, day)
+  claim @set_aside == old @set_aside
+  claim hands_on_relief_once(@bans[(old @bans).size..], old @unreplaced, @unreplaced)
+  claim every ban in @bans[(old @bans).size..] { is_within_longest_replaced(ban, old @unreplaced) }
 
-  first_new = bans.size
+  first_new = @bans.size
   loop {
-    // Each new ban was due given those before it, and draws on the same bans set aside as the
-    // others.
-    invariant are_due_from(rules, driver, bans, first_new, day)
-    invariant every ban in bans[first_new..] { has_relief(ban, unreplaced) }
+    // Each new ban was due given those before it, and may replace the same ones as the others.
+    invariant are_due_from(rules, driver, @bans, first_new, day)
+    invariant every ban in @bans[first_new..] { has_relief(ban, @unreplaced) }
 
-    count = due(rules, driver, bans, day) else break
-    months = rules.ban_length(recent_ban_days(rules, bans, day))
-    bans.push(with_relief(Ban { starts: day, months, count }, unreplaced))
+    count = due(rules, driver, @bans, day) else break
+    @bans.push(new_ban(rules, @bans, @unreplaced, count, day))
   }
 
   // This comes last, since several bans of one day may all replace the same one.
-  retire_replaced(edit unreplaced, bans[first_new..])
-  Ledger { bans, set_aside, unreplaced }
+  retire_replaced(edit @unreplaced, @bans[first_new..])
 }
 
 // Returns the days up to `today` that have a conviction or a reversal, in order.

@@ -1,6 +1,14 @@
 // How many months a ban has.
 part of bans
 
+// Returns the months of a ban that comes after `earlier`, whether it's new or being recounted.
+fn ban_months(rules: Policy, earlier: [Ban], starts: Date, ceiling: Months?) -> Months {
+  claim result == length_after(rules, earlier, starts, ceiling)
+
+  usual = rules.ban_length(recent_ban_days(rules, earlier, starts))
+  min(usual, ceiling else usual)
+}
+
 // Counts the days whose bans make one on `day` a repeat.
 fn recent_ban_days(rules: Policy, bans: [Ban], day: Date) -> Size {
   claim result == repeat_days(rules, bans, day)

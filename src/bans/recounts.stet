@@ -24,7 +24,7 @@ fn recount_bans(
     spec others = bans + before[at + 1..]
     count = cut_count(driver, ban.count, used, day, proof_only(bans))
     if count.reaches_limit() and withstands_credit(rules, driver, count, held, proof_only(others)) {
-      months = capped(rules.ban_length(recent_ban_days(rules, bans, ban.starts)), ban.ceiling)
+      months = ban_months(rules, bans, ban.starts, ban.ceiling)
       use_up(edit used, count.entries)
       use_up(edit held, count.entries)
       bans.push(Ban {

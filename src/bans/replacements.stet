@@ -15,33 +15,47 @@ fn Ban.set_aside_on(self, day: Date) -> SetAside {
   }
 }
 
-fn with_relief(take ban: Ban, unreplaced: [SetAside]) -> Ban {
+// Returns the ban that `count` brings on `starts`, with its relief from any that it replaces.
+fn new_ban(
+  rules: Policy,
+  earlier: [Ban],
+  unreplaced: [SetAside],
+  take count: Count,
+  starts: Date,
+) -> Ban {
   claim has_relief(result, unreplaced)
-  claim result.starts == old ban.starts and result.count == old ban.count
-  claim result.months == capped(old ban.months, result.ceiling)
+  claim result.starts == starts and result.count == old count
+  claim result.months == length_after(rules, earlier, starts, result.ceiling)
 
-  replaced = unreplaced.filter(aside => ban.replaces(aside))
+  replaced = unreplaced.filter(aside => aside.is_replaced_by(count, starts))
   ceiling = replaced.map(aside => aside.months).max()
   already_served = replaced.map(aside => aside.days_served).max() else 0
-  Ban { ..ban, months: capped(ban.months, ceiling), already_served, ceiling }
+  Ban {
+    starts,
+    months: ban_months(rules, earlier, starts, ceiling),
+    count,
+    already_served,
+    ceiling,
+  }
 }
-
-fn capped(months: Months, ceiling: Months?) -> Months { min(months, ceiling else months) }
 
 fn retire_replaced(edit unreplaced: List<SetAside>, added: [Ban]) {
   claim unreplaced == not_replaced_by(added, old unreplaced)
 
-  unreplaced.retain(aside => not added.any(ban => ban.replaces(aside)))
+  unreplaced.retain(aside => not added.any(ban => aside.is_replaced_by(ban.count, ban.starts)))
 }
 
-// Returns whether a new ban shares an occasion with `aside`, and has only offenses from before that
-// was set aside. A count's last day is that of its last offense. Whether an earlier ban has already
-// replaced it isn't asked here: callers take `aside` from the ledger's `unreplaced`.
-fn Ban.replaces(self, aside: SetAside) -> Bool {
-  claim result == is_replacement(self, aside)
+// Returns whether a ban for `count` shares an occasion with this one, and has only offenses from
+// before this one was set aside. Whether another has already replaced it isn't asked here, so
+// callers go through the ledger's `unreplaced`.
+fn SetAside.is_replaced_by(self, count: Count, starts: Date) -> Bool {
+  claim every ban: Ban {
+    if ban.count == count and ban.starts == starts { result == is_replacement(ban, self) }
+  }
 
-  @count.last_day < aside.decided <= @starts
-    and @count.entries.any(
-      line => line.source is :occasion(_) and aside.lines.any(had => had.source == line.source)
+  // A count's last day is that of its last offense.
+  count.last_day < @decided <= starts
+    and count.entries.any(
+      line => line.source is :occasion(_) and @lines.any(had => had.source == line.source)
     )
 }
