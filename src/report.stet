@@ -2,8 +2,8 @@
 import printf
 import time { Date }
 import unicode
-import ./bans { Ban }
-import ./counting { Entry, Source }
+import ./bans { Ban, Tally }
+import ./counting { Entry }
 import ./history { Driver }
 import ./license { License }
 import ./policy { Policy }
@@ -138,7 +138,7 @@ fn entry_lines(
 fn describe_occasion(
   driver: Driver,
   entry: Entry,
-  used: Map<Source, Int>,
+  used: Tally,
   counted_on: Date,
   today: Date,
 ) -> Text {
@@ -150,7 +150,8 @@ fn describe_occasion(
     offenses.filter(offense => offense.stands_on(if has_lost_one { today } else { counted_on }))
   names =
     convicted.map(offense => "{offense.ticket} {offense.convicted_code()}").sorted().join(", ")
-  if used.get(entry.source) is some(points) { "{names} ({points} already used)" } else { names }
+  taken = used.of(entry.source)
+  if taken > 0 { "{names} ({taken} already used)" } else { names }
 }
 
 fn describe_months(months: Int) -> Text { months.with_noun("month", "months") }

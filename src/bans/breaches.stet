@@ -38,7 +38,7 @@ pub fn unused_entries(rules: Policy, driver: Driver, bans: [Ban], day: Date) -> 
   used = used_by_source(bans)
   known = counting.entries(rules, driver, day)
   reduced = known.map(entry => {
-    left = entry.points - (used.get(entry.source) else 0)
+    left = entry.points - used.of(entry.source)
     Entry { ..entry, points: Points(max(left, 0)) }  // A caller's bans may be from another policy.
   })
 

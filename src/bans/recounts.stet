@@ -11,25 +11,30 @@ fn recount_bans(
 ) -> (List<Ban>, List<SetAside>) {
   claim is_recount(rules, driver, before, [], result.0, result.1, day)
 
-  var bans = List<Ban>(), set_aside = List<SetAside>(), used = Map<Source, Int>()
-  var held = used_by_source(before)  // By the bans that stand so far, and those yet to be cut.
+  var kept = List<Ban>(), set_aside = List<SetAside>()
+
+  // It takes two tallies, since occasions and courses are shared out differently. An older ban has
+  // the first call on an occasion, so only the earlier bans cut a line. But credit is free only if
+  // no other ban uses it, even a later one that's yet to be recounted.
+  var used_by_earlier = Tally {}, used_by_others = used_by_source(before)
   for at, ban in before {
-    invariant is_recount(rules, driver, before[..at], before[at..], bans, set_aside, day)
-    invariant is_tally(used, bans)
+    invariant is_recount(rules, driver, before[..at], before[at..], kept, set_aside, day)
+    invariant is_tally(used_by_earlier, kept)
     invariant every source: Source {
-      (held.get(source) else 0) == used_points(bans, source) + used_points(before[at..], source)
+      used_by_others.of(source) == used_points(kept, source) + used_points(before[at..], source)
     }
 
-    give_back(edit held, ban.count.entries)
-    spec others = bans + before[at + 1..]
-    count = cut_count(driver, ban.count, used, day, proof_only(bans))
-    if count.reaches_limit() and withstands_credit(rules, driver, count, held, proof_only(others)) {
-      months = ban_months(rules, bans, ban.starts, ban.ceiling)
-      use_up(edit used, count.entries)
-      use_up(edit held, count.entries)
-      bans.push(Ban {
+    used_by_others.apply(:give_back, ban.count.entries)
+    spec others = kept + before[at + 1..]
+    count = cut_count(driver, ban.count, used_by_earlier, day, proof_only(kept))
+    stands = count.reaches_limit()
+      and withstands_credit(rules, driver, count, used_by_others, proof_only(others))
+    if stands {
+      used_by_earlier.apply(:use_up, count.entries)
+      used_by_others.apply(:use_up, count.entries)
+      kept.push(Ban {
         starts: ban.starts,
-        months,
+        months: ban_months(rules, kept, ban.starts, ban.ceiling),
         count,
         already_served: ban.already_served,
         ceiling: ban.ceiling,
@@ -39,14 +44,15 @@ fn recount_bans(
     }
   }
 
-  (bans, set_aside)
+  (kept, set_aside)
 }
 
-// Cuts a ban's lines. `used` is what the `earlier` bans that stand have used.
+// Cuts a ban's lines to the convictions that stand on `day`. `used` is what the `earlier` bans that
+// stand have used.
 fn cut_count(
   driver: Driver,
   count: Count,
-  used: Map<Source, Int>,
+  used: Tally,
   day: Date,
   earlier: ProofOnly<[Ban]>,
 ) -> Count {
@@ -58,7 +64,7 @@ fn cut_count(
   var total = 0, lines = List<Entry>()
   for line in count.entries {
     most = match line.source {
-      :occasion(at) => driver.occasions[at].points_on(day) - (used.get(line.source) else 0)
+      :occasion(at) => driver.occasions[at].points_on(day) - used.of(line.source)
       :course(_) => total
     }
 
@@ -73,22 +79,22 @@ fn cut_count(
 }
 
 // Returns whether a ban's `cut` lines reach its limit with all the course credit that's free.
-// `held` is what the `others` use.
+// `used` is what the `others` use.
 fn withstands_credit(
   rules: Policy,
   driver: Driver,
   cut: Count,
-  held: Map<Source, Int>,
+  used: Tally,
   others: ProofOnly<[Ban]>,
 ) -> Bool {
-  proved require is_tally(held, others)
+  proved require is_tally(used, others)
 
   claim result == is_beyond_credit(free_credit(rules, driver.courses, others), cut.entries, cut)
 
   credit = List.filled_by(driver.courses.size, at => Entry {
     day: driver.courses[at],
     source: :course(at),
-    points: Points(max(rules.course_points - (held.get(:course(at)) else 0), 0)),
+    points: Points(max(rules.course_points - used.of(:course(at)), 0)),
   })
 
   prove credit == free_credit(rules, driver.courses, others)

@@ -1,33 +1,29 @@
 // Adds up what bans have used of each occasion and each course.
 part of bans
 
-// Adds up what the bans have used of each occasion and each course.
-pub fn used_by_source(bans: [Ban]) -> Map<Source, Int> {
-  claim every source: Source { (result.get(source) else 0) == used_points(bans, source) }
+pub type Tally { points: Map<Source, Int> = Map() }
 
-  var used = Map<Source, Int>()
-  for ban in bans { use_up(edit used, ban.count.entries) }
+table Change | sign: Int {
+  use_up     | 1
+  give_back  | -1
+}
+
+pub fn Tally.of(self, source: Source) -> Int { @points.get(source) else 0 }
+
+pub fn used_by_source(bans: [Ban]) -> Tally {
+  claim is_tally(result, bans)
+
+  var used = Tally {}
+  for ban in bans { used.apply(:use_up, ban.count.entries) }
   used
 }
 
-fn use_up(edit used: Map<Source, Int>, entries: [Entry]) {
+fn Tally.apply(edit self, change: Change, lines: [Entry]) {
   claim every source: Source {
-    (used.get(source) else 0)
-      == ((old used).get(source) else 0) + counting.points_from(entries, source)
+    @of(source) == (old self).of(source) + change.sign * counting.points_from(lines, source)
   }
 
-  for entry in entries { used.get_or_insert(entry.source, 0) += entry.points }
-}
-
-fn give_back(edit used: Map<Source, Int>, entries: [Entry]) {
-  claim every source: Source {
-    (used.get(source) else 0)
-      == ((old used).get(source) else 0) - counting.points_from(entries, source)
+  for line in lines {
+    @points.get_or_insert(line.source, 0) += change.sign * line.points
   }
-
-  for entry in entries { used.get_or_insert(entry.source, 0) -= entry.points }
-}
-
-spec fn is_tally(used: Map<Source, Int>, bans: [Ban]) -> Bool {
-  every source: Source { (used.get(source) else 0) == used_points(bans, source) }
 }

@@ -20,6 +20,10 @@ pub spec fn used_points(bans: [Ban], source: Source) -> Int {
   bans.sum(ban => counting.points_from(ban.count.entries, source))
 }
 
+pub spec fn is_tally(used: Tally, bans: [Ban]) -> Bool {
+  every source: Source { used.of(source) == used_points(bans, source) }
+}
+
 // The entry is an occasion's most serious conviction that stands on `day`, or a course's credit,
 // less all that the bans have used of it.
 pub spec fn is_left(rules: Policy, driver: Driver, bans: [Ban], day: Date, entry: Entry) -> Bool {
