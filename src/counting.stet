@@ -47,20 +47,30 @@ pub fn entries(rules: Policy, driver: Driver, known_by: Date) -> List<Entry> {
 
   claim result.strictly_sorted(comes_before)
 
-  courses = List.filled_by(driver.courses.size, at => Entry {
-    day: driver.courses[at],
-    source: :course(at),
-    points: rules.course_points,
-  })
-
   occasions = List.filled_by(driver.occasions.size, at => Entry {
     day: driver.occasions[at].day,
     source: :occasion(at),
     points: driver.occasions[at].points_on(known_by),
   })
 
+  with_courses(occasions, driver.courses, _ => rules.course_points)
+}
+
+// Returns the occasions and the courses in the order that they're counted, without any that have
+// no points. `credit` gives what the course at a position can take off.
+pub fn with_courses(
+  take occasions: List<Entry>,
+  courses: [Date],
+  credit: fn(Int) -> Points,
+) -> List<Entry> {
+  credits = List.filled_by(courses.size, at => Entry {
+    day: courses[at],
+    source: :course(at),
+    points: credit(at),
+  })
+
   // The sort is stable, so a course comes before the offenses of its own day.
-  (courses + occasions).filter(entry => entry.points > 0).sorted_by(entry => entry.day)
+  (credits + occasions).filter(entry => entry.points > 0).sorted_by(entry => entry.day)
 }
 
 // Whether an entry is true to the driver's history, as it's known on `known_by`.

@@ -91,17 +91,12 @@ fn withstands_credit(
 
   claim result == is_beyond_credit(free_credit(rules, driver.courses, others), cut.entries, cut)
 
-  credit = List.filled_by(driver.courses.size, at => Entry {
-    day: driver.courses[at],
-    source: :course(at),
-    points: Points(max(rules.course_points - used.of(:course(at)), 0)),
+  occasions = cut.entries.filter(line => line.source is :occasion(_))
+  spec unsorted = free_credit(rules, driver.courses, others) + occasions
+  record = counting.with_courses(occasions, driver.courses, at => {
+    Points(max(rules.course_points - used.of(:course(at)), 0))
   })
 
-  prove credit == free_credit(rules, driver.courses, others)
-
-  var record = credit + cut.entries.filter(line => line.source is :occasion(_))
-  spec unsorted = record
-  record.sort_by(entry => entry.day)  // It's stable, so a course comes before its day's offenses.
   proof counting.a_total_is_the_highest_run(record, cut.window.months, cut.last_day)
   prove every from: Date {
     counting.run(record, cut.window.months, from, cut.last_day)
