@@ -1,17 +1,12 @@
 // Reads a fleet's records from CSV, which has one event in each row, in any order.
-part lemmas/records
+// This file builds the drivers, from the rows that records/rows.stet reads.
+part records/rows, spec/records, lemmas/records
 
 import csv
 import time { Date }
 import ./history { Charge, Driver, Occasion, Offense }
 import ./labels
 import ./policy { Policy }
-
-type Event = licensed | offense | conviction | dismissal | reversal | course | reinstatement
-
-data Row { driver: Text, event: Event, date: Date, ticket: Text?, code: Text?, occasion: Text? }
-
-Row is csv.Csv
 
 // Each of these would otherwise lose points, or count them twice, with nobody noticing.
 pub table Problem      | message: Str {
@@ -105,64 +100,6 @@ table reading_order(event: Event) -> Int {
   :offense or :course or :reinstatement => 1
   :conviction                           => 2
   :dismissal or :reversal               => 3
-}
-
-// Returns each row with its line number. Spreadsheets export rows of empty cells, which are
-// skipped.
-fn read_rows(text: Str) -> List<(Int, Row)> {
-  check_line_breaks(text)
-  var reader = csv.named_reader(text, ','), rows = List<(Int, Row)>()
-
-  // Otherwise an empty file, or the wrong one, could pass for a fleet with no drivers.
-  if not csv.column_names<Row>().all(column => reader.names.any(name => name.trim() == column)) {
-    fail InvalidRecord { line: 1, problem: :missing_column }
-  }
-
-  while reader.next() {
-    if is_empty_row(reader.names, reader.row) { continue }
-    row = reader.decode<Row>(csv.RecordOptions { trim_cells: true })
-    rows.push((reader.line, trimmed(row)))
-  }
-
-  rows
-}
-
-// Two ditto marks are valid CSV, and make one cell of all the rows between them. This looks at each
-// line alone, since the reader may only stumble many lines after a stray mark.
-fn check_line_breaks(text: Str) {
-  for at, line in text.lines() {
-    if line.count("\"") % 2 == 0 and not line.has('\r') { continue }
-    _ = csv.rows(line, ',') catch e {
-      if e.kind is not :unclosed_quote { return }  // The reader will refuse it, and say why.
-    }
-
-    fail InvalidRecord { line: at + 1, problem: :line_break }
-  }
-}
-
-fn is_empty_row(names: [Text], cells: [Text]) -> Bool {
-  for at, cell in cells {
-    if cell.is_blank() { continue }
-    if names[at].trim() != "occasion" or not labels.as_seen(cell).is_empty() { return false }
-  }
-
-  true
-}
-
-// `trim_cells` only knows plain spaces and tabs.
-fn trimmed(row: Row) -> Row {
-  Row {
-    ..row,
-    driver: labels.trim(row.driver),
-    ticket: trimmed_cell(row.ticket),
-    code: trimmed_cell(row.code),
-    occasion: trimmed_cell(row.occasion.map(name => labels.as_seen(name))),
-  }
-}
-
-fn trimmed_cell(cell: Text?) -> Text? {
-  label = labels.trim(try cell)
-  if label.is_empty() { none } else { label }
 }
 
 // `done` is the rows that have been added so far, which only the proof needs.
@@ -294,106 +231,3 @@ fn Draft.add_reversal(edit self, rules: Policy, row: Row, done: ProofOnly<[Row]>
   if row.date < convicted { fail Problem.reversed_too_early }
   offense.reversed = row.date
 }
-
-// The driver has all that the rows say about them and nothing else, with each ticket in one place.
-spec fn is_true_to(rules: Policy, rows: [Row], driver: Driver) -> Bool {
-  nothing_is_lost(rules, rows, driver)
-    and nothing_is_invented(rows, driver)
-    and tickets_are_unique(driver)
-    and occasions_are_as_named(rows, driver)
-}
-
-spec fn nothing_is_lost(rules: Policy, rows: [Row], driver: Driver) -> Bool {
-  every row in rows {
-    row.driver != driver.name or match row.event {
-      :licensed => driver.licensed == row.date
-      :course => driver.courses.has(row.date)
-      :reinstatement => driver.reinstatements.has(row.date)
-      :offense => any occasion in driver.occasions {
-        occasion.day == row.date
-          and any offense in occasion.offenses { is_offense_of(rules, row, offense) }
-      }
-      :conviction | :dismissal | :reversal => any occasion in driver.occasions {
-        any offense in occasion.offenses {
-          row.ticket == offense.ticket and is_decision_on(rules, row, offense)
-        }
-      }
-    }
-  }
-}
-
-spec fn is_offense_of(rules: Policy, row: Row, offense: Offense) -> Bool {
-  row.ticket == offense.ticket
-    and row.code == offense.code
-    and rules.schedule.get(offense.code) == offense.points
-}
-
-spec fn is_decision_on(rules: Policy, row: Row, offense: Offense) -> Bool {
-  match row.event {
-    :conviction => offense.convicted == row.date
-      and if offense.convicted_of is some(charge) {
-        row.code == charge.code and rules.schedule.get(charge.code) == charge.points
-      } else {
-        row.code is none
-      }
-    :dismissal => offense.dismissed == row.date
-    :reversal => offense.reversed == row.date
-    else => false
-  }
-}
-
-spec fn nothing_is_invented(rows: [Row], driver: Driver) -> Bool {
-  has_day(rows, driver.name, :licensed, driver.licensed)
-    and every at, day in driver.courses {
-      has_day(rows, driver.name, :course, day) and not driver.courses[..at].has(day)
-    }
-    and every day in driver.reinstatements { has_day(rows, driver.name, :reinstatement, day) }
-    and every occasion in driver.occasions {
-      every offense in occasion.offenses {
-        has_ticket(rows, driver.name, :offense, offense.ticket)
-          and (offense.convicted is none
-            or has_ticket(rows, driver.name, :conviction, offense.ticket))
-          and (offense.dismissed is none
-            or has_ticket(rows, driver.name, :dismissal, offense.ticket))
-          and (offense.reversed is none or has_ticket(rows, driver.name, :reversal, offense.ticket))
-      }
-    }
-}
-
-spec fn has_day(rows: [Row], name: Str, event: Event, day: Date) -> Bool {
-  any row in rows {
-    row.driver == name and row.event == event and row.date == day
-  }
-}
-
-spec fn has_ticket(rows: [Row], name: Str, event: Event, ticket: Str) -> Bool {
-  any row in rows {
-    row.driver == name and row.event == event and row.ticket == ticket
-  }
-}
-
-spec fn tickets_are_unique(driver: Driver) -> Bool {
-  every i, first in driver.occasions {
-    every j, second in driver.occasions {
-      every k, a in first.offenses {
-        every l, b in second.offenses { a.ticket != b.ticket or (i == j and k == l) }
-      }
-    }
-  }
-}
-
-// Two offenses are together exactly when their rows name the same occasion.
-spec fn occasions_are_as_named(rows: [Row], driver: Driver) -> Bool {
-  every a in rows {
-    every b in rows {
-      if is_offense_by(a, driver.name) and is_offense_by(b, driver.name) and a.ticket != b.ticket {
-        (a.occasion is not none and a.occasion == b.occasion) == any occasion in driver.occasions {
-          occasion.offenses.any(offense => a.ticket == offense.ticket)
-            and occasion.offenses.any(offense => b.ticket == offense.ticket)
-        }
-      }
-    }
-  }
-}
-
-spec fn is_offense_by(row: Row, name: Str) -> Bool { row.driver == name and row.event is :offense }
