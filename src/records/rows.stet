@@ -21,7 +21,7 @@ fn read_rows(text: Str) -> List<(Int, Row)> {
   while reader.next() {
     if is_empty_row(reader.names, reader.row) { continue }
     row = reader.decode<Row>(csv.RecordOptions { trim_cells: true })
-    rows.push((reader.line, trimmed(row)))
+    rows.push((reader.line, with_clean_labels(row)))
   }
 
   rows
@@ -29,6 +29,11 @@ fn read_rows(text: Str) -> List<(Int, Row)> {
 
 // Two ditto marks are valid CSV, and make one cell of all the rows between them. This looks at each
 // line alone, since the reader may only stumble many lines after a stray mark.
+//
+// Counting is enough, because valid CSV has its quote marks in pairs: around a cell, or doubled
+// inside one. The first line begins outside quotes, so with an even number it ends outside them,
+// and so does each such line after it. If its marks are misplaced instead, the reader refuses it.
+// Only an odd number, or a CR within the line, can put a line break in a cell.
 fn check_line_breaks(text: Str) {
   for at, line in text.lines() {
     if line.count("\"") % 2 == 0 and not line.has('\r') { continue }
@@ -40,23 +45,26 @@ fn check_line_breaks(text: Str) {
   }
 }
 
+// This goes by the raw cells, since a row with no event or date can't be decoded. An occasion is
+// the one cell that's still empty with invisible characters in it, such as a direction mark.
 fn is_empty_row(names: [Text], cells: [Text]) -> Bool {
   for at, cell in cells {
-    if cell.is_blank() { continue }
-    if names[at].trim() != "occasion" or not labels.as_seen(cell).is_empty() { return false }
+    is_empty = cell.is_blank() or (names[at].trim() == "occasion" and labels.occasion(cell) is none)
+    if not is_empty { return false }
   }
 
   true
 }
 
-// `trim_cells` only knows plain spaces and tabs.
-fn trimmed(row: Row) -> Row {
+// The reader's `trim_cells` is there for the event and the date. It only knows plain spaces and
+// tabs, which isn't enough for a label.
+fn with_clean_labels(row: Row) -> Row {
   Row {
     ..row,
     driver: labels.trim(row.driver),
     ticket: trimmed_cell(row.ticket),
     code: trimmed_cell(row.code),
-    occasion: trimmed_cell(row.occasion.map(name => labels.as_seen(name))),
+    occasion: if row.occasion is some(cell) { labels.occasion(cell) } else { none },
   }
 }
 
