@@ -125,9 +125,7 @@ fn add_row(edit drafts: Map<Text, Draft>, rules: Policy, row: Row, done: ProofOn
   match row.event {
     :licensed => {}
     :offense => draft.add_offense(rules, row, done)
-    :conviction => draft.add_conviction(rules, row, done)
-    :dismissal => draft.add_dismissal(rules, row, done)
-    :reversal => draft.add_reversal(rules, row, done)
+    :conviction | :dismissal | :reversal => draft.add_decision(rules, row, done)
     :course => {
       if draft.driver.courses.has(row.date) { fail Problem.course_repeated }
       draft.driver.courses.push(row.date)
@@ -175,59 +173,47 @@ fn Draft.add_offense(edit self, rules: Policy, row: Row, done: ProofOnly<[Row]>)
   occasion.offenses.push(Offense { ticket, code, points })
 }
 
-// Returns the position of the offense that a decision is about.
-fn Draft.place_of(self, row: Row) -> (Size, Size) {
-  ticket = row.ticket else fail Problem.no_ticket
-  @tickets.get(ticket) else fail Problem.unknown_ticket
-}
-
-fn Draft.add_conviction(edit self, rules: Policy, row: Row, done: ProofOnly<[Row]>) {
+fn Draft.add_decision(edit self, rules: Policy, row: Row, done: ProofOnly<[Row]>) {
   proved require is_draft_of(rules, done, self)
     and row.driver == @driver.name
-    and row.event is :conviction
+    and row.event is :conviction | :dismissal | :reversal
 
   claim @driver.name == old @driver.name
   claim if succeeds { is_draft_of(rules, done + [row], self) }
 
-  (occasion_at, offense_at) = @place_of(row)
+  ticket = row.ticket else fail Problem.no_ticket
+  (occasion_at, offense_at) = @tickets.get(ticket) else fail Problem.unknown_ticket
   edit occasion = @driver.occasions[occasion_at]
-  if occasion.offenses[offense_at].convicted is not none { fail Problem.convicted_twice }
-  if row.date < occasion.day { fail Problem.convicted_too_early }
-  occasion.offenses[offense_at].convicted = row.date
-  if row.code is some(code) {
-    points = rules.schedule.get(code) else fail Problem.unknown_code
-    occasion.offenses[offense_at].convicted_of = Charge { code, points }
+  happened = occasion.day
+  edit offense = occasion.offenses[offense_at]
+  match row.event {
+    :conviction => convict(edit offense, happened, rules, row)
+    :dismissal => dismiss(edit offense, happened, row.date)
+    :reversal => reverse_conviction(edit offense, row.date)
+    else => panic("the row is a decision")
   }
 }
 
-fn Draft.add_dismissal(edit self, rules: Policy, row: Row, done: ProofOnly<[Row]>) {
-  proved require is_draft_of(rules, done, self)
-    and row.driver == @driver.name
-    and row.event is :dismissal
-
-  claim @driver.name == old @driver.name
-  claim if succeeds { is_draft_of(rules, done + [row], self) }
-
-  (occasion_at, offense_at) = @place_of(row)
-  edit occasion = @driver.occasions[occasion_at]
-  if occasion.offenses[offense_at].dismissed is not none { fail Problem.dismissed_twice }
-  if occasion.offenses[offense_at].convicted is not none { fail Problem.conviction_dismissed }
-  if row.date < occasion.day { fail Problem.dismissed_too_early }
-  occasion.offenses[offense_at].dismissed = row.date
+fn convict(edit offense: Offense, happened: Date, rules: Policy, row: Row) {
+  if offense.convicted is not none { fail Problem.convicted_twice }
+  if row.date < happened { fail Problem.convicted_too_early }
+  offense.convicted = row.date
+  if row.code is some(code) {
+    points = rules.schedule.get(code) else fail Problem.unknown_code
+    offense.convicted_of = Charge { code, points }
+  }
 }
 
-fn Draft.add_reversal(edit self, rules: Policy, row: Row, done: ProofOnly<[Row]>) {
-  proved require is_draft_of(rules, done, self)
-    and row.driver == @driver.name
-    and row.event is :reversal
+fn dismiss(edit offense: Offense, happened: Date, day: Date) {
+  if offense.dismissed is not none { fail Problem.dismissed_twice }
+  if offense.convicted is not none { fail Problem.conviction_dismissed }
+  if day < happened { fail Problem.dismissed_too_early }
+  offense.dismissed = day
+}
 
-  claim @driver.name == old @driver.name
-  claim if succeeds { is_draft_of(rules, done + [row], self) }
-
-  (occasion_at, offense_at) = @place_of(row)
-  edit offense = @driver.occasions[occasion_at].offenses[offense_at]
+fn reverse_conviction(edit offense: Offense, day: Date) {
   if offense.reversed is not none { fail Problem.reversed_twice }
   convicted = offense.convicted else fail Problem.nothing_to_reverse
-  if row.date < convicted { fail Problem.reversed_too_early }
-  offense.reversed = row.date
+  if day < convicted { fail Problem.reversed_too_early }
+  offense.reversed = day
 }
