@@ -8,6 +8,9 @@ import ./history { Charge, Driver, Occasion, Offense }
 import ./labels
 import ./policy { Policy }
 
+const stray_cell_message =
+  "only an offense can have an occasion, and only it or a conviction a code"
+
 // Each of these would otherwise lose points, or count them twice, with nobody noticing.
 pub table Problem      | message: Str {
   missing_column       | "the header needs the columns driver, event, date, ticket, code and occasion"
@@ -17,7 +20,8 @@ pub table Problem      | message: Str {
   licensed_twice       | "this driver has another `licensed` row (use `reinstatement` after a ban)"
   no_ticket            | "an offense, or a decision on one, needs a ticket"
   no_code              | "an offense needs a code"
-  stray_offense_cell   | "only an offense can have an occasion, and only it or a conviction a code"
+  stray_occasion       | stray_cell_message
+  stray_code           | stray_cell_message
   stray_ticket         | "only an offense, or a decision on one, can have a ticket"
   unknown_code         | "this code isn't in the policy's schedule"
   ticket_reused        | "this driver has another offense with this ticket"
@@ -140,8 +144,8 @@ fn add_row(edit drafts: Map<Text, Draft>, rules: Policy, row: Row, done: ProofOn
 fn check_cells(row: Row) {
   if row.driver.is_empty() { fail Problem.no_driver }
   if row.event is :offense { return }
-  if row.occasion is not none { fail Problem.stray_offense_cell }
-  if row.event is not :conviction and row.code is not none { fail Problem.stray_offense_cell }
+  if row.occasion is not none { fail Problem.stray_occasion }
+  if row.event is not :conviction and row.code is not none { fail Problem.stray_code }
   if row.event is not (:conviction | :dismissal | :reversal) and row.ticket is not none {
     fail Problem.stray_ticket
   }

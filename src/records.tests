@@ -48,9 +48,9 @@ test "a row that can't be right is refused, with its line" {
     ("Ann,offense,2020-01-01,,phone,", 4, :no_ticket),
     ("Ann,conviction,2020-01-01,,,", 4, :no_ticket),
     ("Ann,offense,2020-01-01,T2,,", 4, :no_code),
-    ("Ann,course,2020-02-01,,phone,", 4, :stray_offense_cell),
+    ("Ann,course,2020-02-01,,phone,", 4, :stray_code),
     ("Ann,conviction,2020-02-01,T1,racing,", 4, :unknown_code),
-    ("Ann,conviction,2020-02-01,T1,,stop", 4, :stray_offense_cell),
+    ("Ann,conviction,2020-02-01,T1,,stop", 4, :stray_occasion),
     ("Ann,course,2020-02-01,T1,,", 4, :stray_ticket),
     ("Ann,offense,2020-01-01,T2,racing,", 4, :unknown_code),
     ("Ann,offense,2020-02-01,T1,phone,", 4, :ticket_reused),
@@ -69,8 +69,8 @@ test "a dismissal that can't be right is refused, with its line" {
   cases: List<(Str, Int, Problem)> = [
     ("Ann,dismissal,2020-02-01,,,", 4, :no_ticket),
     ("Ann,dismissal,2020-02-01,T2,,", 4, :unknown_ticket),
-    ("Ann,dismissal,2020-02-01,T1,speeding,", 4, :stray_offense_cell),
-    ("Ann,dismissal,2020-02-01,T1,,stop", 4, :stray_offense_cell),
+    ("Ann,dismissal,2020-02-01,T1,speeding,", 4, :stray_code),
+    ("Ann,dismissal,2020-02-01,T1,,stop", 4, :stray_occasion),
     ("Ann,dismissal,2020-03-01,T1,,\nAnn,dismissal,2020-02-01,T1,,", 5, :dismissed_twice),
     ("Ann,dismissal,2019-12-31,T1,,", 4, :dismissed_too_early),
     ("Ann,dismissal,2020-02-01,T1,,\nAnn,conviction,2020-03-01,T1,,", 4, :conviction_dismissed),
@@ -87,8 +87,8 @@ test "a reversal that can't be right is refused, with its line" {
   cases: List<(Str, Int, Problem)> = [
     ("Ann,reversal,2020-03-01,,,", 4, :no_ticket),
     ("Ann,reversal,2020-03-01,T2,,", 4, :unknown_ticket),
-    ("Ann,reversal,2020-03-01,T1,speeding,", 4, :stray_offense_cell),
-    ("Ann,reversal,2020-03-01,T1,,stop", 4, :stray_offense_cell),
+    ("Ann,reversal,2020-03-01,T1,speeding,", 4, :stray_code),
+    ("Ann,reversal,2020-03-01,T1,,stop", 4, :stray_occasion),
     ("Ann,reversal,2020-04-01,T1,,\nAnn,reversal,2020-03-01,T1,,", 5, :reversed_twice),
     ("Ann,reversal,2020-01-31,T1,,", 4, :reversed_too_early),
     ("Ann,reversal,2020-03-01,T2,,\nAnn,offense,2020-01-01,T2,phone,", 4, :nothing_to_reverse),
@@ -99,6 +99,16 @@ test "a reversal that can't be right is refused, with its line" {
   }
 
   expect refusal_after_ann("Ann,reversal,2020-02-01,T1,,\n{conviction}") == "accepted"
+}
+
+test "a stray occasion and a stray code have one message" {
+  (row, problem) = each(
+    ("Ann,course,2020-02-01,,,stop", Problem.stray_occasion),
+    ("Ann,course,2020-02-01,,phone,", Problem.stray_code),
+  )
+  expect parse(sample_policy(), "{header}\n{ann}{row}") fails InvalidRecord { line: 4, problem }
+  expect problem.message
+    == "only an offense can have an occasion, and only it or a conviction a code"
 }
 
 test "a cell that can't be read is refused, with its line" {
