@@ -1,4 +1,5 @@
 // The library's main call: where a driver stands on a given day.
+part standing/cases, spec/balances, spec/cases
 part lemmas/late_decisions, lemmas/margin
 
 import time { Date }
@@ -14,14 +15,6 @@ pub data Expiration { day: Date, points: Int }
 
 // The live points in one counting window, and how they'll fall if nothing else happens.
 pub data Balance { count: Count, expirations: List<Expiration> }
-
-// An offense that has happened, and hasn't been convicted or dismissed yet.
-pub data Pending { day: Date, offense: Offense }
-
-pub type Outcome = dismissed | reversed
-
-// A case that has ended and counts for nothing. Its offense happened on `day`.
-pub data Closed { day: Date, ticket: Text, code: Text, outcome: Outcome, decided: Date }
 
 pub data Standing {
   license: License,
@@ -45,7 +38,7 @@ pub fn Standing.live(self) -> read Balance { @balances[0] }
 pub fn assess(rules: Policy, driver: Driver, today: Date) -> Standing {
   claim result.bans == bans.imposed(rules, driver, today).bans
   claim is_permutation(result.set_aside, bans.imposed(rules, driver, today).set_aside)
-  claim is_permutation(result.closed, ended(driver.occasions, today))
+  claim is_permutation(result.closed, all_closed(driver.occasions, today))
   claim result.license == license.status(driver, result.bans, today)
 
   // Points that a ban has used are never shown as live.
@@ -112,7 +105,7 @@ pub fn assess(rules: Policy, driver: Driver, today: Date) -> Standing {
   claim if result.lightest_ban_ticket is some(lightest) { rules.schedule.values().has(lightest) }
 
   // Every pending case is listed, with a warning if convicting them all would bring a ban.
-  claim is_permutation(result.pending, undecided(driver.occasions, today))
+  claim is_permutation(result.pending, all_pending(driver.occasions, today))
   claim result.pending_would_ban
     == not bans.is_settled(rules, with_pending_convicted(driver, today), result.bans, today)
 
@@ -145,7 +138,7 @@ pub fn assess(rules: Policy, driver: Driver, today: Date) -> Standing {
         == room(rules, driver.licensed, record, balance.count.window, today)
   }
 
-  cases = pending(driver, today)
+  cases = pending_cases(driver, today)
   if_convicted = with_pending_convicted(driver, today)
   would_ban = bans.due(rules, if_convicted, started, today) is not none
 
@@ -159,7 +152,7 @@ pub fn assess(rules: Policy, driver: Driver, today: Date) -> Standing {
       and not would_ban
       and is_one_ticket_away(rules, if_convicted, started, today),
     pending: cases,
-    closed: closed(driver, today),
+    closed: closed_cases(driver, today),
     premature_reinstatements: license.premature_reinstatements(driver, started, today),
     bans: started,
     set_aside: set_aside.sorted_by(aside => (aside.starts, aside.decided)),
@@ -181,24 +174,6 @@ fn is_one_ticket_away(rules: Policy, driver: Driver, started: [Ban], today: Date
     count = counting.count(rules, driver.licensed, record, window, today)
     heaviest >= count.limit - count.points
   })
-}
-
-pub spec fn expired_by(upcoming: [Expiration], day: Date) -> Int {
-  upcoming.sum(expiration => if expiration.day <= day { expiration.points } else { 0 })
-}
-
-// Each takes off some points, on a later day than the one before it.
-pub spec fn are_upcoming(upcoming: [Expiration], today: Date) -> Bool {
-  every at, expiration in upcoming {
-    expiration.points > 0
-      and today < expiration.day
-      and every earlier in upcoming[..at] { earlier.day < expiration.day }
-  }
-}
-
-// How many points a window is short of its limit.
-pub spec fn room(rules: Policy, licensed: Date, record: [Entry], window: Window, day: Date) -> Int {
-  rules.limit(window, licensed, day) - counting.total(record, window.months, day)
 }
 
 // Counts again on each day that an entry leaves the window. An offense's own points wouldn't do,
@@ -253,134 +228,4 @@ fn expirations(rules: Policy, licensed: Date, live: Count) -> List<Expiration> {
   }
 
   upcoming
-}
-
-fn is_pending(offense: Offense, happened: Date, today: Date) -> Bool {
-  happened <= today and not offense.is_convicted_by(today) and not offense.is_dismissed_by(today)
-}
-
-fn pending(driver: Driver, today: Date) -> List<Pending> {
-  claim result == in_order(undecided(driver.occasions, today))
-  claim is_permutation(result, undecided(driver.occasions, today))
-
-  in_order(driver.occasions.flat_map(occasion => pending_cases(occasion, today)))
-}
-
-fn in_order(cases: [Pending]) -> List<Pending> {
-  claim is_permutation(result, cases)
-
-  cases.sorted_by(
-    open => (open.day, open.offense.ticket[..], open.offense.code[..], open.offense.points)
-  )
-}
-
-// A decision that comes after today isn't known yet, so it's left off.
-fn pending_cases(occasion: Occasion, today: Date) -> List<Pending> {
-  claim result == undecided_of(occasion.day, occasion.offenses, today)
-
-  occasion.offenses
-    .filter(offense => is_pending(offense, occasion.day, today))
-    .map(offense => Pending { day: occasion.day, offense: offense.as_charged() })
-}
-
-fn closed(driver: Driver, today: Date) -> List<Closed> {
-  claim result == closed_in_order(ended(driver.occasions, today))
-  claim is_permutation(result, ended(driver.occasions, today))
-
-  closed_in_order(driver.occasions.flat_map(occasion => closed_cases(occasion, today)))
-}
-
-fn closed_in_order(cases: [Closed]) -> List<Closed> {
-  claim is_permutation(result, cases)
-
-  cases.sorted_by(one => (one.day, one.ticket[..], one.code[..], one.decided, Int(one.outcome)))
-}
-
-fn closed_cases(occasion: Occasion, today: Date) -> List<Closed> {
-  claim result == ended_of(occasion.day, occasion.offenses, today)
-
-  occasion.offenses.filter_map(offense => as_closed(offense, occasion.day, today))
-}
-
-// The offenses that have been dismissed or reversed by `today`.
-spec fn ended(occasions: [Occasion], today: Date) -> [Closed] {
-  occasions.flat_map(occasion => ended_of(occasion.day, occasion.offenses, today))
-}
-
-spec fn ended_of(day: Date, offenses: [Offense], today: Date) -> [Closed] {
-  offenses.filter_map(offense => as_closed(offense, day, today))
-}
-
-fn as_closed(offense: Offense, day: Date, today: Date) -> Closed? {
-  claim (result is not none) == (offense.is_dismissed_by(today) or offense.is_reversed_by(today))
-  claim if result is some(one) {
-    one.day == day
-      and one.ticket == offense.ticket
-      and one.code
-        == (if offense.convicted_of is some(charge) { charge.code } else { offense.code })
-      and one.decided
-        == if one.outcome is :dismissed { offense.dismissed } else { offense.reversed }
-  }
-
-  decided = try (offense.dismissed else offense.reversed)
-  if today < decided { return none }
-  outcome: Outcome = if offense.dismissed is none { :reversed } else { :dismissed }
-  Closed { day, ticket: offense.ticket, code: offense.convicted_code(), outcome, decided }
-}
-
-// The offenses that have happened by `today`, and haven't been convicted or dismissed by then.
-spec fn undecided(occasions: [Occasion], today: Date) -> [Pending] {
-  occasions.flat_map(occasion => undecided_of(occasion.day, occasion.offenses, today))
-}
-
-spec fn undecided_of(day: Date, offenses: [Offense], today: Date) -> [Pending] {
-  offenses.filter(offense => day <= today and is_undecided(offense, today)).map(offense => Pending {
-    day,
-    offense: Offense { ticket: offense.ticket, code: offense.code, points: offense.points },
-  })
-}
-
-pub spec fn is_undecided(offense: Offense, today: Date) -> Bool {
-  not (offense.convicted is some(convicted) and convicted <= today)
-    and not (offense.dismissed is some(dismissed) and dismissed <= today)
-}
-
-// Every occasion keeps its position, since that's how a ban names those that it used.
-fn with_pending_convicted(driver: Driver, today: Date) -> Driver {
-  claim is_all_convicted(driver, result, today)
-
-  occasions = driver.occasions.map(occasion => Occasion {
-    day: occasion.day,
-    offenses: occasion.offenses.map(offense => if is_pending(offense, occasion.day, today) {
-      Offense { ..offense.as_charged(), convicted: today }
-    } else {
-      offense
-    }),
-  })
-
-  Driver { ..driver, occasions }
-}
-
-// `convicted` is the driver's history if every case that's pending is convicted as charged today.
-pub spec fn is_all_convicted(driver: Driver, convicted: Driver, today: Date) -> Bool {
-  convicted.licensed == driver.licensed
-    and convicted.courses == driver.courses
-    and convicted.reinstatements == driver.reinstatements
-    and convicted.occasions.size == driver.occasions.size
-    and every at, before in driver.occasions {
-      after = convicted.occasions[at]
-      after.day == before.day
-        and after.offenses.size == before.offenses.size
-        and every i, offense in before.offenses {
-          is_open = before.day <= today and is_undecided(offense, today)
-          as_charged = Offense {
-            ticket: offense.ticket,
-            code: offense.code,
-            points: offense.points,
-            convicted: today,
-          }
-
-          after.offenses[i] == if is_open { as_charged } else { offense }
-        }
-    }
 }

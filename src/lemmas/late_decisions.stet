@@ -41,8 +41,8 @@ pub proof fn a_late_decision_changes_no_earlier_answer(
 proof fn same_cases(a: [Occasion], b: [Occasion], today: Date) {
   require history.occasions_agree_until(a, b, today)
 
-  claim undecided(a, today) == undecided(b, today)
-  claim ended(a, today) == ended(b, today)
+  claim all_pending(a, today) == all_pending(b, today)
+  claim all_closed(a, today) == all_closed(b, today)
 
   if a.size > 0 {
     last = a.size - 1
@@ -54,8 +54,8 @@ proof fn same_cases(a: [Occasion], b: [Occasion], today: Date) {
 proof fn same_cases_of(day: Date, a: [Offense], b: [Offense], today: Date) {
   require history.offenses_agree_until(a, b, today)
 
-  claim undecided_of(day, a, today) == undecided_of(day, b, today)
-  claim ended_of(day, a, today) == ended_of(day, b, today)
+  claim all_pending_of(day, a, today) == all_pending_of(day, b, today)
+  claim all_closed_of(day, a, today) == all_closed_of(day, b, today)
 
   if a.size > 0 { same_cases_of(day, a[..a.size - 1], b[..a.size - 1], today) }
 }
