@@ -53,12 +53,13 @@ pub fn entries(rules: Policy, driver: Driver, known_by: Date) -> List<Entry> {
     points: driver.occasions[at].points_on(known_by),
   })
 
-  with_courses(occasions, driver.courses, _ => rules.course_points)
+  courses: [Date] = if rules.course_points > 0 { driver.courses } else { [] }
+  with_courses(occasions.filter(entry => entry.points > 0), courses, _ => rules.course_points)
 }
 
-// Returns the occasions and the courses in the order that they're counted, without any that have
-// no points. `credit` gives what the course at a position can take off.
-pub fn with_courses(
+// Returns the occasions and the courses in the order that they're counted. `credit` gives what the
+// course at a position can take off.
+pub inline fn with_courses(
   take occasions: List<Entry>,
   courses: [Date],
   credit: fn(Int) -> Points,
@@ -69,8 +70,9 @@ pub fn with_courses(
     points: credit(at),
   })
 
-  // The sort is stable, so a course comes before the offenses of its own day.
-  (credits + occasions).filter(entry => entry.points > 0).sorted_by(entry => entry.day)
+  var record = credits + occasions
+  record.sort_by(entry => entry.day)  // It's stable, so a course comes before its day's offenses.
+  record
 }
 
 // Whether an entry is true to the driver's history, as it's known on `known_by`.

@@ -188,34 +188,35 @@ fn Draft.add_decision(edit self, rules: Policy, row: Row, done: ProofOnly<[Row]>
   ticket = row.ticket else fail Problem.no_ticket
   (occasion_at, offense_at) = @tickets.get(ticket) else fail Problem.unknown_ticket
   edit occasion = @driver.occasions[occasion_at]
-  happened = occasion.day
-  edit offense = occasion.offenses[offense_at]
   match row.event {
-    :conviction => convict(edit offense, happened, rules, row)
-    :dismissal => dismiss(edit offense, happened, row.date)
-    :reversal => reverse_conviction(edit offense, row.date)
+    :conviction => convict(edit occasion, offense_at, rules, row)
+    :dismissal => dismiss(edit occasion, offense_at, row.date)
+    :reversal => reverse_conviction(edit occasion, offense_at, row.date)
     else => panic("the row is a decision")
   }
 }
 
-fn convict(edit offense: Offense, happened: Date, rules: Policy, row: Row) {
-  if offense.convicted is not none { fail Problem.convicted_twice }
-  if row.date < happened { fail Problem.convicted_too_early }
-  offense.convicted = row.date
+// These take the whole occasion, so that its rule on dates is proved, and isn't checked again for
+// each of its offenses.
+fn convict(edit occasion: Occasion, at: Size, rules: Policy, row: Row) {
+  if occasion.offenses[at].convicted is not none { fail Problem.convicted_twice }
+  if row.date < occasion.day { fail Problem.convicted_too_early }
+  occasion.offenses[at].convicted = row.date
   if row.code is some(code) {
     points = rules.schedule.get(code) else fail Problem.unknown_code
-    offense.convicted_of = Charge { code, points }
+    occasion.offenses[at].convicted_of = Charge { code, points }
   }
 }
 
-fn dismiss(edit offense: Offense, happened: Date, day: Date) {
-  if offense.dismissed is not none { fail Problem.dismissed_twice }
-  if offense.convicted is not none { fail Problem.conviction_dismissed }
-  if day < happened { fail Problem.dismissed_too_early }
-  offense.dismissed = day
+fn dismiss(edit occasion: Occasion, at: Size, day: Date) {
+  if occasion.offenses[at].dismissed is not none { fail Problem.dismissed_twice }
+  if occasion.offenses[at].convicted is not none { fail Problem.conviction_dismissed }
+  if day < occasion.day { fail Problem.dismissed_too_early }
+  occasion.offenses[at].dismissed = day
 }
 
-fn reverse_conviction(edit offense: Offense, day: Date) {
+fn reverse_conviction(edit occasion: Occasion, at: Size, day: Date) {
+  edit offense = occasion.offenses[at]
   if offense.reversed is not none { fail Problem.reversed_twice }
   convicted = offense.convicted else fail Problem.nothing_to_reverse
   if day < convicted { fail Problem.reversed_too_early }

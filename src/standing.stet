@@ -118,24 +118,18 @@ pub fn assess(rules: Policy, driver: Driver, today: Date) -> Standing {
   Ledger { bans: started, set_aside, .. } = bans.imposed(rules, driver, today)
   record = bans.unused_entries(rules, driver, started, today)
   proof a_clear_record_has_room(rules, driver.licensed, record, today)
-  balances = rules.windows.sorted_by(window => -window.months).map(window => {
-    count = counting.count(rules, driver.licensed, record, window, today)
-    Balance { expirations: expirations(rules, driver.licensed, count), count }
-  })
+  counts = live_counts(rules, driver.licensed, record, today)
+  points_to_ban = margin(counts)
+  var balances = List<Balance>()
+  for count in take counts {
+    balances.push(Balance { expirations: expirations(rules, driver.licensed, count), count })
+  }
 
   // A count draws only on the record, which has nothing that a ban has used.
   prove every entry: Entry {
     if counting.is_drawn_from(record, entry) {
       bans.is_available(rules, driver, started, today, entry)
     }
-  }
-
-  points_to_ban = balances.map(balance => balance.count.limit - balance.count.points).min()
-    else panic("a policy has a window")
-  prove every balance in balances {
-    rules.windows.has(balance.count.window)
-      and balance.count.limit - balance.count.points
-        == room(rules, driver.licensed, record, balance.count.window, today)
   }
 
   cases = pending_cases(driver, today)
@@ -146,7 +140,7 @@ pub fn assess(rules: Policy, driver: Driver, today: Date) -> Standing {
     license: license.status(driver, started, today),
     balances,
     points_to_ban,
-    lightest_ban_ticket: rules.schedule.values().filter(points => points >= points_to_ban).min(),
+    lightest_ban_ticket: lightest_ticket(rules, points_to_ban),
     pending_would_ban: would_ban,
     pending_would_leave_one_ticket_away: not cases.is_empty()
       and not would_ban
@@ -168,12 +162,25 @@ fn is_one_ticket_away(rules: Policy, driver: Driver, started: [Ban], today: Date
     }
   }
 
-  heaviest = rules.schedule.values().max() else return false
   record = bans.unused_entries(rules, driver, started, today)
-  rules.windows.any(window => {
-    count = counting.count(rules, driver.licensed, record, window, today)
-    heaviest >= count.limit - count.points
-  })
+  lightest_ticket(rules, margin(live_counts(rules, driver.licensed, record, today))) is not none
+}
+
+// Counts each of the policy's windows, with the longest first.
+fn live_counts(rules: Policy, licensed: Date, record: [Entry], today: Date) -> List<Count> {
+  rules.windows
+    .sorted_by(window => -window.months)
+    .map(window => counting.count(rules, licensed, record, window, today))
+}
+
+// Returns how many points the tightest window is short of its limit.
+fn margin(counts: [Count]) -> Int {
+  counts.map(count => count.limit - count.points).min() else panic("a policy has a window")
+}
+
+// Returns the least points of any ticket in the schedule that has `at_least` that many.
+fn lightest_ticket(rules: Policy, at_least: Int) -> Points? {
+  rules.schedule.values().filter(points => points >= at_least).min()
 }
 
 // Counts again on each day that an entry leaves the window. An offense's own points wouldn't do,

@@ -8,7 +8,7 @@ table Change | sign: Int {
   give_back  | -1
 }
 
-pub fn Tally.of(self, source: Source) -> Int { @points.get(source) else 0 }
+pub inline fn Tally.of(self, source: Source) -> Int { @points.get(source) else 0 }
 
 pub fn used_by_source(bans: [Ban]) -> Tally {
   claim is_tally(result, bans)
