@@ -64,6 +64,13 @@ pub inline fn with_courses(
   courses: [Date],
   credit: fn(Int) -> Points,
 ) -> List<Entry> {
+  claim is_permutation(
+    result,
+    range_list(0, courses.size)
+        .map(at => Entry { day: courses[at], source: :course(at), points: credit(at) })
+      + old occasions,
+  )
+
   credits = List.filled_by(courses.size, at => Entry {
     day: courses[at],
     source: :course(at),

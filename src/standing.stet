@@ -120,10 +120,13 @@ pub fn assess(rules: Policy, driver: Driver, today: Date) -> Standing {
   proof a_clear_record_has_room(rules, driver.licensed, record, today)
   counts = live_counts(rules, driver.licensed, record, today)
   points_to_ban = margin(counts)
-  var balances = List<Balance>()
-  for count in take counts {
-    balances.push(Balance { expirations: expirations(rules, driver.licensed, count), count })
+  prove every count in counts {
+    rules.windows.has(count.window)
+      and count.limit - count.points == room(rules, driver.licensed, record, count.window, today)
   }
+
+  balances =
+    counts.map(count => Balance { expirations: expirations(rules, driver.licensed, count), count })
 
   // A count draws only on the record, which has nothing that a ban has used.
   prove every entry: Entry {

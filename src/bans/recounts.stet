@@ -26,6 +26,7 @@ fn recount_bans(
 
     used_by_others.apply(:give_back, ban.count.entries)
     spec others = kept + before[at + 1..]
+    prove is_tally(used_by_others, others)
     count = cut_count(driver, ban.count, used_by_earlier, day, proof_only(kept))
     stands = count.reaches_limit()
       and withstands_credit(rules, driver, count, used_by_others, proof_only(others))
@@ -97,6 +98,7 @@ fn withstands_credit(
     Points(max(rules.course_points - used.of(:course(at)), 0))
   })
 
+  prove is_permutation(record, unsorted)
   proof counting.a_total_is_the_highest_run(record, cut.window.months, cut.last_day)
   prove every from: Date {
     counting.run(record, cut.window.months, from, cut.last_day)
