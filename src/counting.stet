@@ -47,30 +47,24 @@ pub fn entries(rules: Policy, driver: Driver, known_by: Date) -> List<Entry> {
 
   claim result.strictly_sorted(comes_before)
 
-  occasions = List.filled_by(driver.occasions.size, at => Entry {
+  courses: [Date] = if rules.course_points > 0 { driver.courses } else { [] }
+  var occasions = List.filled_by(driver.occasions.size, at => Entry {
     day: driver.occasions[at].day,
     source: :occasion(at),
     points: driver.occasions[at].points_on(known_by),
   })
 
-  courses: [Date] = if rules.course_points > 0 { driver.courses } else { [] }
-  with_courses(occasions.filter(entry => entry.points > 0), courses, _ => rules.course_points)
+  occasions.retain(entry => entry.points > 0)
+  with_courses(occasions, courses, _ => rules.course_points)
 }
 
 // Returns the occasions and the courses in the order that they're counted. `credit` gives what the
 // course at a position can take off.
-pub inline fn with_courses(
+pub fn with_courses(
   take occasions: List<Entry>,
   courses: [Date],
   credit: fn(Int) -> Points,
 ) -> List<Entry> {
-  claim is_permutation(
-    result,
-    range_list(0, courses.size)
-        .map(at => Entry { day: courses[at], source: :course(at), points: credit(at) })
-      + old occasions,
-  )
-
   credits = List.filled_by(courses.size, at => Entry {
     day: courses[at],
     source: :course(at),

@@ -8,6 +8,7 @@ table Change | sign: Int {
   give_back  | -1
 }
 
+// It's inline because a recount asks this of every course for every ban.
 pub inline fn Tally.of(self, source: Source) -> Int { @points.get(source) else 0 }
 
 pub fn used_by_source(bans: [Ban]) -> Tally {

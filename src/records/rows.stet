@@ -45,8 +45,8 @@ fn check_line_breaks(text: Str) {
   }
 }
 
-// This goes by the raw cells, since a row with no event or date can't be decoded. An occasion is
-// the one cell that's still empty with invisible characters in it, such as a direction mark.
+// This goes by the raw cells, since a row with no event or date can't be decoded. Other cells
+// have to be blank, but an occasion is also empty if it only has something like a direction mark.
 fn is_empty_row(names: [Text], cells: [Text]) -> Bool {
   for at, cell in cells {
     is_empty = cell.is_blank() or (names[at].trim() == "occasion" and labels.occasion(cell) is none)
