@@ -28,93 +28,73 @@ None.
 A ban that has been set aside is no longer a ban, in these rules or those below, unless they name it.
 
 ## Other rules
-- An occasion carries the points of its most serious conviction that stands, less all that bans have
-  used from it. What a worse conviction adds counts from the day of that conviction, but belongs to
-  the day of the occasion, for windows, limits, courses and expiry. A pending worse charge counts the
-  same way in the warnings.
-- A statement's line for such points ends with what bans took from the occasion, as in
-  "(3 already used)": all the bans on a live line, and the earlier ones on a ban's line. That's what
-  their own lines show for it, before any course.
-- A ban uses the first count to reach its limit, in the order that the offenses happened. Later
-  offenses stay live, and may bring another ban on the same day, with its own points and its own
-  section on the statement.
-- A ban's length goes by the number of earlier days, within `repeat_months`, on which a ban started,
-  even if it's for older offenses. So bans that start together count as one. Only their ceilings
-  can give them different months, and time off may give them different ends.
-- Bans that overlap run together. Once they've ended, the license takes a reinstatement.
-- If convicting all the pending cases today would bring no ban, but one more ticket on a new occasion
-  today then would, they have the warning "then one ticket away". That holds even for a driver who is
-  one ticket away already. The other columns and the table's order go by convictions alone.
-- The warnings take a ban that started today as it stands, with the pending cases convicted after it.
-  They take today's recount as done too. So a pending retrial may warn "would ban" on the day that a
-  ban is set aside, though a conviction on that very day would have kept the old ban instead.
-- A period of months is over on its anniversary, or on the last day of a month too short to have one.
-  So points from 2024-03-10 last through 2027-03-09, and a driver who is "banned until" a day may be
-  reinstated on that day.
-- The new driver's limit applies if the last offense of a count happened before the new-driver period
-  ended, even before the first license. A ban doesn't restart that period.
-- Offenses on the last day of a count are all used by its ban, even beyond the limit. If several
-  windows reach their limits on that day, the longest is used.
-- Points that have expired by today still bring a ban if a late conviction completes their window.
-- "Points" and "Next expiration" are those of the longest window. "To ban" is that of the tightest.
-- A course takes points off the offenses that happened before its day, even those convicted later.
-  It can't bank credit, or undo a limit that was reached before its day.
-- A course comes before the offenses of its own day. Its credit expires with the points that it took
-  off. A ban uses up as much of the credit as lowered its count, and the rest still comes off the
-  other offenses that happened before the course. There's no limit on how often one is taken.
-- A reinstatement during a ban has no effect, and the driver's statement says so. It isn't refused,
-  since a late conviction can make it premature after it was recorded.
-- A first license also lifts a ban that had ended by then.
-- Offenses with no `occasion` count separately, even on one day. Those of one occasion need one date.
-- Names, tickets and codes are compared exactly, apart from spaces around them, which include no-break
-  and zero-width ones. A cell with only spaces is empty.
-- Occasions are compared after dropping Unicode's default ignorable characters, then taking each run of
-  spaces of any kind as one plain space, trimming, and composing accents (NFC). One with nothing left
-  is empty, in any row.
-- Tickets and occasions belong to one driver, so two drivers may use the same ones.
-- Labels and dates are otherwise taken as written, even if they look like slips.
-- A statement lists one day's offenses by ticket, after any course. The fleet's table lists drivers
-  who tie by name.
-- One row that can't be right stops the whole report, with its line number.
-- A case is pending, and counts in the warnings as charged, until its conviction or dismissal.
-- A conviction may have any code from the schedule. From its day the offense has that code and its
-  points. A closed case shows that code, even if the conviction was reversed on its own day.
-- From its reversal, a conviction counts for nothing and isn't pending. If both are on one day, it
-  never counts.
-- A retrial takes a new ticket on the same occasion. Like any offense, it shows as pending from the
-  occasion's day, even in reports for days before the reversal.
-- On a reversal's day, with all of that day's decisions taken together, each ban is recounted, oldest
-  first. An occasion's line is cut to what its worst standing conviction leaves after the earlier
-  bans, even if that conviction came after the ban started. A course takes off no more than the total
-  before it. No line grows, and one with nothing left goes.
-- The cut lines are then tried with all the credit, from courses in the ban's window, that no other ban
-  uses: the earlier ones as recounted, and the later ones as yet uncut. Courses take points off in the
-  usual way.
-- A ban that still reaches its own limit stands, and uses only its cut lines and none of the extra
-  credit. Any other is set aside for good: it needs no reinstatement, makes no other a repeat, and uses
-  no points or credit.
-- Bans that stand keep their starts, and take the lengths that they'd have without those set aside,
-  up to their ceilings. Reinstatements, even earlier ones, are judged against these dates.
-- Freed points and credit belong to their original days. If unused points then reach a limit, a new
-  ban starts on the reversal's day.
-- A ban replaces one that was set aside if it starts on or after that day, all of its offenses happened
-  before that day, and it has a line for an occasion that the old one had just before. Sharing a course
-  isn't enough. Several that start on one day may all replace it, but none that starts later, even if
-  those are set aside in turn.
-- The days served under a ban that's set aside run from its start to that day, or to its end as shown
-  the day before if that's sooner, plus any days already served that it had itself. They count even
-  if another ban ran at the same time. Days spent waiting for a reinstatement don't.
-- A ban that replaces others has a ceiling on its months: the most that any of them had on the day
-  before it was set aside. Its heading shows the resulting months. Any other ban has no ceiling.
-- It also ends sooner by the largest of their figures for days served, but never before its start.
-  That end applies everywhere. Its heading gives the whole figure, written as its months are: "1 day",
-  "91 days" or "1,096 days already served".
-- A ban's ceiling and time off are settled on the day that it starts. It keeps both if a later recount
-  lowers its months, or takes away the line that it shared with the old ban. It makes later bans
-  repeats like any other.
-- A ban with nothing left to serve still uses its points, makes later ones repeats, counts as a ban in
-  the warnings, and needs a reinstatement on or after its end.
-- A ban's line names the occasion's convictions that stood when the ban started. Once one of those is
-  reversed, it names those that stand on the report's day.
-- Each ban that's set aside has a line on the statement, even if another has the same two dates.
-- One policy applies to the whole history, so changing it changes past bans too.
+SPEC.md and README.md give the rest. A *line* is what a statement shows for one occasion or course,
+among the live points or under a ban.
+
+- **Periods.** A period of months is over on its anniversary, or on the last day of a month too short
+  to have one. So points from 2024-03-10 last through 2027-03-09, and a driver who is "banned until" a
+  day may be reinstated on that day.
+- **New drivers.** Their limit applies if the last offense of a count happened before the new-driver
+  period ended, even before the first license. A ban doesn't restart that period.
+- **Worse convictions.** An occasion carries its most serious conviction less all that bans have used
+  from it. What a worse one adds counts from the day of that conviction, but belongs to the day of the
+  occasion, for windows, limits, courses and expiry. A pending worse charge counts the same way in the
+  warnings.
+- **Changed charges.** An offense has its conviction's code and points from the conviction's day. A
+  closed case shows that code, even if the conviction was reversed on its own day.
+- **Courses.** A course takes points off the offenses that happened before its day, even those
+  convicted later, but not off those of its own day. It can't bank credit or undo a limit that was
+  reached before it, and its credit expires with the points that it took off. A ban uses up as much
+  credit as lowered its count, and the rest still comes off other offenses. Courses may be taken any
+  number of times.
+- **What a ban uses.** It uses the first count to reach its limit, in the order that the offenses
+  happened, even if those points have expired by now. It takes all the offenses of that count's last
+  day, even beyond the limit, and the longest window if several reach their limits then. Later offenses
+  stay live, and may bring another ban on the same day, with its own section on the statement.
+- **Repeats.** A ban's length goes by the number of earlier days, within `repeat_months`, on which a
+  ban started, even if it's for older offenses. So bans that start together count as one.
+- **Reinstatements.** Bans that overlap run together, and the license shows the last of their ends. A
+  reinstatement during a ban has no effect, and the statement says so. It isn't refused, since a late
+  conviction can make it premature after it was recorded.
+- **Reversals and retrials.** From its reversal, a conviction counts for nothing and isn't pending. If
+  both are on one day, it never counts. A retrial shows as pending from the occasion's day, like any
+  offense, even in reports for days before the reversal.
+- **Recounts.** All of a day's decisions are taken together, and then each ban is recounted, oldest
+  first.
+  - An occasion's line is cut to what its worst standing conviction leaves after the earlier bans, even
+    if that conviction came after the ban started. A course's is cut to the total before it. No line
+    grows, and one with nothing left goes.
+  - The cut lines are tried with all the credit, from courses in the ban's window, that no other ban
+    uses: the earlier ones as recounted, and the later ones as yet uncut.
+  - A ban that still reaches its own limit stands, with only its cut lines and none of the extra
+    credit. It takes the length that it would have without those set aside, up to its ceiling, and
+    even earlier reinstatements are judged against that.
+  - Any other is set aside for good. It needs no reinstatement and makes no other a repeat, and its
+    points and credit go back to their original days.
+- **Replacements.** A ban replaces one only if it starts on or after the day that one was set aside,
+  and has an occasion that it had just before. Sharing a course isn't enough. Several that start on
+  one day may all replace it, but none that starts later, even if those are set aside in turn.
+  - The ceiling goes by the months that the old bans had on the day before they were set aside, and
+    the time off is the largest of their days served.
+  - Days served run from a ban's start to the day it's set aside, or to its end as shown the day before
+    if that's sooner, plus any time off of its own. They count even if another ban ran at the same
+    time, but days spent waiting for a reinstatement don't.
+  - Both are settled on the day that the new ban starts. It keeps them if a later recount lowers its
+    months, or takes away the line that it shared.
+  - One with nothing left to serve still uses its points, and counts as a ban in the warnings.
+- **Warnings.** Pending cases may warn "then one ticket away" even for a driver who is one ticket away
+  already. They're taken as convicted after any ban or recount from today. So a pending retrial may
+  warn "would ban" on the day that a ban is set aside, though a conviction on that very day would have
+  kept the old ban instead.
+- **Lines.** A ban's line names the occasion's convictions that stood when the ban started, or once one
+  of those is reversed, those that stand on the report's day. A line ends with what bans took from its
+  occasion, before any course, as in "(3 already used)": all the bans for live points, and the earlier
+  ones under a ban.
+- **Order and wording.** A statement lists one day's offenses by ticket, after any course, and each ban
+  that's set aside, even if another has the same two dates. A ban's heading gives all of its time off,
+  as in "1 day" or "1,096 days already served", even if that's more than its length. The table lists
+  drivers who tie by name.
+- **Labels.** Two drivers may use the same tickets and occasions. The spaces around a label include
+  no-break and zero-width ones, and a cell with only spaces is empty. An occasion first loses Unicode's
+  default ignorable characters, and then has its spaces joined and trimmed and its accents composed
+  (NFC). If nothing is left, it's empty in any kind of row.
